@@ -1,0 +1,16 @@
+# Notes
+
+## Open questions about the spec
+- **Which headers count?** The link's own framing can't be seen from here. We count the mailbox's header, UDP's and IP's. The cabin's own datagrams aren't counted, since the spec limits "the server's bytes".
+- **What is a short version worth?** We say half of the message. Once the cabin has it, the full message is worth the other half.
+- **Does the most important message always go?** No. The spec asks for a knapsack, so several small messages beat a large one if their importances add up to more.
+- **What supersedes a forecast?** We say a forecast from the same sender, on the same topic, that was issued later.
+- **Do letters expire too?** We say yes. Every message has an expiry, and is dropped then even if it's unconfirmed.
+
+## Rules that must always hold
+1. The server never sends me more in a session than my budget, counting headers and repeats, even if it restarts or my datagrams arrive twice.
+2. A message stays in the mailbox until I confirm all of it, it expires, or a newer forecast replaces it.
+3. Confirming a short version never deletes the full message.
+4. I'm never sent a forecast that has expired or been superseded.
+5. What's left of my budget goes to the most valuable messages that fit in it.
+6. Nobody without my key can spend my budget or confirm my mail, and nobody without a sender's key can leave any.
