@@ -1,0 +1,82 @@
+// The datagrams that a sender and the server exchange. PROTOCOL.md has their layout.
+import cursor
+import sha256
+
+pub const post_kind: u8 = 1
+const outcome_kind: u8 = 2
+
+pub const max_name_size = 32
+pub const max_body_size = 16_000
+
+const name_letters = ascii_set_where(c => c is 'a'..='z' | '0'..='9' | '_')
+
+// Names end up in the cabin's file names, so they're kept plain.
+pub type Name = Text
+  where 1 <= it.size <= max_name_size and it.bytes.all(c => name_letters.has(c)),
+    "must be 1 to 32 of a-z, 0-9 and _"
+
+pub type Importance = Int where 1 <= it <= 100
+pub type Body = List<u8> where 1 <= it.size <= max_body_size
+pub type MessageId = u32
+
+pub data Post { sender: Name, issued: Moment, expires: Moment, importance: Importance, full: Body }
+
+pub table Refusal | code: u8 | message: Str {
+  malformed       | 1        | "the server couldn't read the message"
+  full            | 2        | "the mailbox has no room for it"
+}
+
+pub type Outcome = stored(MessageId) | refused(Refusal)
+
+pub fn parse_name(bytes: [u8]) -> Name? { Name.of(try bytes.utf8()) }
+
+pub fn Post.encode(self) -> List<u8> {
+  var out: List<u8> = [post_kind, u8(@sender.size)]
+  out.extend(@sender)
+  out.put_be64(u64.wrap(@issued.ms()))
+  out.put_be64(u64.wrap(@expires.ms()))
+  out.push(u8(@importance))
+  out.extend(@full)
+  out
+}
+
+// Identifies a post by all that it says, so a copy of one has the same fingerprint.
+pub fn Post.fingerprint(self) -> [u8; 32] { sha256.sha256(@encode()) }
+
+// Returns who a post says it's from, which tells the server whose key to check it with.
+pub fn claimed_sender(datagram: [u8]) -> Name? {
+  parse_name(try datagram.slice(2, 2 + Int(try datagram.get(1))))
+}
+
+pub fn Post.decode(body: [u8]) -> Post? {
+  read_post(body) catch _ { none }
+}
+
+fn read_post(body: [u8]) -> Post? {
+  var input = cursor.new(body)
+  if input.u8() != post_kind { return none }
+  sender = try parse_name(input.bytes(input.u8()))
+  issued = try Moment.checked_from_ms(Int.wrap(input.be64()))
+  expires = try Moment.checked_from_ms(Int.wrap(input.be64()))
+  importance = try Importance.of(input.u8())
+  Post { sender, issued, expires, importance, full: try Body.of(copy input.rest) }
+}
+
+// An outcome is sealed with this context, so that it can't be passed off as another post's.
+pub fn outcome_context(post_body: [u8]) -> [u8; 32] { sha256.sha256(post_body) }
+
+pub fn Outcome.encode(self) -> List<u8> {
+  match self {
+    :stored(id) => concat([[outcome_kind, 0], id.be_bytes()])
+    :refused(refusal) => [outcome_kind, refusal.code]
+  }
+}
+
+pub fn Outcome.decode(body: [u8]) -> Outcome? {
+  if body.first() != outcome_kind { return none }
+  match body[1..] {
+    [0, _, _, _, _] => :stored(try body.be32(2))
+    [code] => :refused(try Refusal.all.first_where(refusal => refusal.code == code))
+    else => none
+  }
+}

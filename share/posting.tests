@@ -1,0 +1,25 @@
+test "a post reads back, with its times in whole milliseconds" (given: Post) {
+  post = Post {
+    ..given,
+    issued: Moment.from_ms(given.issued.ms()),
+    expires: Moment.from_ms(given.expires.ms()),
+  }
+
+  expect Post.decode(given.encode()) == post
+  expect claimed_sender(given.encode()) == given.sender
+}
+
+test "an outcome reads back" (outcome: Outcome) {
+  expect Outcome.decode(outcome.encode()) == outcome
+}
+
+test "a damaged post is refused, or else read exactly" (post: Post, at: u8, byte: u8) {
+  var bytes = post.encode()
+  bytes[Int(at) % bytes.size] = byte
+  if Post.decode(bytes) is some(found) { expect found.encode() == bytes }
+  if Post.decode(bytes.first_items(at)) is some(found) {
+    expect found.encode() == bytes.first_items(at)
+  }
+}
+
+expect ["", "Mum", "../mum", "a-b", "a".repeat(33)].all(name => parse_name(name) is none)

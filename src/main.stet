@@ -1,0 +1,41 @@
+// The mailbox's server. README.md says how to run it, and PROTOCOL.md what it speaks.
+import cli
+import error
+import net
+import serving
+import system
+import tasks
+import server/saved_state
+import ./keyring { Keyring }
+import ./state { database }
+import ./talk
+
+// Keeps messages for a cabin. The senders' keys are read from SENDER_KEYS.
+data Options is cli.Cli {
+  listen: net.Address,  // where to listen for datagrams
+  data: cli.File,       // the folder that holds the mailbox
+}
+
+fn serve_until_stopped(address: net.Address, keys: Keyring) {
+  _serving = serving.begin()
+  socket = net.listen_udp(address.host, address.port)
+  Console.line("listening on {address}")
+  tasks.cancel_when(
+    () => {
+      talk.serve(socket, keys)
+      if not tasks.is_canceled() { fail error.other("the socket failed") }
+    },
+    () => { _ = Signal.wait_for_term() },
+  )
+}
+
+// The exit code is 2 for a bad setting, 3 if the data is in use, 4 if it's damaged, and 1 for any
+// other failure.
+fn main() {
+  system.private_file_modes()  // so that this machine's other users can't read the mail
+  options = cli.read<Options>("mailbox")
+  keys = keyring.from_environment()
+  with saved_state.Store = database.open_in(options.data.path()) {
+    database.upkeep().run(() => serve_until_stopped(options.listen, keys))
+  }
+}

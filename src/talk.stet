@@ -1,0 +1,57 @@
+// Receives datagrams and answers them. One that isn't sealed with a known key gets no answer.
+import error
+import net
+import tasks
+import server/rules
+import /share/posting { Outcome, Post, Refusal }
+import ./keyring { Keyring }
+import ./state { database }
+
+const max_datagram_size = 40_000  // The largest post is about 32 KB.
+const max_datagrams_at_once = 256
+
+data Datagram { sender: net.Peer, bytes: List<u8> }
+
+// Returns once it's canceled, or the socket has failed.
+pub fn serve(socket: net.Socket, keys: Keyring) {
+  tasks.workers<Datagram>(
+    max_tasks: max_datagrams_at_once,
+    limits: tasks.request_limits,
+    () => next_datagram(socket),
+    // Callers repeat a request until it's answered, so silence is the right answer to a bad disk.
+    datagram => handle(socket, keys, datagram) catch e { Log.line("can't save a change: {e}") },
+  )
+}
+
+fn next_datagram(socket: net.Socket) -> tasks.Next<Datagram> {
+  var bytes = List<u8>()
+  match Udp.receive(socket, edit bytes, max_datagram_size) {
+    :ok(_, sender) => :ok(Datagram { sender, bytes })
+    :refused | :timed_out => :not_yet
+    :closed | :canceled | :malformed => :done
+  }
+}
+
+fn handle(socket: net.Socket, keys: Keyring, datagram: Datagram) {
+  if datagram.bytes.first() == posting.post_kind { answer_post(socket, keys, datagram) }
+}
+
+fn answer_post(socket: net.Socket, keys: Keyring, datagram: Datagram) {
+  name = posting.claimed_sender(datagram.bytes) else return
+  key = keys.senders.get(name) else return
+  body = key.open(datagram.bytes) else return
+  reply = key.seal(save_post(body).encode(), posting.outcome_context(body))
+  _ = Udp.reply(socket, datagram.sender, reply)
+}
+
+fn save_post(body: [u8]) -> Outcome fails error.Error {
+  post = Post.decode(body) else return :refused(:malformed)
+  id = database.change(
+    rules.no_caller(),
+    (state, tx) => state.leave(post, tx.now),
+  ) catch Refusal(refusal) {
+    return :refused(refusal)
+  }
+
+  :stored(id)
+}
