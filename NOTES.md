@@ -14,3 +14,7 @@
 4. I'm never sent a forecast that has expired or been superseded.
 5. What's left of my budget goes to the most valuable messages that fit in it.
 6. Nobody without my key can spend my budget or confirm my mail, and nobody without a sender's key can leave any.
+
+## Other rules
+- A message has expired from the very millisecond that it names, by the server's clock.
+- The mailbox holds 1,000 messages, and 250 from each sender. A sender may have 100,000 posts that haven't expired, counting the delivered ones. Past that a post is refused, and nothing is evicted for it.

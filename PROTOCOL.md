@@ -4,7 +4,7 @@ Everything goes over UDP, to one port. Numbers are big-endian, and times are sig
 Each datagram is a *body* followed by an 8-byte *tag*. The tag is the start of HMAC-SHA-256 over the body and then a *context*, which isn't sent. A request's context is empty. A datagram with a wrong tag gets no answer. Nothing is encrypted.
 
 ## Leaving a message
-A sender seals a **post** with its own key, and sends it again until it gets an outcome.
+A sender seals a **post** with its own key, and sends it again until it gets an outcome. A post with the same body as an earlier one gets the same id, and isn't stored again.
 
 | Bytes | Field |
 |-|-|
@@ -21,3 +21,4 @@ The **outcome** has the same key, and its context is the SHA-256 of the post's b
 |-|-|
 | 1 | The post can't be read |
 | 2 | There's no room |
+| 3 | It has already expired |

@@ -24,6 +24,7 @@ pub data Post { sender: Name, issued: Moment, expires: Moment, importance: Impor
 pub table Refusal | code: u8 | message: Str {
   malformed       | 1        | "the server couldn't read the message"
   full            | 2        | "the mailbox has no room for it"
+  expired         | 3        | "it has already expired"
 }
 
 pub type Outcome = stored(MessageId) | refused(Refusal)

@@ -57,6 +57,15 @@ test "a message that was accepted outlasts a power cut" {
   })
 }
 
+test "copies of a post that arrive together are stored once" {
+  with_server(() => {
+    post = letter("hello")
+    outcomes = simulate(only: [], () => tasks.map_index(3, i => leave(post, "sender-{i}")))
+    expect outcomes[0] is some(:stored(_)) and outcomes.all(outcome => outcome == outcomes[0])
+    expect stored_rows("messages").size == 1
+  })
+}
+
 test "a post without its sender's key gets no answer" {
   with_server(() => {
     expect send("thief", key_of("met").seal(letter("hello").encode())).is_empty()
