@@ -18,3 +18,5 @@
 ## Other rules
 - A message has expired from the very millisecond that it names, by the server's clock.
 - The mailbox holds 1,000 messages, and 250 from each sender. A sender may have 100,000 posts that haven't expired, counting the delivered ones. Past that a post is refused, and nothing is evicted for it.
+- A forecast that arrives after a newer one is refused, even if the newer one has been delivered or has expired. Of two that were issued at the same time, the second to arrive wins. One that's refused supersedes nothing.
+- A forecast is refused if it was issued over five minutes ahead of the server's clock. A sender may use 10,000 topics, ever.

@@ -13,6 +13,7 @@ A sender seals a **post** with its own key, and sends it again until it gets an 
 | 8 | when it was issued |
 | 8 | when it expires |
 | 1 | its importance, from 1 to 100 |
+| 1 + n | a forecast's topic, which is a name, after its size. A letter has size 0 |
 | the rest | the message, from 1 to 16,000 bytes |
 
 The **outcome** has the same key, and its context is the SHA-256 of the post's body. It's `2, 0` and the message's 4-byte id once the message is on disk, or else `2` and a code.
@@ -22,3 +23,5 @@ The **outcome** has the same key, and its context is the SHA-256 of the post's b
 | 1 | The post can't be read |
 | 2 | There's no room |
 | 3 | It has already expired |
+| 4 | The server has had a newer forecast on this topic |
+| 5 | The forecast was issued over five minutes ahead of the server's clock |

@@ -19,12 +19,22 @@ pub type Importance = Int where 1 <= it <= 100
 pub type Body = List<u8> where 1 <= it.size <= max_body_size
 pub type MessageId = u32
 
-pub data Post { sender: Name, issued: Moment, expires: Moment, importance: Importance, full: Body }
+// A post that has a topic is a forecast, and supersedes its sender's earlier ones on that topic.
+pub data Post {
+  sender: Name,
+  issued: Moment,
+  expires: Moment,
+  importance: Importance,
+  topic: Name? = none,
+  full: Body,
+}
 
 pub table Refusal | code: u8 | message: Str {
   malformed       | 1        | "the server couldn't read the message"
   full            | 2        | "the mailbox has no room for it"
   expired         | 3        | "it has already expired"
+  superseded      | 4        | "there's a newer forecast on that topic"
+  future          | 5        | "the forecast was issued in the future"
 }
 
 pub type Outcome = stored(MessageId) | refused(Refusal)
@@ -37,6 +47,9 @@ pub fn Post.encode(self) -> List<u8> {
   out.put_be64(u64.wrap(@issued.ms()))
   out.put_be64(u64.wrap(@expires.ms()))
   out.push(u8(@importance))
+  topic: Str = @topic else ""
+  out.push(u8(topic.size))
+  out.extend(topic)
   out.extend(@full)
   out
 }
@@ -60,7 +73,9 @@ fn read_post(body: [u8]) -> Post? {
   issued = try Moment.checked_from_ms(Int.wrap(input.be64()))
   expires = try Moment.checked_from_ms(Int.wrap(input.be64()))
   importance = try Importance.of(input.u8())
-  Post { sender, issued, expires, importance, full: try Body.of(copy input.rest) }
+  topic_bytes = input.bytes(input.u8())
+  topic: Name? = if topic_bytes.is_empty() { none } else { try parse_name(topic_bytes) }
+  Post { sender, issued, expires, importance, topic, full: try Body.of(copy input.rest) }
 }
 
 // An outcome is sealed with this context, so that it can't be passed off as another post's.

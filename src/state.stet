@@ -6,8 +6,12 @@ import /share/posting { Body, Importance, MessageId, Name, Post, Refusal }
 pub const max_messages = 1_000
 pub const max_messages_per_sender = 250
 pub const max_receipts_per_sender = 100_000
+pub const max_topics_per_sender = 10_000
 
-pub data Message { sender: Name, expires: Moment, importance: Importance, full: Body }
+// A forecast that was dated far ahead would shut out all the real ones until then.
+const max_clock_lead = 5m
+
+pub data Message { sender: Name, topic: Name?, expires: Moment, importance: Importance, full: Body }
 
 pub data MessageIndexes { sender: store.Index<Name> }
 
@@ -25,10 +29,15 @@ ReceiptIndexes is store.Indexes<ReceiptKey, Receipt> {
   fn add_keys(edit self, _key: ReceiptKey, receipt: Receipt) { @expires.add(receipt.expires) }
 }
 
+// The newest forecast on one of a sender's topics. It outlasts that forecast, so that an older one
+// which was held up on the way is still known to be superseded.
+data Newest { id: MessageId, issued: Moment }
+
 pub type State {
   pub readonly messages: store.Table<MessageId, Message, store.InMemory, MessageIndexes> =
     store.Table(max_rows: max_messages),
   receipts: store.Table<ReceiptKey, Receipt, store.InMemory, ReceiptIndexes> = store.Table(),
+  topics: store.Table<(Name, Name), Newest> = store.Table(),
   last_id: MessageId = 0,
 }
 
@@ -37,7 +46,25 @@ pub State is store.Tables
 pub const database = saved_state.Database<State>.new()
 
 pub State is saved_state.Stored {
-  fn rules(_before: State, _after: State, edit _tx: saved_state.Tx) {}
+  // This runs after every change, and nothing is saved if a rule is broken.
+  fn rules(before: State, after: State, edit tx: saved_state.Tx) {
+    only_newest_is_added = after.messages.all_changes(before.messages, (id, was, now) => {
+      if was is none and now is some(message) and message.topic is some(topic) {
+        after.topics.get((message.sender, topic))?.id == id
+      } else {
+        true
+      }
+    })
+
+    tx.guard_rule("a new forecast is the newest on its topic", only_newest_is_added)
+
+    older_is_gone = after.topics.all_changes(before.topics, (_, was, now) => {
+      older = was else return true
+      now is some(newer) and newer.issued >= older.issued and not after.messages.has(older.id)
+    })
+
+    tx.guard_rule("only a newer forecast supersedes one, which is then removed", older_is_gone)
+  }
 }
 
 // Stores a message, and returns its id. If it fails, the caller has to discard its edits.
@@ -47,21 +74,40 @@ pub fn State.leave(edit self, post: Post, now: Moment) -> MessageId fails Refusa
   if @receipts.get(receipt_key) is some(receipt) { return receipt.id }
 
   @drop_expired(now)
-  if not @has_room_for(post.sender) { fail :full }
 
   // Ids keep up with the clock, so that a mailbox which was wiped or restored from a backup doesn't
   // give out one that the cabin already knows.
   id = MessageId.of(max(Int(@last_id) + 1, now.seconds())) else fail :full
+  if post.topic is some(topic) {
+    if post.issued > now + max_clock_lead { fail :future }
+    @supersede(post.sender, topic, Newest { id, issued: post.issued })
+  }
+
+  if not @has_room_for(post.sender) { fail :full }
   @last_id = id
   @receipts.insert(receipt_key, Receipt { id, expires: post.expires })
   @messages.insert(id, Message {
     sender: post.sender,
+    topic: post.topic,
     expires: post.expires,
     importance: post.importance,
     full: post.full,
   })
 
   id
+}
+
+// Of two forecasts that were issued at the same time, the second to arrive is taken as a
+// correction.
+fn State.supersede(edit self, sender: Name, topic: Name, newest: Newest) fails Refusal {
+  if @topics.get((sender, topic)) is some(previous) {
+    if newest.issued < previous.issued { fail :superseded }
+    @messages.remove(previous.id)
+  } else if @topics.count_under(sender) >= max_topics_per_sender {
+    fail :full
+  }
+
+  @topics.put((sender, topic), newest)
 }
 
 fn State.has_room_for(self, sender: Name) -> Bool {

@@ -48,3 +48,55 @@ test "one sender can't fill the mailbox, and expiry makes room" {
   _ = state.leave(late, noon + 1h)
   expect state.texts() == ["late"]
 }
+
+fn forecast(text: Str, issued: Moment, topic: Name = "wind", sender: Name = "met") -> Post {
+  Post { ..letter(text, sender), topic, issued }
+}
+
+test "a forecast supersedes only its own sender's, on its own topic" {
+  var state = State {}
+  _ = state.leave(forecast("calm", noon - 1h), noon)
+  _ = state.leave(forecast("snow", noon - 1h, topic: "sky"), noon)
+  _ = state.leave(forecast("breeze", noon - 1h, sender: "mum"), noon)
+  _ = state.leave(forecast("gale", noon), noon)
+  expect state.texts() == ["snow", "breeze", "gale"]
+}
+
+test "an older forecast that arrives late is refused, even once the newer one has expired" {
+  var state = State {}
+  _ = state.leave(forecast("gale", noon), noon)
+  older = Post { ..forecast("calm", noon - 1ms), expires: noon + 24h }
+  expect state.leave(older, each(noon, noon + 2h)) fails :superseded
+}
+
+test "a correction replaces a forecast of the same time, and a copy of the first doesn't undo it" {
+  var state = State {}
+  for text in ["calm", "gale", "calm"] { _ = state.leave(forecast(text, noon), noon) }
+  expect state.texts() == ["gale"]
+}
+
+test "a forecast from the future is refused" {
+  var state = State {}
+  _ = state.leave(forecast("calm", noon + 5m), noon)
+  expect state.leave(forecast("gale", noon + 5m + 1ms), noon) fails :future
+}
+
+test "a sender with no room left can still replace a forecast" {
+  var state = State {}
+  for i in 0..250 {
+    _ = state.leave(forecast("calm", noon, topic: "bay{i}"), noon)
+  }
+
+  _ = state.leave(forecast("gale", noon + 1s, topic: "bay0"), noon)
+  expect state.texts().size == 250 and state.texts().last() == "gale"
+}
+
+test "a sender's topics are limited" {
+  var state = State {}
+  for i in 0..10_000 {
+    state.topics.put(("met", "bay{i}"), Newest { id: 0, issued: noon })
+  }
+
+  _ = state.leave(forecast("gale", noon, topic: "bay0"), noon)
+  expect state.leave(forecast("gale", noon), noon) fails :full
+}
