@@ -14,7 +14,8 @@ A sender seals a **post** with its own key, and sends it again until it gets an 
 | 8 | when it expires |
 | 1 | its importance, from 1 to 100 |
 | 1 + n | a forecast's topic, which is a name, after its size. A letter has size 0 |
-| the rest | the message, from 1 to 16,000 bytes |
+| 2 + n | the short version, of up to 16,000 bytes, after its size, which is 0 if there's none |
+| the rest | the full message, from 1 to 16,000 bytes |
 
 The **outcome** has the same key, and its context is the SHA-256 of the post's body. It's `2, 0` and the message's 4-byte id once the message is on disk, or else `2` and a code.
 

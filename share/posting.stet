@@ -18,6 +18,7 @@ pub type Name = Text
 pub type Importance = Int where 1 <= it <= 100
 pub type Body = List<u8> where 1 <= it.size <= max_body_size
 pub type MessageId = u32
+pub type Version = full | short
 
 // A post that has a topic is a forecast, and supersedes its sender's earlier ones on that topic.
 pub data Post {
@@ -26,6 +27,7 @@ pub data Post {
   expires: Moment,
   importance: Importance,
   topic: Name? = none,
+  short: Body? = none,
   full: Body,
 }
 
@@ -50,6 +52,9 @@ pub fn Post.encode(self) -> List<u8> {
   topic: Str = @topic else ""
   out.push(u8(topic.size))
   out.extend(topic)
+  short: [u8] = @short else []
+  out.put_be16(u16(short.size))
+  out.extend(short)
   out.extend(@full)
   out
 }
@@ -75,7 +80,9 @@ fn read_post(body: [u8]) -> Post? {
   importance = try Importance.of(input.u8())
   topic_bytes = input.bytes(input.u8())
   topic: Name? = if topic_bytes.is_empty() { none } else { try parse_name(topic_bytes) }
-  Post { sender, issued, expires, importance, topic, full: try Body.of(copy input.rest) }
+  short_bytes = input.bytes(input.be16())
+  short: Body? = if short_bytes.is_empty() { none } else { try Body.of(copy short_bytes) }
+  Post { sender, issued, expires, importance, topic, short, full: try Body.of(copy input.rest) }
 }
 
 // An outcome is sealed with this context, so that it can't be passed off as another post's.

@@ -1,7 +1,8 @@
 // The mailbox as it's saved, and the changes that can be made to it.
 import server/saved_state
 import server/store
-import /share/posting { Body, Importance, MessageId, Name, Post, Refusal }
+import /share/posting { MessageId, Name, Post, Refusal, Version }
+import ./message { Message }
 
 pub const max_messages = 1_000
 pub const max_messages_per_sender = 250
@@ -10,8 +11,6 @@ pub const max_topics_per_sender = 10_000
 
 // A forecast that was dated far ahead would shut out all the real ones until then.
 const max_clock_lead = 5m
-
-pub data Message { sender: Name, topic: Name?, expires: Moment, importance: Importance, full: Body }
 
 pub data MessageIndexes { sender: store.Index<Name> }
 
@@ -86,13 +85,7 @@ pub fn State.leave(edit self, post: Post, now: Moment) -> MessageId fails Refusa
   if not @has_room_for(post.sender) { fail :full }
   @last_id = id
   @receipts.insert(receipt_key, Receipt { id, expires: post.expires })
-  @messages.insert(id, Message {
-    sender: post.sender,
-    topic: post.topic,
-    expires: post.expires,
-    importance: post.importance,
-    full: post.full,
-  })
+  @messages.insert(id, Message.of(post))
 
   id
 }
@@ -114,6 +107,14 @@ fn State.has_room_for(self, sender: Name) -> Bool {
   @messages.size() < max_messages
     and @messages.count_by(it => it.sender, sender) < max_messages_per_sender
     and @receipts.count_under(sender) < max_receipts_per_sender
+}
+
+// Records that the cabin has a version of a message. It may say so more than once.
+fn State.confirm(edit self, id: MessageId, version: Version) {
+  match version {
+    :full => @messages.remove(id)
+    :short => _ = @messages.update(id, message => message.confirm_short())
+  }
 }
 
 fn State.drop_expired(edit self, now: Moment) {

@@ -100,3 +100,36 @@ test "a sender's topics are limited" {
   _ = state.leave(forecast("gale", noon, topic: "bay0"), noon)
   expect state.leave(forecast("gale", noon), noon) fails :full
 }
+
+fn State.points(self, id: MessageId) -> Int? { @messages.get(id)?.points(:full) }
+
+test "confirming a short version keeps the full one, at half its worth" {
+  var state = State {}
+  id = state.leave(
+    Post { ..letter("It's a girl, and all are well"), short: copy "A girl".bytes },
+    noon,
+  )
+  expect state.points(id) == 20
+  for _ in 0..2 {
+    state.confirm(id, :short)
+    expect state.texts() == ["It's a girl, and all are well"] and state.points(id) == 10
+  }
+
+  state.confirm(id, :full)
+  expect state.texts().is_empty()
+}
+
+test "confirming a short version that never existed changes nothing" {
+  var state = State {}
+  id = state.leave(letter("hello"), noon)
+  state.confirm(id, :short)
+  state.confirm(id + 1, :short)
+  expect state.texts() == ["hello"] and state.points(id) == 20
+}
+
+test "a late copy of a post doesn't bring back a message that was confirmed" {
+  var state = State {}
+  id = state.leave(letter("hello"), noon)
+  state.confirm(id, :full)
+  expect state.leave(letter("hello"), noon) == id and state.texts().is_empty()
+}

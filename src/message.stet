@@ -1,0 +1,34 @@
+// A message that's waiting for the cabin, and what each version of it is worth.
+import /share/posting { Body, Importance, Name, Post, Version }
+import ./knapsack { Points }
+
+pub type Short = absent | waiting(Body) | confirmed
+
+pub data Message {
+  sender: Name,
+  topic: Name?,
+  expires: Moment,
+  importance: Importance,
+  short: Short,
+  full: Body,
+}
+
+pub fn Message.of(post: Post) -> Message {
+  Message {
+    sender: post.sender,
+    topic: post.topic,
+    expires: post.expires,
+    importance: post.importance,
+    short: if post.short is some(body) { :waiting(body) } else { :absent },
+    full: post.full,
+  }
+}
+
+// A short version is worth half of the message, and leaves the other half to the full one.
+pub fn Message.points(self, version: Version) -> Points {
+  if version is :full and @short is not :confirmed { 2 * @importance } else { @importance }
+}
+
+pub fn Message.confirm_short(edit self) {
+  if @short is :waiting(_) { @short = :confirmed }
+}
