@@ -26,3 +26,28 @@ The **outcome** has the same key, and its context is the SHA-256 of the post's b
 | 3 | It has already expired |
 | 4 | The server has had a newer forecast on this topic |
 | 5 | The forecast was issued over five minutes ahead of the server's clock |
+
+## A session
+The cabin sends a **poll**, and the server answers with a *burst* of replies. It never sends unasked, so switching the link off ends the session at no cost. Both directions are sealed with the cabin's key.
+
+| Bytes | Field |
+|-|-|
+| 1 | 3 |
+| 4 | the session's number |
+| 2 | the round |
+| 4 | the budget, in bytes |
+| 2 + 5n | the *items* that the cabin confirms, after their count |
+| 9 each, to the end | an item that it has only partly, and 4 bytes in which bit i is set if it has part i |
+
+An item is a message's 4-byte id, and then 0 for its full version or 1 for its short one.
+
+A reply is a **part** or a **done**. Its context is the session's 4-byte number.
+
+| Bytes | In a part | In a done |
+|-|-|-|
+| 1 | 4 | 5 |
+| 2 | the round that it answers | the same |
+| 1 | how many replies the burst has | 1 |
+| | the item (5), the part's index (1), the item's number of parts (1), and up to 512 bytes | how many messages are still waiting (2) |
+
+Over IPv4 a part takes 47 bytes from the budget on top of what it carries, and a done takes 42. Over IPv6 each takes 20 more.

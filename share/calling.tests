@@ -1,0 +1,52 @@
+import codec
+
+fn key() -> Key {
+  Key.from_text("the cabin's secret key") else panic("it's long enough")
+}
+
+fn body_in_hex(datagram: [u8]) -> Text { codec.hex(datagram[..datagram.size - seal.tag_size]) }
+
+test "the datagrams are laid out as PROTOCOL.md says" {
+  item = Item { id: 0xAABBCCDD, version: :short }
+  poll = Poll {
+    session: 1,
+    round: 2,
+    budget: 3,
+    confirmed: [item],
+    partial: [Partial { item, parts: 5 }],
+  }
+
+  expect body_in_hex(poll.seal(key()))
+    == "03 00000001 0002 00000003 0001 aabbccdd 01 aabbccdd 01 00000005".replace(" ", "")
+
+  part = Reply {
+    round: 2,
+    burst_size: 3,
+    content: :part(Part { item, index: 4, count: 5, bytes: [6] }),
+  }
+
+  expect body_in_hex(part.seal(key(), 1)) == "04 0002 03 aabbccdd 01 04 05 06".replace(" ", "")
+
+  done = Reply { round: 2, burst_size: 1, content: :done(7) }
+  expect body_in_hex(done.seal(key(), 1)) == "05 0002 01 0007".replace(" ", "")
+}
+
+test "a poll reads back" (poll: Poll) { expect Poll.open(key(), poll.seal(key())) == poll }
+
+test "a reply reads back, but only in its own session" (reply: Reply) {
+  expect Reply.open(key(), 7, reply.seal(key(), 7)) == reply
+  expect Reply.open(key(), 8, reply.seal(key(), 7)) is none
+}
+
+test "a reply costs its whole datagram, and the IP and UDP headers" (reply: Reply) {
+  expect reply.content.cost(:ipv4) == reply.seal(key(), 7).size + 28
+  expect reply.content.cost(:ipv6) == reply.seal(key(), 7).size + 48
+}
+
+test "a damaged poll is refused, or else read exactly" (poll: Poll, at: u8, byte: u8) {
+  var body = key().open(poll.seal(key())) else panic("it was just sealed")
+  body[Int(at) % body.size] = byte
+  for datagram in [key().seal(body), key().seal(body.first_items(at))] {
+    if Poll.open(key(), datagram) is some(found) { expect found.seal(key()) == datagram }
+  }
+}
