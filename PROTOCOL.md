@@ -51,3 +51,8 @@ A reply is a **part** or a **done**. Its context is the session's 4-byte number.
 | | the item (5), the part's index (1), the item's number of parts (1), and up to 512 bytes | how many messages are still waiting (2) |
 
 Over IPv4 a part takes 47 bytes from the budget on top of what it carries, and a done takes 42. Over IPv6 each takes 20 more.
+
+An item's parts join up to a *document*. That's the line `SENDER` or `SENDER-TOPIC`, a newline, and then the message.
+
+### What a burst holds
+For each poll the server solves the knapsack again, for what's left of the budget less one done. A message is worth its importance, and a short version half of that. An item costs its missing parts. The burst is the start of that plan, with the most valuable item first. It has at most eight parts, and more than one only if they take at most half of those bytes, so that an important part that's lost can still be repeated. If nothing fits, the burst is a done. If even that doesn't fit, there's no answer.

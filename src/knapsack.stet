@@ -35,7 +35,7 @@ pub fn choose(candidates: [Candidate], capacity: Cost) -> List<Pick> {
   chosen
 }
 
-fn Candidate.offer(self, pick: Pick) -> Offer {
+pub fn Candidate.offer(self, pick: Pick) -> Offer {
   match pick {
     :skip => Offer { cost: 0, points: 0 }
     :short => @short else Offer { cost: 0, points: 0 }

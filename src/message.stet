@@ -29,6 +29,17 @@ pub fn Message.points(self, version: Version) -> Points {
   if version is :full and @short is not :confirmed { 2 * @importance } else { @importance }
 }
 
+// What the cabin is sent, which is a line that says who it's from and then the body. Returns none
+// for a short version that isn't waiting.
+pub fn Message.document(self, version: Version) -> List<u8>? {
+  heading = if @topic is some(topic) { "{@sender}-{topic}\n" } else { "{@sender}\n" }
+  match (version, @short) {
+    (:full, _) => concat([heading, @full])
+    (:short, :waiting(body)) => concat([heading, body])
+    (:short, :absent | :confirmed) => none
+  }
+}
+
 pub fn Message.confirm_short(edit self) {
   if @short is :waiting(_) { @short = :confirmed }
 }

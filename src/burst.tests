@@ -1,0 +1,88 @@
+import /share/posting { Importance }
+
+const done_cost = 42
+
+// With its heading and its headers, a version of up to 559 bytes costs exactly what's asked for.
+fn message(importance: Importance, cost: Int, short_cost: Int? = none) -> Message {
+  Message {
+    sender: "mum",
+    topic: none,
+    expires: Moment.epoch(),
+    importance,
+    short: if short_cost is some(size) {
+      :waiting(List.filled(size - 51, u8('s')))
+    } else {
+      :absent
+    },
+    full: List.filled(cost - 51, u8('f')),
+  }
+}
+
+fn long_message(importance: Importance, parts: Int) -> Message {
+  Message { ..message(importance, 100), full: List.filled(parts * 512 - 4, u8('f')) }
+}
+
+// Messages are numbered from 1.
+fn burst_of(messages: [Message], room: u32, partial: List<Partial> = []) -> List<Text> {
+  mail = List.filled_by(messages.size, i => (MessageId(i + 1), copy messages[i]))
+  next_burst(mail, Cabin { partial, network: :ipv4 }, room).map(content => match content {
+    :part(part) => "{part.item.id} {part.item.version.name} {part.index + 1}/{part.count}"
+    :done(waiting) => "done {waiting}"
+  })
+}
+
+fn holding(id: MessageId, parts: u32) -> List<Partial> {
+  [Partial { item: Item { id, version: :full }, parts }]
+}
+
+test "a message needs room for its headers and for the done that follows it" {
+  mail = [message(10, 200)]
+  expect burst_of(mail, 200 + done_cost) == ["1 full 1/1"]
+  expect burst_of(mail, 199 + done_cost) == ["done 1"]
+  expect burst_of(mail, done_cost) == ["done 1"]
+  expect burst_of(mail, done_cost - 1).is_empty()
+  expect burst_of([], 1000) == ["done 0"]
+}
+
+test "the short version goes only when the full one doesn't fit" {
+  mail = [message(10, 400, short_cost: 80)]
+  expect burst_of(mail, 400 + done_cost) == ["1 full 1/1"]
+  expect burst_of(mail, 399 + done_cost) == ["1 short 1/1"]
+  expect burst_of([Message { ..mail[0], short: :confirmed }], 399 + done_cost) == ["done 1"]
+}
+
+test "the most valuable goes first, and half of the room is kept for repeats" {
+  mail = [message(1, 100), message(90, 200), message(5, 100)]
+  expect burst_of(mail, 800 + done_cost) == ["2 full 1/1", "3 full 1/1", "1 full 1/1"]
+  expect burst_of(mail, 799 + done_cost) == ["2 full 1/1", "3 full 1/1"]
+  expect burst_of(mail, 400 + done_cost) == ["2 full 1/1"]
+}
+
+test "only the parts that the cabin lacks are sent, eight at a time" {
+  mail = [long_message(10, parts: 12)]
+  expect burst_of(mail, 100_000) == List.filled_by(8, i => "1 full {i + 1}/12")
+  expect burst_of(mail, 100_000, holding(1, 0b0111_1111_1101)) == ["1 full 2/12", "1 full 12/12"]
+}
+
+test "a message that has nearly arrived is finished, but one that can't be is given up" {
+  mail = [long_message(50, parts: 4), message(10, 300)]
+  expect burst_of(mail, 559 + done_cost, holding(1, 0b1011)) == ["1 full 3/4"]
+  expect burst_of(mail, 559 + done_cost, holding(1, 0b0011)) == ["2 full 1/1"]
+}
+
+test "the parts of the largest message join up to its heading and its body" {
+  name = "n".repeat(32)
+  largest = Message {
+    ..message(1, 100),
+    sender: name,
+    topic: name,
+    full: List.filled_by(16_000, i => u8(i % 251)),
+  }
+
+  var joined = List<u8>()
+  for content in missing_parts((1, largest), :full, Cabin { partial: [], network: :ipv4 }) {
+    if content is :part(part) { joined.extend(part.bytes) }
+  }
+
+  expect joined == concat(["{name}-{name}\n", largest.full])
+}
