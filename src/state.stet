@@ -2,7 +2,10 @@
 import server/saved_state
 import server/store
 import /share/posting { MessageId, Name, Post, Refusal, Version }
+import /share/calling { Network, Poll, Reply }
+import ./burst { Cabin }
 import ./message { Message }
+import ./session { Session }
 
 pub const max_messages = 1_000
 pub const max_messages_per_sender = 250
@@ -38,6 +41,7 @@ pub type State {
   receipts: store.Table<ReceiptKey, Receipt, store.InMemory, ReceiptIndexes> = store.Table(),
   topics: store.Table<(Name, Name), Newest> = store.Table(),
   last_id: MessageId = 0,
+  pub readonly session: Session = Session.new(),
 }
 
 pub State is store.Tables
@@ -65,6 +69,8 @@ pub State is saved_state.Stored {
     tx.guard_rule("only a newer forecast supersedes one, which is then removed", older_is_gone)
   }
 }
+
+// ## Senders
 
 // Stores a message, and returns its id. If it fails, the caller has to discard its edits.
 pub fn State.leave(edit self, post: Post, now: Moment) -> MessageId fails Refusal {
@@ -107,6 +113,20 @@ fn State.has_room_for(self, sender: Name) -> Bool {
   @messages.size() < max_messages
     and @messages.count_by(it => it.sender, sender) < max_messages_per_sender
     and @receipts.count_under(sender) < max_receipts_per_sender
+}
+
+// ## The cabin
+
+// Takes a poll's confirmations, and returns the replies to it, which are charged to its session.
+pub fn State.answer(edit self, poll: Poll, network: Network, now: Moment) -> List<Reply> {
+  if not @session.advance(poll) { return [] }
+  for item in poll.confirmed { @confirm(item.id, item.version) }
+  @drop_expired(now)
+
+  cabin = Cabin { partial: poll.partial, network }
+  contents = burst.next_burst(@messages.all().to_list(), cabin, @session.room())
+  @session.spend(contents.sum(content => content.cost(network)))
+  contents.map(content => Reply { round: poll.round, burst_size: u8(contents.size), content })
 }
 
 // Records that the cabin has a version of a message. It may say so more than once.

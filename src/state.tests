@@ -133,3 +133,40 @@ test "a late copy of a post doesn't bring back a message that was confirmed" {
   state.confirm(id, :full)
   expect state.leave(letter("hello"), noon) == id and state.texts().is_empty()
 }
+
+fn State.poll(edit self, session: u32, round: u16, budget: u32, now: Moment = noon) -> Int {
+  replies = @answer(Poll { session, round, budget }, :ipv4, now)
+  replies.sum(reply => reply.content.cost(:ipv4))
+}
+
+test "repeats come out of the budget, which only a new session renews" {
+  var state = State {}
+  _ = state.leave(letter("x".repeat(49)), noon)
+  costs = List.filled_by(6, round => state.poll(1, u16(round), 300))
+  expect costs == [100, 100, 42, 42, 0, 0]
+  expect state.poll(1, 6, 9_000) == 0
+  expect state.poll(2, 0, 300) == 100
+}
+
+test "a copy of a poll, or one that was overtaken, costs nothing" {
+  var state = State {}
+  expect state.poll(5, 3, 1_000) == 42
+  expect state.poll(5, each(2, 3), 1_000) == 0
+  expect state.poll(4, 9, 1_000) == 0
+  expect state.session.spent == 42
+}
+
+test "a confirmation counts even when the budget is gone" {
+  var state = State {}
+  id = state.leave(letter("hello"), noon)
+  poll = Poll { session: 1, round: 0, budget: 0, confirmed: [calling.Item { id, version: :full }] }
+  expect state.answer(poll, :ipv4, noon).is_empty() and state.texts().is_empty()
+}
+
+test "a message that expires during a session isn't repeated, even if the clock then goes back" {
+  var state = State {}
+  _ = state.leave(letter("x".repeat(49)), noon)
+  expect state.poll(1, 0, 1_000, noon + 1h - 1ms) == 100
+  expect state.poll(1, 1, 1_000, noon + 1h) == 42
+  expect state.poll(1, 2, 1_000, noon) == 42
+}
