@@ -3,15 +3,16 @@ import settings
 import /share/posting { Name }
 import /share/seal { Key }
 
-pub data Keyring { senders: Map<Text, Key> }
+pub data Keyring { cabin: Key, senders: Map<Text, Key> }
 
 pub fn from_environment() -> Keyring {
+  cabin = Key.from_setting("CABIN_KEY", settings.secret("CABIN_KEY"))
   pairs = settings.secret("SENDER_KEYS") else fail settings.invalid("SENDER_KEYS", "isn't set")
   senders = parse_senders(pairs.expose()) else fail settings.invalid(
     "SENDER_KEYS",
     "must be NAME:KEY,… with each name once, in lower case, and keys of at least 16 bytes",
   )
-  Keyring { senders }
+  Keyring { cabin, senders }
 }
 
 fn parse_senders(pairs: Str) -> Map<Text, Key>? {

@@ -10,7 +10,7 @@ import ./keyring { Keyring }
 import ./state { database }
 import ./talk
 
-// Keeps messages for a cabin. The senders' keys are read from SENDER_KEYS.
+// Keeps messages for a cabin. The keys are read from CABIN_KEY and SENDER_KEYS.
 data Options is cli.Cli {
   listen: net.Address,  // where to listen for datagrams
   data: cli.File,       // the folder that holds the mailbox

@@ -2,6 +2,7 @@
 import server/scenarios {
   checkpoint, power_loss, send_sigterm, start, stored_rows, udp_connect_to, write_bytes,
 }
+import /share/calling { Item, Poll, Reply }
 import /share/posting { Outcome, Post }
 import /share/seal { Key }
 
@@ -21,6 +22,7 @@ fn with_server(scene: fn()) {
       "127.0.0.1:8090",
       "--data",
       "data",
+      "CABIN_KEY=the secret key of cabin",
       "SENDER_KEYS=mum:the secret key of mum,met:the secret key of met",
     ],
     scene,
@@ -47,6 +49,37 @@ fn leave_bytes(client: Str, sender: Str, body: [u8]) -> Outcome? {
 fn leave(post: Post, client: Str = "sender") -> Outcome? {
   leave_bytes(client, post.sender, post.encode())
 }
+
+fn store(post: Post) -> posting.MessageId {
+  some(:stored(id)) = leave(post) else panic("the post wasn't stored")
+  id
+}
+
+fn forecast(text: Str) -> Post { Post { ..letter(text), sender: "met", topic: "wind" } }
+
+// Returns every datagram that answers the poll.
+fn send_poll(poll: Poll, client: Str = "cabin") -> List<List<u8>> {
+  var datagrams = List<List<u8>>(), next = send(client, poll.seal(key_of("cabin")))
+  while not next.is_empty() {
+    datagrams.push(next)
+    next = send(client, [])
+  }
+
+  datagrams
+}
+
+fn describe(session: u32, datagram: [u8]) -> Text {
+  match (Reply.open(key_of("cabin"), session, datagram) else panic("a bad reply")).content {
+    :part(part) => part.bytes.utf8_lossy()
+    :done(waiting) => "done {waiting}"
+  }
+}
+
+fn ask(session: u32, round: u16, budget: u32 = 5_000, confirmed: List<Item> = []) -> List<Text> {
+  send_poll(Poll { session, round, budget, confirmed }).map(it => describe(session, it))
+}
+
+fn billed(datagrams: [List<u8>]) -> Int { datagrams.sum(datagram => 20 + 8 + datagram.size) }
 
 test "a message that was accepted outlasts a power cut" {
   with_server(() => {
@@ -89,5 +122,96 @@ test "SIGTERM stops the server cleanly" {
     since = checkpoint()
     send_sigterm()
     expect since.exit_codes() == [0]
+  })
+}
+
+test "a short version comes first, and the full one in a richer session" {
+  with_server(() => {
+    text = "It's a girl! ".repeat(20)
+    id = store(Post { ..letter(text), short: copy "A girl".bytes })
+    expect ask(1, 0, budget: 200) == ["mum\nA girl"]
+    expect ask(1, 1, confirmed: [Item { id, version: :short }]) == ["done 1"]
+    expect ask(2, 0) == ["mum\n{text}"]
+    expect ask(2, 1, confirmed: [Item { id, version: :full }]) == ["done 0"]
+  })
+}
+
+test "a loss makes the server fall back to the short version" {
+  with_server(() => {
+    text = "Gale from the north. ".repeat(10)
+    _ = store(Post { ..forecast(text), short: copy "N8".bytes })
+    expect ask(1, 0, budget: 400) == ["met-wind\n{text}"]
+    expect ask(1, 1) == ["met-wind\nN8"]
+  })
+}
+
+test "a forecast that's superseded during a session isn't repeated" {
+  with_server(() => {
+    _ = store(forecast("calm"))
+    expect ask(1, 0) == ["met-wind\ncalm"]
+    _ = store(forecast("gale"))
+    expect ask(1, 1) == ["met-wind\ngale"]
+  })
+}
+
+test "a forecast that expires while the disk is slow isn't sent" {
+  with_server(() => {
+    _ = store(Post { ..forecast("calm"), expires: now() + 2s })
+    scenarios.set_disk_fault(:slow(3s))
+    expect ask(1, 0).is_empty()
+    expect write_bytes("cabin", [], 10s).bytes().is_empty()
+    scenarios.set_disk_fault(:ok)
+    expect ask(1, 1) == ["done 0"]
+  })
+}
+
+test "only the cabin's key opens a session or confirms a message" {
+  with_server(() => {
+    item = Item { id: store(letter("hello")), version: :full }
+    poll = Poll { session: 9, round: 0, budget: 5_000, confirmed: [item] }
+    expect send("thief", poll.seal(key_of("mum"))).is_empty()
+    expect ask(1, 0) == ["mum\nhello"]
+  })
+}
+
+test "polls that arrive together share one budget, and a copy gets no answer" {
+  with_server(() => {
+    _ = store(letter("x".repeat(49)))
+    answers = simulate(only: [], () => tasks.map_index(6, i => {
+      send_poll(Poll { session: 1, round: u16(i / 2), budget: 250 }, "cabin-{i}")
+    }))
+
+    expect 100 <= answers.sum(answer => billed(answer)) <= 250
+    expect [0, 2, 4].all(i => answers[i].is_empty() or answers[i + 1].is_empty())
+  })
+}
+
+test "whatever fails, the budget holds and unconfirmed mail is kept" {
+  with_server(() => {
+    text = "x".repeat(49)
+    _ = store(letter(text))
+    poll = Poll { session: 1, round: 0, budget: 250 }
+    simulate(() => {
+      for round in 0..2 { _ = send_poll(Poll { ..poll, round: u16(round) }) }
+    })
+
+    power_loss()
+    start([])
+    for round in 0..6 { _ = send_poll(Poll { ..poll, round: u16(round) }) }
+
+    // The network may repeat a datagram too, so count what left the server after the post's
+    // outcome.
+    expect 42 <= billed(Udp.reply.calls[1..].map(call => call.args.bytes)) <= 250
+    expect ask(2, 0) == ["mum\n{text}"]
+  })
+}
+
+test "whatever fails, a post that's sent until it's answered is delivered once" {
+  with_server(() => {
+    post = letter("hello")
+    first = simulate(() => leave(post))
+    id = store(post)
+    expect first is none or first == Outcome.stored(id)
+    expect ask(1, 0) == ["mum\nhello"]
   })
 }

@@ -129,6 +129,10 @@ pub fn State.answer(edit self, poll: Poll, network: Network, now: Moment) -> Lis
   contents.map(content => Reply { round: poll.round, burst_size: u8(contents.size), content })
 }
 
+pub fn State.is_current(self, id: MessageId, now: Moment) -> Bool {
+  @messages.get(id) is some(message) and now < message.expires
+}
+
 // Records that the cabin has a version of a message. It may say so more than once.
 fn State.confirm(edit self, id: MessageId, version: Version) {
   match version {

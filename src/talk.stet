@@ -3,6 +3,8 @@ import error
 import net
 import tasks
 import server/rules
+import /share/calling { Network, Poll, Reply }
+import /share/seal { Key }
 import /share/posting { Outcome, Post, Refusal }
 import ./keyring { Keyring }
 import ./state { database }
@@ -33,7 +35,9 @@ fn next_datagram(socket: net.Socket) -> tasks.Next<Datagram> {
 }
 
 fn handle(socket: net.Socket, keys: Keyring, datagram: Datagram) {
-  if datagram.bytes.first() == posting.post_kind { answer_post(socket, keys, datagram) }
+  kind = datagram.bytes.first()
+  if kind == posting.post_kind { answer_post(socket, keys, datagram) }
+  if kind == calling.poll_kind { answer_poll(socket, keys.cabin, datagram) }
 }
 
 fn answer_post(socket: net.Socket, keys: Keyring, datagram: Datagram) {
@@ -54,4 +58,29 @@ fn save_post(body: [u8]) -> Outcome fails error.Error {
   }
 
   :stored(id)
+}
+
+fn answer_poll(socket: net.Socket, key: Key, datagram: Datagram) {
+  poll = Poll.open(key, datagram.bytes) else return
+  network = network_of(datagram.sender)
+  replies = database.change(rules.no_caller(), (state, tx) => {
+    tx.allow_when_full()  // Collecting mail is what makes room.
+    state.answer(poll, network, tx.now)
+  })
+
+  for reply in replies {
+    bytes = reply.seal(key, poll.session)
+
+    // A forecast may have expired or been superseded while the change was being saved.
+    if reply.content is :part(part) and not database.state().is_current(part.item.id, Clock.now()) {
+      continue
+    }
+
+    // One that fails is like one that's lost. It stays charged, since it may have gone out.
+    _ = Udp.reply(socket, datagram.sender, bytes)
+  }
+}
+
+fn network_of(peer: net.Peer) -> Network {
+  if peer.endpoint()?.address is some(:v4(_)) { :ipv4 } else { :ipv6 }
 }
