@@ -5,3 +5,6 @@ limits src/main.stet
   may listen on $--listen
   may read $BACKUP_SENT
   may edit $--data
+
+limits src/leave/main.stet
+  may connect to $--server
