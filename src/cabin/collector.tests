@@ -1,0 +1,58 @@
+const item = Item { id: 7, version: :full }
+
+fn part(index: PartIndex, text: Str, round: u16 = 0) -> Reply {
+  Reply {
+    round,
+    burst_size: 1,
+    content: :part(Part { item, index, count: 2, bytes: copy text.bytes }),
+  }
+}
+
+fn done(round: u16, waiting: u16) -> Reply {
+  Reply { round, burst_size: 1, content: :done(waiting) }
+}
+
+fn after_first_poll() -> Collector {
+  var collector = Collector()
+  collector.begin_session(Moment.epoch())
+  _ = collector.next_poll(1_000)
+  collector
+}
+
+test "parts are joined in order, and copies are ignored" {
+  var collector = after_first_poll()
+  for _ in 0..2 { expect collector.receive(part(1, "fall")) is none }
+  expect collector.next_poll(1_000).partial == [Partial { item, parts: 0b10 }]
+  expect collector.receive(part(0, "snow"))?.bytes == "snowfall".bytes
+  collector.confirm(item)
+  expect collector.receive(part(1, "fall")) is none
+  expect collector.next_poll(1_000).partial.is_empty()
+}
+
+test "a confirmation is repeated, into the next session, until a poll that had it is answered" {
+  var collector = after_first_poll()
+  collector.confirm(item)
+  expect collector.next_poll(1_000).confirmed == [item]
+  _ = collector.receive(done(round: 0, waiting: 1))
+  collector.begin_session(Moment.epoch())
+  expect collector.next_poll(1_000).confirmed == [item]
+  _ = collector.receive(done(round: 0, waiting: 0))
+  expect collector.next_poll(1_000).confirmed.is_empty()
+}
+
+test "parts are kept for the next session, and dropped if none are added in it" {
+  var collector = after_first_poll()
+  _ = collector.receive(part(0, "snow"))
+  for expected in [1, 0] {
+    _ = collector.receive(done(round: 0, waiting: 1))
+    collector.begin_session(Moment.epoch())
+    expect collector.next_poll(1_000).partial.size == expected
+  }
+}
+
+test "session numbers rise even if the clock is reset" {
+  var collector = Collector()
+  collector.begin_session(Moment.from_seconds(500))
+  collector.begin_session(Moment.epoch())
+  expect collector.session == 501
+}
