@@ -8,3 +8,7 @@ limits src/main.stet
 
 limits src/leave/main.stet
   may connect to $--server
+
+limits src/cabin/main.stet
+  may connect to $--server
+  may edit $--inbox

@@ -1,0 +1,27 @@
+// The folder that holds the cabin's mail, and its place in the protocol.
+import error
+import io
+import json
+import ./collector { Collector, Document }
+
+pub fn load_collector(inbox: Path) -> Collector {
+  saved = io.read("{inbox}/.collector.json") catch io.Error { reason: :missing, .. } {
+    return Collector()
+  }
+
+  json.decode<Collector>(saved)
+}
+
+pub fn save_collector(inbox: Path, collector: Collector) {
+  io.save("{inbox}/.collector.json", json.encode(collector))
+}
+
+// Returns the file's name, once it's safely on disk.
+pub fn save_document(inbox: Path, document: Document) -> Text {
+  (heading, rest) = document.bytes.cut('\n')
+  body = rest else fail error.other("a message has no heading")
+  name = "{document.item.id}-{heading.utf8_lossy()}.{document.item.version.name}"
+  path = inbox.inside(name) else fail error.other("a message has a bad heading")
+  io.save(path, body)
+  name
+}

@@ -1,0 +1,84 @@
+// The cabin's client.
+import cli
+import error
+import io
+import net
+import settings
+import /share/calling { Content, Poll, Reply }
+import /share/link
+import /share/seal { Key }
+import ./collector { Collector }
+import ./inbox
+
+const max_unanswered_polls = 5
+
+type Budget = u32 where it >= 62, "must be at least 62, which is what an empty answer can cost"
+type Wait = Duration where it > 0s, "must be more than 0s"
+
+// Calls the mailbox, and saves the messages that fit the budget. The key is read from CABIN_KEY.
+data Options is cli.Cli {
+  server: settings.Peer,  // the mailbox
+  budget: Budget,         // the most bytes that the server may send, with headers and repeats
+  inbox: cli.File,        // the folder for the messages
+  wait: Wait = 5s,        // how long the link may be quiet before a datagram counts as lost
+}
+
+type Call { socket: net.Socket, key: Key, folder: Path, wait: Duration, collector: Collector }
+
+type RoundEnd = unanswered | answered | done(waiting: u16)
+
+// Sends a poll, and takes replies until its whole burst has come or the link goes quiet.
+fn Call.run_round(edit self, poll: Poll) -> RoundEnd {
+  link.send(@socket, poll.seal(@key))
+  var end = RoundEnd.unanswered, burst = List<Content>()
+  loop {
+    reply = link.receive(@socket, @wait, datagram => Reply.open(@key, poll.session, datagram))
+      else return end
+    end = :answered
+    if @collector.receive(reply) is some(document) {
+      name = inbox.save_document(@folder, document)
+      @collector.confirm(document.item)
+      Console.print(name)
+    }
+
+    if reply.content is :done(waiting) { return :done(waiting) }
+    if reply.round == poll.round { burst.push_unique(reply.content) }
+    if reply.round == poll.round and burst.size == reply.burst_size { return end }
+  }
+}
+
+// Returns how many messages are left in the mailbox.
+fn Call.run(edit self, budget: u32) -> u16 {
+  @collector.begin_session(Clock.now())
+  inbox.save_collector(@folder, @collector)  // The server would ignore a number that's used again.
+
+  var unanswered = 0
+  while unanswered < max_unanswered_polls {
+    end = @run_round(@collector.next_poll(budget))
+    inbox.save_collector(@folder, @collector)
+    match end {
+      :unanswered => unanswered += 1
+      :answered => unanswered = 0
+      :done(waiting) => return waiting
+    }
+  }
+
+  fail error.other("no answer: the link is down, the budget is spent or the key is wrong")
+}
+
+fn main() {
+  options = cli.read<Options>("cabin")
+  key = Key.from_setting("CABIN_KEY", settings.secret("CABIN_KEY"))
+  folder = options.inbox.path()
+  io.make_folders(folder)
+  _lock = io.lock("{folder}/.lock", wait: 0s)
+  var call = Call {
+    socket: link.connect(options.server),
+    key,
+    folder,
+    wait: options.wait,
+    collector: inbox.load_collector(folder),
+  }
+
+  Console.print("{Int(call.run(options.budget)).with_noun("message", "messages")} still waiting")
+}
