@@ -1,0 +1,123 @@
+#!/usr/bin/env python3
+"""Runs the built programs on real sockets. The datagrams here are written from PROTOCOL.md alone."""
+import contextlib, glob, hmac, os, random, select, socket, struct, subprocess, time
+
+PORT = int(os.environ["PORT"])
+BIN = os.environ["BIN"]
+SENDERS = ["mum", "dad", "met", "shop"]
+
+
+def key_of(name):
+    return f"the-secret-key-of-{name}"
+
+
+ENV = {
+    **os.environ,
+    "CABIN_KEY": key_of("cabin"),
+    "SENDER_KEYS": ",".join(f"{name}:{key_of(name)}" for name in SENDERS),
+    "SENDER_KEY": key_of("mum"),
+}
+
+
+@contextlib.contextmanager
+def server(data, host="127.0.0.1"):
+    command = [os.environ["PROGRAM"], "--listen", f"{host}:{PORT}", "--data", data]
+    process = subprocess.Popen(command, env=ENV, stdout=subprocess.PIPE)
+    try:
+        assert process.stdout.readline().startswith(b"listening")
+        yield process
+        process.terminate()
+        assert process.wait(20) == 0
+    finally:
+        process.kill()
+
+
+def connect(host="127.0.0.1", family=socket.AF_INET):
+    link = socket.socket(family, socket.SOCK_DGRAM)
+    link.connect((host, PORT))
+    link.settimeout(20)
+    return link
+
+
+def seal(name, body):
+    return body + hmac.digest(key_of(name).encode(), body, "sha256")[:8]
+
+
+def post(link, sender, importance, full, short=b""):
+    """Returns the outcome's code."""
+    now = time.time_ns() // 1_000_000
+    fields = struct.pack(">qqBBH", now, now + 3_600_000, importance, 0, len(short))
+    link.send(seal(sender, bytes([1, len(sender)]) + sender.encode() + fields + short + full))
+    return link.recv(100)[1]
+
+
+def poll(link, session, budget):
+    """Returns the burst that answers a session's first poll."""
+    link.send(seal("cabin", struct.pack(">BIHIH", 3, session, 0, budget, 0)))
+    burst = [link.recv(1000)]
+    return burst + [link.recv(1000) for _ in range(burst[0][3] - 1)]
+
+
+def call_over_bad_link(budget, chance):
+    """Runs the cabin through a relay that drops a fifth of the datagrams, and returns the bill."""
+    near, far, billed = socket.socket(socket.AF_INET, socket.SOCK_DGRAM), connect(), 0
+    near.bind(("127.0.0.1", 0))
+    options = f"--server 127.0.0.1:{near.getsockname()[1]} --inbox inbox --budget {budget} --wait 200ms"
+    cabin = subprocess.Popen([f"{BIN}/cabin", *options.split()], env=ENV, stdout=subprocess.DEVNULL)
+    while cabin.poll() is None:
+        for ready in select.select([near, far], [], [], 0.05)[0]:
+            if ready is near:
+                datagram, address = near.recvfrom(65536)
+                if chance.random() > 0.2:
+                    far.send(datagram)
+            else:
+                datagram = far.recv(65536)
+                billed += 20 + 8 + len(datagram)
+                if chance.random() > 0.2:
+                    near.sendto(datagram, address)
+    return billed
+
+
+def test_all_mail_crosses_a_bad_link_within_each_budget():
+    chance = random.Random(1)
+    letters = [chance.randbytes(size) for size in [1, 40, 508, 509, 1500, 3000, 16_000]]
+    with server("bad-link"):
+        for letter in letters:
+            options = f"--server 127.0.0.1:{PORT} --from mum --keep 1h --short news"
+            subprocess.run([f"{BIN}/leave", *options.split()], env=ENV, input=letter, check=True)
+        for budget in [300, 1_000, 3_000, 19_000] + [50_000] * 10:
+            assert call_over_bad_link(budget, chance) <= budget
+            received = [open(name, "rb").read() for name in sorted(glob.glob("inbox/*.full"))]
+            if len(received) == len(letters):
+                break
+        assert received == letters
+
+
+def test_ipv6_headers_are_counted():
+    try:
+        socket.socket(socket.AF_INET6, socket.SOCK_DGRAM).bind(("::1", 0))
+    except OSError:
+        return print("this machine has no IPv6")
+    with server("ipv6", "[::1]"):
+        link = connect("::1", socket.AF_INET6)
+        assert post(link, "mum", 10, b"hello") == 0
+        needed = (67 + len("mum\nhello")) + 62
+        assert [reply[0] for reply in poll(link, 1, needed - 1)] == [5]
+        assert [reply[0] for reply in poll(link, 2, needed)] == [4]
+
+
+def test_a_full_mailbox_of_the_largest_messages():
+    with server("full") as process:
+        link = connect()
+        for i in range(1000):
+            assert post(link, SENDERS[i % 4], 100, b"%16000d" % i, b"s" * 15_999) == 0
+        assert post(link, "mum", 100, b"one more") == 2
+        for session, budget in enumerate([20_000, 1_000_000, 2**32 - 1], 1):
+            began = time.monotonic()
+            assert len(poll(link, session, budget)) == 8
+            print(f"a poll with a budget of {budget} took {time.monotonic() - began:.2f} s")
+
+
+test_all_mail_crosses_a_bad_link_within_each_budget()
+test_ipv6_headers_are_counted()
+test_a_full_mailbox_of_the_largest_messages()
