@@ -2,6 +2,7 @@
 //
 // The table is indexed by points and not by bytes, since points are few. So the answer is exact
 // however large the budget is.
+part proofs/knapsack
 
 pub type Cost = Int where 0 <= it <= 1 << 32
 pub type Points = Int where 0 <= it <= max_points
@@ -16,19 +17,77 @@ pub type Pick = skip | short | full
 // `picks[p]` is what that takes of the latest candidate.
 data Row { costs: List<Int>, picks: List<Pick> }
 
+pub spec fn pick_cost(candidate: Candidate, pick: Pick) -> Int {
+  match pick {
+    :skip => 0
+    :short => candidate.short?.cost else 0
+    :full => candidate.full.cost
+  }
+}
+
+pub spec fn pick_points(candidate: Candidate, pick: Pick) -> Int {
+  match pick {
+    :skip => 0
+    :short => candidate.short?.points else 0
+    :full => candidate.full.points
+  }
+}
+
+// The totals of the candidates whose positions are in from..to.
+pub spec fn total_cost(candidates: [Candidate], picks: [Pick], from: Int, to: Int) -> Int {
+  range_list(from, to).sum(i => pick_cost(candidates[i], picks[i]))
+}
+
+pub spec fn total_points(candidates: [Candidate], picks: [Pick], from: Int, to: Int) -> Int {
+  range_list(from, to).sum(i => pick_points(candidates[i], picks[i]))
+}
+
 // Returns a pick for each candidate. A tie goes to the cheaper choice, and then to the earlier
 // candidates.
 pub fn choose(candidates: [Candidate], capacity: Cost) -> List<Pick> {
+  spec n = candidates.size
+  claim result.size == n
+  claim every i in 0..n {
+    if result[i] is :short { candidates[i].short is not none }
+  }
+
+  claim total_cost(candidates, result, 0, n) <= capacity
+  claim every other: List<Pick> {
+    if other.size == n and total_cost(candidates, other, 0, n) <= capacity {
+      total_points(candidates, other, 0, n) <= total_points(candidates, result, 0, n)
+    }
+  } by {
+    least_is_least(candidates, other, n, capacity)
+  }
+
   var costs: List<Int> = [0], picks = List<List<Pick>>()
-  for candidate in candidates {
+  for done, candidate in candidates {
+    invariant picks.size == done
+    invariant is_row(costs, candidates, done, capacity)
+    invariant every i in 0..done { are_picks(picks[i], candidates, i, capacity) }
+
     row = next_row(costs, candidate, capacity)
+    proof row_follows(costs, row.costs, row.picks, candidates, done, capacity)
     costs = row.costs
     picks.push(row.picks)
   }
 
   var chosen = List.filled(candidates.size, Pick.skip), points = costs.size - 1
   for i in reverse 0..candidates.size {
+    invariant chosen.size == n
+    invariant every j in i..n {
+      if chosen[j] is :short { candidates[j].short is not none }
+    }
+
+    invariant least(candidates, i, points, capacity) + total_cost(candidates, chosen, i, n)
+      <= capacity
+    invariant least(candidates, i, points, capacity) <= capacity
+    invariant points + total_points(candidates, chosen, i, n) == costs.size - 1
+
+    spec before = chosen
+    prove are_picks(picks[i], candidates, i, capacity)
     chosen[i] = picks[i][points]
+    proof totals_grow(candidates, before, chosen, i)
     points -= candidates[i].offer(chosen[i]).points
   }
 
@@ -45,6 +104,10 @@ pub fn Candidate.offer(self, pick: Pick) -> Offer {
 
 // Adds one candidate to the table. The row ends at the most points that fit.
 fn next_row(costs: [Int], candidate: Candidate, capacity: Cost) -> Row {
+  proved require is_trimmed(costs, capacity)
+  claim is_trimmed(result.costs, capacity)
+  claim is_next_row(costs, candidate, result.costs, result.picks, capacity)
+
   short = candidate.offer(:short)
   full = candidate.full
   var row = Row { costs: [], picks: [] }
