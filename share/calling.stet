@@ -103,6 +103,9 @@ fn read_poll(body: [u8]) -> Poll? {
 
 // The session's number is the tag's context, which saves sending it in each reply.
 pub fn Reply.seal(self, key: Key, session: u32) -> List<u8> {
+  // A reply is charged for every byte that the link carries.
+  claim @content.cost(:ipv4) == result.size + 28 and @content.cost(:ipv6) == result.size + 48
+
   var out: List<u8> = [if @content is :part(_) { part_kind } else { done_kind }]
   out.put_be16(@round)
   out.push(@burst_size)

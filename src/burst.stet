@@ -17,9 +17,20 @@ data Planned { at: Size, version: Version, offer: Offer }
 
 // Returns the datagrams to send now, when `room` bytes of the budget are left.
 pub fn next_burst(mail: [Mail], cabin: Cabin, room: u32) -> List<Content> {
+  claim result.sum(content => content.cost(cabin.network)) <= room
+
+  // The cabin is answered for as long as the budget can pay for a done.
+  claim result.is_empty() == (room < Content.done(0).cost(cabin.network))
+
   // Parts always leave room for this, so that the cabin hears that its last ones are confirmed.
   done = Content.done(u16.of(mail.size) else panic("a mailbox has far fewer messages"))
   capacity = Cost.of(room - done.cost(cabin.network)) else return []
+  parts = first_parts(mail, cabin, capacity)
+  if parts.is_empty() { [done] } else { parts }
+}
+
+fn first_parts(mail: [Mail], cabin: Cabin, capacity: Cost) -> List<Content> {
+  claim result.sum(content => content.cost(cabin.network)) <= capacity
 
   var burst = List<Content>(), cost = 0
   for planned in plan(mail, cabin, capacity) {
@@ -33,7 +44,7 @@ pub fn next_burst(mail: [Mail], cabin: Cabin, room: u32) -> List<Content> {
     }
   }
 
-  if burst.is_empty() { [done] } else { burst }
+  burst
 }
 
 // Returns the best versions that fit. The most valuable is first, as the link may drop at any time.

@@ -32,7 +32,7 @@ pub fn Session.advance(edit self, poll: Poll) -> Bool {
 pub fn Session.room(self) -> u32 { @budget - @spent }
 
 pub fn Session.spend(edit self, bytes: Size) {
-  require bytes <= @room()
+  proved require bytes <= @room()
 
   @spent += u32(bytes)
 }

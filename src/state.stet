@@ -121,6 +121,24 @@ fn State.has_room_for(self, sender: Name) -> Bool {
 
 // Takes a poll's confirmations, and returns the replies to it, which are charged to its session.
 pub fn State.answer(edit self, poll: Poll, network: Network, now: Moment) -> List<Reply> {
+  spec was = old @session
+  spec cost = result.sum(reply => reply.content.cost(network))
+
+  // A session's replies add up to no more than the budget that it was opened with.
+  claim @session.spent <= @session.budget
+  claim if poll.session > was.number {
+    @session.number == poll.session and @session.budget == poll.budget and @session.spent == cost
+  } else {
+    @session.number == was.number
+      and @session.budget == was.budget
+      and @session.spent == was.spent + cost
+  }
+
+  // A poll from an earlier session or round costs nothing.
+  claim if poll.session < was.number or (poll.session == was.number and poll.round <= was.round) {
+    result.is_empty()
+  }
+
   if not @session.advance(poll) { return [] }
   for item in poll.confirmed { @confirm(item.id, item.version) }
   @drop_expired(now)

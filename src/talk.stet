@@ -68,8 +68,23 @@ fn answer_poll(socket: net.Socket, key: Key, datagram: Datagram) {
     state.answer(poll, network, tx.now)
   })
 
-  for reply in replies {
-    bytes = reply.seal(key, poll.session)
+  send_replies(socket, datagram.sender, key, poll.session, replies)
+}
+
+fn send_replies(socket: net.Socket, cabin: net.Peer, key: Key, session: u32, replies: [Reply]) {
+  // No more goes out than was charged.
+  claim Udp.reply.calls.sum(call => call.args.bytes.size + 28)
+    <= replies.sum(reply => reply.content.cost(:ipv4))
+  claim Udp.reply.calls.sum(call => call.args.bytes.size + 48)
+    <= replies.sum(reply => reply.content.cost(:ipv6))
+
+  for done, reply in replies {
+    invariant Udp.reply.calls.sum(call => call.args.bytes.size + 28)
+      <= replies[..done].sum(it => it.content.cost(:ipv4))
+    invariant Udp.reply.calls.sum(call => call.args.bytes.size + 48)
+      <= replies[..done].sum(it => it.content.cost(:ipv6))
+
+    bytes = reply.seal(key, session)
 
     // A forecast may have expired or been superseded while the change was being saved.
     if reply.content is :part(part) and not database.state().is_current(part.item.id, Clock.now()) {
@@ -77,7 +92,7 @@ fn answer_poll(socket: net.Socket, key: Key, datagram: Datagram) {
     }
 
     // One that fails is like one that's lost. It stays charged, since it may have gone out.
-    _ = Udp.reply(socket, datagram.sender, bytes)
+    _ = Udp.reply(socket, cabin, bytes)
   }
 }
 
