@@ -15,9 +15,16 @@ pub data Cabin { partial: List<Partial>, network: Network }
 // A version that the plan includes. `at` is its message's position in the mail.
 data Planned { at: Size, version: Version, offer: Offer }
 
+pub spec fn is_from(mail: [Mail], content: Content) -> Bool {
+  if content is :part(part) {
+    any one in mail { one.0 == part.item.id }
+  }
+}
+
 // Returns the datagrams to send now, when `room` bytes of the budget are left.
 pub fn next_burst(mail: [Mail], cabin: Cabin, room: u32) -> List<Content> {
   claim result.sum(content => content.cost(cabin.network)) <= room
+  claim every content in result { is_from(mail, content) }
 
   // The cabin is answered for as long as the budget can pay for a done.
   claim result.is_empty() == (room < Content.done(0).cost(cabin.network))
@@ -31,6 +38,7 @@ pub fn next_burst(mail: [Mail], cabin: Cabin, room: u32) -> List<Content> {
 
 fn first_parts(mail: [Mail], cabin: Cabin, capacity: Cost) -> List<Content> {
   claim result.sum(content => content.cost(cabin.network)) <= capacity
+  claim every content in result { is_from(mail, content) }
 
   var burst = List<Content>(), cost = 0
   for planned in plan(mail, cabin, capacity) {
@@ -75,6 +83,8 @@ fn offer(mail: Mail, version: Version, cabin: Cabin) -> Offer {
 }
 
 fn missing_parts(mail: Mail, version: Version, cabin: Cabin) -> List<Content> {
+  claim every content in result { content is :part(part) and part.item.id == mail.0 }
+
   (id, message) = mail
   item = Item { id, version }
   held = cabin.partial.first_where(partial => partial.item == item)?.parts else 0

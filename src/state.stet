@@ -61,7 +61,8 @@ pub State is saved_state.Stored {
       }
     })
 
-    tx.guard_rule("a new forecast is the newest on its topic", only_newest_is_added)
+    kept_newest = tx.keeps_rule("a new forecast is the newest on its topic", only_newest_is_added)
+    proved require kept_newest
 
     older_is_gone = after.topics.all_changes(before.topics, (_, was, now) => {
       older = was else return true
@@ -69,13 +70,55 @@ pub State is saved_state.Stored {
     })
 
     tx.guard_rule("only a newer forecast supersedes one, which is then removed", older_is_gone)
+
+    if not tx.skips_proof {
+      proved require if before.has_only_newest() { after.has_only_newest() and older_is_gone }
+    }
   }
+}
+
+// No forecast in the mailbox has been superseded, and the next id isn't any topic's newest.
+spec fn State.has_only_newest(self) -> Bool {
+  (every id: MessageId {
+    if @messages.row(id) is some(message) and message.topic is some(topic) {
+      @topics.row((message.sender, topic))?.id == id
+    }
+  })
+    and every key: (Name, Name) {
+      if @topics.row(key) is some(newest) { newest.id <= @last_id }
+    }
+}
+
+pub proof fn new_state_has_only_newest() { claim State {}.has_only_newest() }
+
+// Whether the mailbox has this message's full text.
+spec fn State.keeps(self, id: MessageId, message: Message) -> Bool {
+  @messages.row(id) is some(kept) and kept.full == message.full and kept.expires == message.expires
 }
 
 // ## Senders
 
 // Stores a message, and returns its id. If it fails, the caller has to discard its edits.
 pub fn State.leave(edit self, post: Post, now: Moment) -> MessageId fails Refusal {
+  // A new post that's accepted is stored as it was written, and becomes its topic's newest.
+  claim if succeeds and (old self).receipts.row((post.sender, post.fingerprint())) is none {
+    @messages.row(result) is some(stored)
+      and (stored.sender, stored.topic, stored.expires) == (post.sender, post.topic, post.expires)
+      and stored.full == post.full
+      and if post.topic is some(topic) { @topics.row((post.sender, topic))?.issued == post.issued }
+  }
+
+  // The only live message that a post can remove is the forecast that it supersedes.
+  claim every id: MessageId {
+    if (old self).messages.row(id) is some(message) and now < message.expires {
+      @keeps(id, message)
+        or (post.topic is some(topic)
+          and (old self).topics.row((post.sender, topic)) is some(older)
+          and older.id == id
+          and older.issued <= post.issued)
+    }
+  }
+
   if post.expires <= now { fail :expired }
   receipt_key = (post.sender, post.fingerprint())
   if @receipts.get(receipt_key) is some(receipt) { return receipt.id }
@@ -139,6 +182,20 @@ pub fn State.answer(edit self, poll: Poll, network: Network, now: Moment) -> Lis
     result.is_empty()
   }
 
+  // A live message stays whole unless its full version is confirmed, whatever else is.
+  claim every id: MessageId {
+    if (old self).messages.row(id) is some(message) and now < message.expires {
+      @keeps(id, message) or poll.confirmed.any(item => item.id == id and item.version is :full)
+    }
+  }
+
+  // Every part is of a message that's in the mailbox, and hasn't expired.
+  claim every reply in result {
+    if reply.content is :part(part) {
+      @messages.row(part.item.id) is some(message) and now < message.expires
+    }
+  }
+
   if not @session.advance(poll) { return [] }
   for item in poll.confirmed { @confirm(item.id, item.version) }
   @drop_expired(now)
@@ -162,6 +219,15 @@ fn State.confirm(edit self, id: MessageId, version: Version) {
 }
 
 fn State.drop_expired(edit self, now: Moment) {
+  claim every id: MessageId {
+    @messages.row(id)
+      == if (old self).messages.row(id) is some(message) and now < message.expires {
+        some(message)
+      } else {
+        none
+      }
+  }
+
   for id in @messages.all().keys() {
     if @messages.get(id) is some(message) and message.expires <= now { @messages.remove(id) }
   }

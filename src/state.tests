@@ -170,3 +170,17 @@ test "a message that expires during a session isn't repeated, even if the clock 
   expect state.poll(1, 1, 1_000, noon + 1h) == 42
   expect state.poll(1, 2, 1_000, noon) == 42
 }
+
+test "the store refuses a change that keeps a superseded forecast, or adds one" {
+  var before = State {}
+  id = before.leave(forecast("calm", noon), noon)
+  var after = copy before, tx = saved_state.fake_tx("", noon)
+  if each(true, false) {
+    after.topics.put(("met", "wind"), Newest { id: id + 1, issued: noon + 1s })
+  } else {
+    after.messages.insert(id + 1, Message.of(forecast("gale", noon - 1s)))
+  }
+
+  saved_state.run_rules(before, after, edit tx)
+  expect tx.broken_rule is not none
+}
