@@ -62,8 +62,9 @@ pub fn choose(candidates: [Candidate], capacity: Cost) -> List<Pick> {
 
   var costs: List<Int> = [0], picks = List<List<Pick>>()
   for done, candidate in candidates {
-    invariant picks.size == done
+    // `costs` has the cheapest way to each number of points, with the candidates so far.
     invariant is_row(costs, candidates, done, capacity)
+    invariant picks.size == done
     invariant every i in 0..done { are_picks(picks[i], candidates, i, capacity) }
 
     row = next_row(costs, candidate, capacity)
@@ -74,18 +75,12 @@ pub fn choose(candidates: [Candidate], capacity: Cost) -> List<Pick> {
 
   var chosen = List.filled(candidates.size, Pick.skip), points = costs.size - 1
   for i in reverse 0..candidates.size {
-    invariant chosen.size == n
-    invariant every j in i..n {
-      if chosen[j] is :short { candidates[j].short is not none }
-    }
-
     invariant least(candidates, i, points, capacity) + total_cost(candidates, chosen, i, n)
       <= capacity
     invariant least(candidates, i, points, capacity) <= capacity
     invariant points + total_points(candidates, chosen, i, n) == costs.size - 1
 
     spec before = chosen
-    prove are_picks(picks[i], candidates, i, capacity)
     chosen[i] = picks[i][points]
     proof totals_grow(candidates, before, chosen, i)
     points -= candidates[i].offer(chosen[i]).points

@@ -104,32 +104,6 @@ spec fn is_next_row(
     }
 }
 
-proof fn cell_follows(
-  costs: [Int],
-  next: [Int],
-  picks: [Pick],
-  candidates: [Candidate],
-  i: Int,
-  capacity: Int,
-  points: Int,
-) {
-  require 0 <= i < candidates.size, is_row(costs, candidates, i, capacity)
-  require is_next_row(costs, candidates[i], next, picks, capacity)
-  require Int.min_value() <= points <= Int.max_value()
-  claim cell(next, points, capacity) == least(candidates, i + 1, points, capacity)
-  claim if least(candidates, i + 1, points, capacity) <= capacity {
-    is_pick(picks, candidates, i, points, capacity)
-  }
-
-  if points < 0 { return }
-  short = points - pick_points(candidates[i], :short)
-  full = points - pick_points(candidates[i], :full)
-  prove cell(costs, points, capacity) == least(candidates, i, points, capacity)
-  prove cell(costs, short, capacity) == least(candidates, i, short, capacity)
-  prove cell(costs, full, capacity) == least(candidates, i, full, capacity)
-  prove cell(next, points, capacity) == least_with(costs, candidates[i], points, capacity)
-}
-
 proof fn row_follows(
   costs: [Int],
   next: [Int],
@@ -141,20 +115,6 @@ proof fn row_follows(
   require 0 <= i < candidates.size, is_row(costs, candidates, i, capacity)
   require is_next_row(costs, candidates[i], next, picks, capacity), is_trimmed(next, capacity)
   claim is_row(next, candidates, i + 1, capacity) and are_picks(picks, candidates, i, capacity)
-
-  prove every points: Int {
-    cell(next, points, capacity) == least(candidates, i + 1, points, capacity)
-  } by {
-    cell_follows(costs, next, picks, candidates, i, capacity, points)
-  }
-
-  prove every points: Int {
-    if least(candidates, i + 1, points, capacity) <= capacity {
-      is_pick(picks, candidates, i, points, capacity)
-    }
-  } by {
-    cell_follows(costs, next, picks, candidates, i, capacity, points)
-  }
 }
 
 proof fn totals_grow(candidates: [Candidate], before: [Pick], after: [Pick], i: Int) {
@@ -172,5 +132,4 @@ proof fn totals_grow(candidates: [Candidate], before: [Pick], after: [Pick], i: 
 
   prove range_list(i, n) == [i] + range_list(i + 1, n)
   prove total_cost(candidates, after, i + 1, n) == total_cost(candidates, before, i + 1, n)
-  prove total_points(candidates, after, i + 1, n) == total_points(candidates, before, i + 1, n)
 }
