@@ -1,4 +1,5 @@
 // The cabin's side of a session. It puts parts together, and works out what each poll should say.
+import error
 import json { Json }
 import /share/calling { Item, Part, PartCount, PartIndex, Partial, Poll, Reply, part_bit }
 
@@ -21,19 +22,18 @@ pub Collector is Json { is_saved = true }
 
 pub fn Collector.new() -> Collector { Collector {} }
 
-pub data OutOfNumbers {}
-
 // The count keeps the numbers rising if the cabin's clock is reset, and the clock does if the
 // count is lost.
 pub fn Collector.begin_session(edit self, now: Moment) {
-  @session = u32.of(max(Int(@session) + 1, now.seconds())) else fail OutOfNumbers {}
+  @session = u32.of(max(Int(@session) + 1, now.seconds()))
+    else fail error.other("the session numbers have run out. Is the clock right?")
   @next_round = 0
   @finished = @owed.map(owed => owed.item)
   for edit owed in @owed { owed.round = 0 }
 }
 
 pub fn Collector.next_poll(edit self, budget: u32) -> Poll {
-  round = u16.of(@next_round) else fail OutOfNumbers {}
+  round = u16.of(@next_round) else fail error.other("the session has no rounds left")
   @next_round += 1
   Poll {
     session: @session,

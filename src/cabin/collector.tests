@@ -55,4 +55,5 @@ test "session numbers rise even if the clock is reset" {
   collector.begin_session(Moment.from_seconds(500))
   collector.begin_session(Moment.epoch())
   expect collector.session == 501
+  expect collector.begin_session(Moment.from_seconds(1 << 32)) fails e and "{e}".contains("clock")
 }
