@@ -20,3 +20,8 @@
 - The mailbox holds 1,000 messages, and 250 from each sender. A sender may have 100,000 posts that haven't expired, counting the delivered ones. Past that a post is refused, and nothing is evicted for it.
 - A forecast that arrives after a newer one is refused, even if the newer one has been delivered or has expired. Of two that were issued at the same time, the second to arrive wins. One that's refused supersedes nothing.
 - A forecast is refused if it was issued over five minutes ahead of the server's clock. A sender may use 10,000 topics, ever.
+- A message that's larger than every budget is never begun. It waits until it expires, and only its short version can go.
+- The cabin confirms an item only once its file is on disk. It keeps unanswered confirmations and partly received items for its next session, and drops a partial item after a whole session in which it didn't grow.
+- The cabin gives up, with exit code 1, after five unanswered polls in a row. That also happens when losses have used the last of the budget.
+- The cabin numbers a session by its clock in seconds, or one more than its last if that's higher. So if its clock was once far ahead, it needs the inbox's `.collector.json` to be heard again.
+- `leave` sends a post as one datagram, which IP may fragment, and gives up after five tries.
