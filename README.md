@@ -11,8 +11,8 @@ A UDP mailbox for a cabin that pays for every byte of its satellite link. Family
     echo 'Gale from the north' |
       out/leave --server 127.0.0.1:7400 --from mum --keep 12h --topic wind --importance 80
 
-    out/cabin --server 127.0.0.1:7400 --inbox data/inbox --budget 500
-    out/cabin --server 127.0.0.1:7400 --inbox data/inbox --budget 5000
+    out/cabin --server 127.0.0.1:7400 --inbox inbox --budget 500
+    out/cabin --server 127.0.0.1:7400 --inbox inbox --budget 5000
 
 The first call saves the forecast and the letter's short version, prints their files' names, and ends with `1 message still waiting`. The second brings the whole letter.
 
@@ -22,7 +22,7 @@ PROTOCOL.md describes the datagrams, and NOTES.md the choices that the spec left
 
 ## What's proved
 - **The budget.** The replies that are chosen in a session never add up to more than the budget that opened it. Each is charged for its whole datagram and its IP and UDP headers, every time, and sending a burst puts out no more than was charged. A repeated or older poll gets nothing.
-- **Keeping mail.** A poll removes a message that hasn't expired only by confirming its full version, so confirming a short one never does. A post removes only the forecast that it supersedes.
+- **Keeping mail.** A poll removes a message that hasn't expired only by confirming its full version, so confirming a short one never does. A post removes one only if it is the forecast that the post supersedes.
 - **Forecasts.** Every part that's chosen is of a message that's in the mailbox and hasn't expired. The mailbox only ever has the newest accepted forecast on each of a sender's topics, and one that was issued earlier never replaces it.
 - **The knapsack.** Given each version's cost and worth, the solver's choice fits, and no other choice that fits is worth more.
 
