@@ -15,7 +15,7 @@ const reply_timeout = 2s
 data Options is cli.Cli {
   server: settings.Peer,        // the mailbox
   from: Name,                   // your name, as the mailbox knows it
-  importance: Importance = 10,  // from 1 to 100
+  importance: Importance = 10,  // how much it matters
   keep: Duration,               // how long until it expires, such as 48h
   short: Text?,                 // a version to send when the full one doesn't fit
   topic: Name?,                 // makes it a forecast, which replaces your last one on this topic
