@@ -4,7 +4,7 @@
 - **Which headers count?** The link's own framing can't be seen from here. We count the mailbox's header, UDP's and IP's. The cabin's own datagrams aren't counted, since the spec limits "the server's bytes".
 - **What is a short version worth?** We say half of the message. Once the cabin has it, the full message is worth the other half.
 - **Does the most important message always go?** No. The spec asks for a knapsack, so several small messages beat a large one if their importances add up to more.
-- **What supersedes a forecast?** We say a forecast from the same sender, on the same topic, that was issued later.
+- **What supersedes a forecast?** We say a forecast from the same sender, on the same topic, that was issued later. It counts from the moment that it's on disk, so the older one may still go out while it's being saved, but never once its sender has been told that it's stored.
 - **Do letters expire too?** We say yes. Every message has an expiry, and is dropped then even if it's unconfirmed.
 
 ## Rules that must always hold

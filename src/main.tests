@@ -165,6 +165,41 @@ test "a forecast that expires while the disk is slow isn't sent" {
   })
 }
 
+// Sends a poll whose charge takes 3 s to sync, and a second later a newer forecast, whose own sync
+// takes `sync_time`. Returns what the server sends, in order.
+fn race_poll_with(newer: Post, sync_time: Duration) -> List<Text> {
+  earlier = Udp.reply.calls.size
+  for client in ["cabin", "met"] { udp_connect_to(client, server_port) }
+  scenarios.set_disk_fault(:slow(3s))
+  _ = write_bytes("cabin", Poll { session: 1, round: 0, budget: 150 }.seal(key_of("cabin")), 1s)
+  scenarios.set_disk_fault(:slow(sync_time))
+  _ = write_bytes("met", key_of("met").seal(newer.encode()), 0s)
+  scenarios.wait(10s)
+  scenarios.set_disk_fault(:ok)
+  Udp.reply.calls[earlier..].map(call => {
+    outcome = key_of("met").open(call.args.bytes, posting.outcome_context(newer.encode()))
+    if outcome is none { describe(1, call.args.bytes) } else { "outcome" }
+  })
+}
+
+test "a forecast that's superseded while its charge is being saved isn't sent" {
+  with_server(() => {
+    _ = store(forecast("calm"))
+    expect race_poll_with(forecast("gale"), sync_time: 1s) == ["outcome"]
+
+    // The old one was chosen and charged for, so the new one no longer fits this session.
+    expect ask(1, 1) == ["done 1"]
+    expect ask(2, 0) == ["met-wind\ngale"]
+  })
+}
+
+test "a forecast may still be sent until the one that supersedes it is on disk" {
+  with_server(() => {
+    _ = store(forecast("calm"))
+    expect race_poll_with(forecast("gale"), sync_time: 3s) == ["met-wind\ncalm", "outcome"]
+  })
+}
+
 test "only the cabin's key opens a session or confirms a message" {
   with_server(() => {
     item = Item { id: store(letter("hello")), version: :full }
