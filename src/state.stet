@@ -2,7 +2,7 @@
 import server/saved_state
 import server/store
 import /share/posting { MessageId, Name, Post, Refusal, Version }
-import /share/calling { Network, Poll, Reply }
+import /share/calling { Item, Network, Poll, Reply }
 import ./burst { Cabin }
 import ./message { Message }
 import ./session { Session }
@@ -91,27 +91,75 @@ spec fn State.has_only_newest(self) -> Bool {
 
 pub proof fn new_state_has_only_newest() { claim State {}.has_only_newest() }
 
-// Whether the mailbox has this message's full text.
-spec fn State.keeps(self, id: MessageId, message: Message) -> Bool {
-  @messages.row(id) is some(kept) and kept.full == message.full and kept.expires == message.expires
+// ## Senders
+
+// Whether a message says all that a post did.
+spec fn is_as_posted(message: Message, post: Post) -> Bool {
+  (message.sender, message.topic, message.expires) == (post.sender, post.topic, post.expires)
+    and message.importance == post.importance
+    and message.full == post.full
+    and match post.short {
+      some(body) => message.short is :waiting(kept) and kept == body
+      none => message.short is :absent
+    }
 }
 
-// ## Senders
+// Whether the mailbox is within each limit in NOTES.md, for one more post from this sender.
+spec fn State.is_under_quotas(self, sender: Name) -> Bool {
+  @messages.count_in(:all) < 1_000
+    and @messages.rows_with(it => it.sender, sender).size() < 250
+    and @receipts.count_in(:under(sender)) < 100_000
+    and @topics.count_in(:under(sender)) < 10_000
+}
 
 // Stores a message, and returns its id. If it fails, the caller has to discard its edits.
 pub fn State.leave(edit self, post: Post, now: Moment) -> MessageId fails Refusal {
+  spec receipt = (old self).receipts.row((post.sender, post.fingerprint()))
+
   // A new post that's accepted is stored as it was written, and becomes its topic's newest.
-  claim if succeeds and (old self).receipts.row((post.sender, post.fingerprint())) is none {
+  claim if succeeds and receipt is none {
     @messages.row(result) is some(stored)
-      and (stored.sender, stored.topic, stored.expires) == (post.sender, post.topic, post.expires)
-      and stored.full == post.full
+      and is_as_posted(stored, post)
       and if post.topic is some(topic) { @topics.row((post.sender, topic))?.issued == post.issued }
   }
 
-  // The only live message that a post can remove is the forecast that it supersedes.
+  // Its id has never been used, so no confirmation or part of another message is taken for its.
+  claim if succeeds and receipt is none { result > old @last_id and @last_id == result }
+
+  // A copy of a post gets the first one's id, and stores nothing.
+  claim if succeeds {
+    @receipts.row((post.sender, post.fingerprint()))?.id == result
+  }
+
+  claim if succeeds and receipt is some(first) { result == first.id and identical(self, old self) }
+
+  // A post is refused only for a reason that's true of it.
+  claim never (fails :malformed)
+  claim (fails :expired) == (post.expires <= now)
+  claim if fails :future { post.topic is not none and post.issued > now + 5m }
+  claim if fails :superseded {
+    post.topic is some(topic)
+      and (old self).topics.row((post.sender, topic)) is some(newest)
+      and post.issued < newest.issued
+  }
+
+  claim if fails :full {
+    not @is_under_quotas(post.sender) or max(old @last_id + 1, now.seconds()) >= 1 << 32
+  }
+
+  // The messages that fill those quotas were already there, and haven't expired.
+  claim if fails :full {
+    every id: MessageId {
+      if @messages.row(id) is some(message) {
+        (old self).messages.row(id) == some(message) and now < message.expires
+      }
+    }
+  }
+
+  // The only live message that a post can change or remove is the forecast that it supersedes.
   claim every id: MessageId {
     if (old self).messages.row(id) is some(message) and now < message.expires {
-      @keeps(id, message)
+      @messages.row(id) == some(message)
         or (post.topic is some(topic)
           and (old self).topics.row((post.sender, topic)) is some(older)
           and older.id == id
@@ -121,7 +169,7 @@ pub fn State.leave(edit self, post: Post, now: Moment) -> MessageId fails Refusa
 
   if post.expires <= now { fail :expired }
   receipt_key = (post.sender, post.fingerprint())
-  if @receipts.get(receipt_key) is some(receipt) { return receipt.id }
+  if @receipts.get(receipt_key) is some(first) { return first.id }
 
   @drop_expired(now)
 
@@ -162,9 +210,28 @@ fn State.has_room_for(self, sender: Name) -> Bool {
 
 // ## The cabin
 
+spec fn confirms(items: [Item], id: MessageId, version: Version) -> Bool {
+  any item in items { item.id == id and item.version == version }
+}
+
+// Whether `kept` is `message`, except that a short version which was waiting is now confirmed if
+// `has_short` says so.
+spec fn is_kept(kept: Message, message: Message, has_short: Bool) -> Bool {
+  (kept.sender, kept.topic, kept.expires) == (message.sender, message.topic, message.expires)
+    and kept.importance == message.importance
+    and kept.full == message.full
+    and if has_short and message.short is :waiting(_) {
+      kept.short is :confirmed
+    } else {
+      kept.short == message.short
+    }
+}
+
 // Takes a poll's confirmations, and returns the replies to it, which are charged to its session.
 pub fn State.answer(edit self, poll: Poll, network: Network, now: Moment) -> List<Reply> {
   spec was = old @session
+  spec is_stale =
+    poll.session < was.number or (poll.session == was.number and poll.round <= was.round)
   spec cost = result.sum(reply => reply.content.cost(network))
 
   // A session's replies add up to no more than the budget that it was opened with.
@@ -177,15 +244,23 @@ pub fn State.answer(edit self, poll: Poll, network: Network, now: Moment) -> Lis
       and @session.spent == was.spent + cost
   }
 
-  // A poll from an earlier session or round costs nothing.
-  claim if poll.session < was.number or (poll.session == was.number and poll.round <= was.round) {
-    result.is_empty()
+  // A poll from an earlier session or round costs nothing, and changes nothing. Any other is from
+  // an earlier round once it has been answered.
+  claim if is_stale { result.is_empty() and identical(self, old self) }
+  claim if not is_stale {
+    @session.number == poll.session and @session.round == poll.round
   }
 
-  // A live message stays whole unless its full version is confirmed, whatever else is.
+  // A live message is removed if its full version is confirmed. Otherwise it stays as it was, apart
+  // from a short version that's confirmed.
   claim every id: MessageId {
-    if (old self).messages.row(id) is some(message) and now < message.expires {
-      @keeps(id, message) or poll.confirmed.any(item => item.id == id and item.version is :full)
+    if not is_stale and (old self).messages.row(id) is some(message) and now < message.expires {
+      if confirms(poll.confirmed, id, :full) {
+        @messages.row(id) is none
+      } else {
+        @messages.row(id) is some(kept)
+          and is_kept(kept, message, confirms(poll.confirmed, id, :short))
+      }
     }
   }
 
@@ -197,7 +272,7 @@ pub fn State.answer(edit self, poll: Poll, network: Network, now: Moment) -> Lis
   }
 
   if not @session.advance(poll) { return [] }
-  for item in poll.confirmed { @confirm(item.id, item.version) }
+  @confirm_all(poll.confirmed)
   @drop_expired(now)
 
   cabin = Cabin { partial: poll.partial, network }
@@ -208,6 +283,26 @@ pub fn State.answer(edit self, poll: Poll, network: Network, now: Moment) -> Lis
 
 pub fn State.is_current(self, id: MessageId, now: Moment) -> Bool {
   @messages.get(id) is some(message) and now < message.expires
+}
+
+fn State.confirm_all(edit self, items: [Item]) {
+  claim @is_after_confirming(old self, items)
+
+  for done, item in items {
+    invariant @is_after_confirming(old self, items[..done])
+
+    @confirm(item.id, item.version)
+  }
+}
+
+spec fn State.is_after_confirming(self, before: State, items: [Item]) -> Bool {
+  every id: MessageId {
+    if before.messages.row(id) is some(message) and not confirms(items, id, :full) {
+      @messages.row(id) is some(kept) and is_kept(kept, message, confirms(items, id, :short))
+    } else {
+      @messages.row(id) is none
+    }
+  }
 }
 
 // Records that the cabin has a version of a message. It may say so more than once.

@@ -101,6 +101,19 @@ test "a sender's topics are limited" {
   expect state.leave(forecast("gale", noon), noon) fails :full
 }
 
+test "a sender's posts are limited, even once they're delivered" {
+  var state = State {}
+  for i in 1..100_000 {
+    var fingerprint = [u8(0); 32]
+    for at, byte in u32(i).be_bytes() { fingerprint[at] = byte }
+    state.receipts.put(("mum", fingerprint), Receipt { id: 0, expires: noon + 1h })
+  }
+
+  _ = state.leave(letter("last"), noon)
+  expect state.leave(letter("one more"), noon) fails :full
+  _ = state.leave(letter("one more", "dad"), noon)
+}
+
 fn State.points(self, id: MessageId) -> Int? { @messages.get(id)?.points(:full) }
 
 test "confirming a short version keeps the full one, at half its worth" {
