@@ -15,9 +15,14 @@ pub data Cabin { partial: List<Partial>, network: Network }
 // A version that the plan includes. `at` is its message's position in the mail.
 data Planned { at: Size, version: Version, offer: Offer }
 
+// Whether a part has the bytes of the version that it names.
+pub spec fn carries(part: Part, message: Message) -> Bool {
+  message.offers(part.item.version) and part.is_piece_of(message.text_of(part.item.version))
+}
+
 pub spec fn is_from(mail: [Mail], content: Content) -> Bool {
   if content is :part(part) {
-    any one in mail { one.0 == part.item.id }
+    any one in mail { one.0 == part.item.id and carries(part, one.1) }
   }
 }
 
@@ -83,7 +88,9 @@ fn offer(mail: Mail, version: Version, cabin: Cabin) -> Offer {
 }
 
 fn missing_parts(mail: Mail, version: Version, cabin: Cabin) -> List<Content> {
-  claim every content in result { content is :part(part) and part.item.id == mail.0 }
+  claim every content in result {
+    content is :part(part) and part.item == Item { id: mail.0, version } and carries(part, mail.1)
+  }
 
   (id, message) = mail
   item = Item { id, version }

@@ -29,9 +29,24 @@ pub fn Message.points(self, version: Version) -> Points {
   if version is :full and @short is not :confirmed { 2 * @importance } else { @importance }
 }
 
+// Whether the cabin can still be sent this version.
+pub spec fn Message.offers(self, version: Version) -> Bool {
+  version is :full or @short is :waiting(_)
+}
+
+// A version's document, as PROTOCOL.md defines it.
+pub spec fn Message.text_of(self, version: Version) -> [u8] {
+  topic: [u8] = if @topic is some(name) { ['-'] + name.bytes } else { [] }
+  body: [u8] = if version is :full { @full } else if @short is :waiting(short) { short } else { [] }
+  @sender.bytes + topic + ['\n'] + body
+}
+
 // What the cabin is sent, which is a line that says who it's from and then the body. Returns none
 // for a short version that isn't waiting.
 pub fn Message.document(self, version: Version) -> List<u8>? {
+  claim (result is not none) == @offers(version)
+  claim if result is some(bytes) { bytes == @text_of(version) }
+
   heading = if @topic is some(topic) { "{@sender}-{topic}\n" } else { "{@sender}\n" }
   match (version, @short) {
     (:full, _) => concat([heading, @full])

@@ -264,10 +264,13 @@ pub fn State.answer(edit self, poll: Poll, network: Network, now: Moment) -> Lis
     }
   }
 
-  // Every part is of a message that's in the mailbox, and hasn't expired.
+  // Every part is of a message that's in the mailbox and hasn't expired, and has the bytes of the
+  // version that it names.
   claim every reply in result {
     if reply.content is :part(part) {
-      @messages.row(part.item.id) is some(message) and now < message.expires
+      @messages.row(part.item.id) is some(message)
+        and now < message.expires
+        and burst.carries(part, message)
     }
   }
 
