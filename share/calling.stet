@@ -34,11 +34,15 @@ pub data Poll {
 pub data Part { item: Item, index: PartIndex, count: PartCount, bytes: PartBytes }
   where index < count
 
-// Whether this is the piece of `document` that its index names, with the right count of pieces.
+// Whether `document` has `count` pieces, and `bytes` is the one at `index`.
+pub spec fn is_piece(document: [u8], index: Int, count: Int, bytes: [u8]) -> Bool {
+  count == (document.size + 511) / 512
+    and 0 <= 512 * index < document.size
+    and bytes == document[512 * index..min(512 * (index + 1), document.size)]
+}
+
 pub spec fn Part.is_piece_of(self, document: [u8]) -> Bool {
-  @count == (document.size + 511) / 512
-    and 512 * @index < document.size
-    and @bytes == document[512 * @index..min(512 * (@index + 1), document.size)]
+  is_piece(document, @index, @count, @bytes)
 }
 
 // `done` says that nothing more fits, and how many messages are left for another session.

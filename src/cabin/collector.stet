@@ -17,10 +17,40 @@ pub type Collector {
   owed: List<Owed> = [],
   finished: List<Item> = [],  // in this session, so that late copies of their parts are ignored
 }
+  // Only `confirm` adds to what the polls confirm, and only a reply changes the parts that are
+  // held.
+  claim every method except [confirm] {
+    every item: Item {
+      if @owes(item) { (old self).owes(item) }
+    }
+  }
+
+  claim every method except [receive, add_part] { identical(@arrivals, old @arrivals) }
 
 pub Collector is Json { is_saved = true }
 
-pub fn Collector.new() -> Collector { Collector {} }
+pub spec fn Collector.owes(self, item: Item) -> Bool {
+  any owed in @owed { owed.item == item }
+}
+
+// Whether every part that's held of this item is a piece of `document`.
+pub spec fn Collector.agrees_with(self, item: Item, document: [u8]) -> Bool {
+  every arrival in @arrivals {
+    if arrival.item == item { arrival.agrees_with(document) }
+  }
+}
+
+spec fn Arrival.agrees_with(self, document: [u8]) -> Bool {
+  every index: PartIndex {
+    if @parts.get(index) is some(bytes) { calling.is_piece(document, index, @count, bytes) }
+  }
+}
+
+pub fn Collector.new() -> Collector {
+  claim result.arrivals.is_empty() and result.owed.is_empty()
+
+  Collector {}
+}
 
 // The count keeps the numbers rising if the cabin's clock is reset, and the clock does if the
 // count is lost.
@@ -33,6 +63,11 @@ pub fn Collector.begin_session(edit self, now: Moment) {
 }
 
 pub fn Collector.next_poll(edit self, budget: u32) -> Poll {
+  claim if succeeds { result.budget == budget and result.session == @session }
+  claim if succeeds {
+    every item: Item { result.confirmed.has(item) == @owes(item) }
+  }
+
   round = u16.of(@next_round) else fail error.other("the session has no rounds left")
   @next_round += 1
   Poll {
@@ -55,6 +90,22 @@ pub data Document { item: Item, bytes: List<u8> }
 
 // Returns the document that this reply completes, if there is one. Save it, and then `confirm` it.
 pub fn Collector.receive(edit self, reply: Reply) -> Document? {
+  claim if result is some(whole) { reply.content is :part(part) and part.item == whole.item }
+
+  // While all of an item's parts are pieces of one document, in any order and with any repeats,
+  // only the whole of that document is ever returned for it.
+  claim every item: Item {
+    every document: List<u8> {
+      if (old self).agrees_with(item, document)
+          and (reply.content is not :part(part)
+            or part.item != item
+            or part.is_piece_of(document)) {
+        @agrees_with(item, document)
+          and if result is some(whole) and whole.item == item { whole.bytes == document }
+      }
+    }
+  }
+
   @owed.retain(owed => owed.round > reply.round)
   match reply.content {
     :part(part) => @add_part(part)
@@ -68,6 +119,17 @@ pub fn Collector.receive(edit self, reply: Reply) -> Document? {
 }
 
 fn Collector.add_part(edit self, part: Part) -> Document? {
+  claim if result is some(whole) { whole.item == part.item }
+  claim every item: Item {
+    every document: List<u8> {
+      if (old self).agrees_with(item, document)
+          and (part.item != item or part.is_piece_of(document)) {
+        @agrees_with(item, document)
+          and if result is some(whole) and whole.item == item { whole.bytes == document }
+      }
+    }
+  }
+
   if @finished.has(part.item) { return none }
   var arrival = Arrival { item: part.item, count: part.count, parts: Map(), session: @session }
   if @arrivals.find_where(it => it.item == part.item) is some(at) {
@@ -76,16 +138,35 @@ fn Collector.add_part(edit self, part: Part) -> Document? {
   }
 
   arrival.parts[part.index] = part.bytes
-  if arrival.parts.size < arrival.count {
-    @arrivals.push(arrival)
-    return none
+  if arrival.joined() is some(bytes) { return Document { item: part.item, bytes } }
+  @arrivals.push(arrival)
+  none
+}
+
+// Returns the parts in order, or none if any is missing.
+fn Arrival.joined(self) -> List<u8>? {
+  claim (result is not none) == every index in 0..@count { @parts.has(index) }
+  claim every document: List<u8> {
+    if @agrees_with(document) and result is some(whole) { whole == document }
   }
 
-  pieces = arrival.parts.entry_list().sorted_by(entry => entry.key)
-  Document { item: part.item, bytes: pieces.flat_map(entry => entry.value) }
+  var bytes = List<u8>()
+  for index in 0..@count {
+    invariant every earlier in 0..index { @parts.has(earlier) }
+    invariant every document: List<u8> {
+      if @agrees_with(document) { bytes == document[..min(512 * index, document.size)] }
+    }
+
+    bytes.extend(try @parts.get(index))
+  }
+
+  prove @parts.get(0) is not none
+  bytes
 }
 
 pub fn Collector.confirm(edit self, item: Item) {
+  claim every other: Item { @owes(other) == (other == item or (old self).owes(other)) }
+
   @finished.push(item)
   @owed.push(Owed { item, round: @next_round })
 }

@@ -29,6 +29,22 @@ test "parts are joined in order, and copies are ignored" {
   expect collector.next_poll(1_000).partial.is_empty()
 }
 
+test "a stray part in a damaged file doesn't stand in for one that's missing" {
+  var collector = after_first_poll()
+  parts = Map.of_pairs([(PartIndex(5), copy "stray".bytes)])
+  collector.arrivals.push(Arrival { item, count: 2, parts, session: 1 })
+  expect collector.receive(part(0, "snow")) is none
+  expect collector.receive(part(1, "fall"))?.bytes == "snowfall".bytes
+}
+
+test "the parts of a short version aren't mixed with the full one's" {
+  var collector = after_first_poll()
+  short = Part { item: Item { ..item, version: :short }, index: 1, count: 2, bytes: ['!'] }
+  expect collector.receive(part(0, "snow")) is none
+  expect collector.receive(Reply { round: 0, burst_size: 1, content: :part(short) }) is none
+  expect collector.receive(part(1, "fall"))?.bytes == "snowfall".bytes
+}
+
 test "a confirmation is repeated, into the next session, until a poll that had it is answered" {
   var collector = after_first_poll()
   collector.confirm(item)

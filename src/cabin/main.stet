@@ -10,6 +10,21 @@ import /share/seal { Key }
 import ./collector { Collector }
 import ./inbox
 
+// An item is confirmed only once the collector has returned all of it, and that has been saved.
+claim before Collector.confirm(_, item) {
+  last Collector.receive returned some(document)
+    and document.item == item
+    and inbox.save_document(document: document) returned _
+}
+
+// All that's sent is the collector's latest poll.
+claim before Poll.seal(poll, _) {
+  last Collector.next_poll returned made and identical(made, poll)
+}
+
+claim before Udp.write(_, datagram) { last Poll.seal returned sealed and sealed == datagram }
+claim never uses Udp except [link.connect, link.receive, Udp.write]
+
 const max_unanswered_polls = 5
 
 type Budget = u32 where it >= 62, "must be at least 62, which is what an empty answer can cost"
