@@ -62,16 +62,29 @@ pub fn Post.encode(self) -> List<u8> {
 // Identifies a post by all that it says, so a copy of one has the same fingerprint.
 pub fn Post.fingerprint(self) -> [u8; 32] { sha256.sha256(@encode()) }
 
+// Whether these bytes begin as a post from this sender does.
+pub spec fn names_sender(bytes: [u8], sender: Name) -> Bool {
+  bytes.size >= 2 + sender.size
+    and bytes[1] == sender.size
+    and bytes[2..2 + sender.size] == sender.bytes
+}
+
 // Returns who a post says it's from, which tells the server whose key to check it with.
 pub fn claimed_sender(datagram: [u8]) -> Name? {
+  claim if result is some(sender) { names_sender(datagram, sender) }
+
   parse_name(try datagram.slice(2, 2 + Int(try datagram.get(1))))
 }
 
 pub fn Post.decode(body: [u8]) -> Post? {
+  claim if result is some(post) { names_sender(body, post.sender) }
+
   read_post(body) catch _ { none }
 }
 
 fn read_post(body: [u8]) -> Post? {
+  claim if succeeds and result is some(post) { names_sender(body, post.sender) }
+
   var input = cursor.new(body)
   if input.u8() != post_kind { return none }
   sender = try parse_name(input.bytes(input.u8()))

@@ -23,11 +23,30 @@ fn Key.tag(self, body: [u8], context: [u8]) -> List<u8> {
   copy sha256.hmac(@bytes, body + context).to_send()[..tag_size]
 }
 
+// A datagram, as PROTOCOL.md defines it.
+pub spec fn Key.sealed(self, body: [u8], context: [u8]) -> [u8] {
+  body + sha256.hmac_of(@bytes, body + context)[..8]
+}
+
+// Whether this is a request that ends with this key's tag.
+pub spec fn Key.has_sealed(self, datagram: [u8]) -> Bool {
+  datagram.size >= 8 and datagram == @sealed(datagram[..datagram.size - 8], [])
+}
+
 // `context` isn't sent, but the reader has to give the same one. It ties a reply to its request.
-pub fn Key.seal(self, body: [u8], context: [u8] = []) -> List<u8> { body + @tag(body, context) }
+pub fn Key.seal(self, body: [u8], context: [u8] = []) -> List<u8> {
+  claim result == @sealed(body, context)
+
+  body + @tag(body, context)
+}
 
 // Returns the datagram's body, or none if it wasn't sealed with this key and context.
 pub fn Key.open(self, datagram: [u8], context: [u8] = []) -> List<u8>? {
+  claim if result is some(opened) { datagram == @sealed(opened, context) }
+  claim every sent: List<u8> {
+    if datagram == @sealed(sent, context) { result == some(sent) }
+  }
+
   if datagram.size < tag_size { return none }
   body = datagram[..datagram.size - tag_size]
   if not sha256.constant_time_eq(@tag(body, context), datagram[body.size..]) { return none }

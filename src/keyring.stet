@@ -5,6 +5,17 @@ import /share/seal { Key }
 
 pub data Keyring { cabin: Key, senders: Map<Text, Key> }
 
+// Whether the datagram was sealed with the cabin's key, or with that of the sender whom it names.
+pub spec fn Keyring.knows(self, datagram: [u8]) -> Bool {
+  @cabin.has_sealed(datagram) or any sender: Name {
+    posting.names_sender(datagram, sender) and @is_from(sender, datagram)
+  }
+}
+
+pub spec fn Keyring.is_from(self, sender: Name, datagram: [u8]) -> Bool {
+  @senders.get(sender) is some(key) and key.has_sealed(datagram)
+}
+
 pub fn from_environment() -> Keyring {
   cabin = Key.from_setting("CABIN_KEY", settings.secret("CABIN_KEY"))
   pairs = settings.secret("SENDER_KEYS") else fail settings.invalid("SENDER_KEYS", "isn't set")

@@ -7,8 +7,15 @@ import system
 import tasks
 import server/saved_state
 import ./keyring { Keyring }
-import ./state { database }
+import ./state { State, database }
 import ./talk
+
+// The rules on keys are claimed of `talk.handle`, and there's no way around it.
+claim never uses Udp except [net.listen_udp, Udp.receive, Udp.reply]
+claim never uses Udp.reply except [talk.handle]
+claim never uses saved_state.Database.change except [talk.handle]
+claim never uses State.answer except [talk.handle]
+claim never uses State.leave except [talk.handle]
 
 // Keeps messages for a cabin. The keys are read from CABIN_KEY and SENDER_KEYS.
 data Options is cli.Cli {

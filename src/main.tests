@@ -3,7 +3,7 @@ import server/scenarios {
   checkpoint, power_loss, send_sigterm, start, stored_rows, udp_connect_to, write_bytes,
 }
 import /share/calling { Item, Poll, Reply }
-import /share/posting { Outcome, Post }
+import /share/posting { Name, Outcome, Post }
 import /share/seal { Key }
 
 with scenarios
@@ -206,6 +206,34 @@ test "only the cabin's key opens a session or confirms a message" {
     poll = Poll { session: 9, round: 0, budget: 5_000, confirmed: [item] }
     expect send("thief", poll.seal(key_of("mum"))).is_empty()
     expect ask(1, 0) == ["mum\nhello"]
+  })
+}
+
+test "the cabin's key doesn't leave mail" {
+  with_server(() => {
+    for sender in [Name("mum"), Name("cabin")] {
+      expect send("thief", key_of("cabin").seal(Post { ..letter("hi"), sender }.encode()))
+        .is_empty()
+    }
+
+    expect stored_rows("messages").is_empty()
+  })
+}
+
+// With its context spelled out, a reply has a request's tag. Only its first byte gives it away.
+test "the server's own replies can't be sent back to it as requests" {
+  with_server(() => {
+    body = letter("hello").encode()
+    outcome = send("sender", key_of("mum").seal(body))
+    part = send_poll(Poll { session: 1, round: 0, budget: 5_000 })[0]
+    for (name, reply, context) in [
+      ("mum", outcome, copy posting.outcome_context(body)[..]),
+      ("cabin", part, copy u32(1).be_bytes()[..]),
+    ] {
+      forged = concat([reply[..reply.size - 8], context, reply.last_items(8)])
+      expect key_of(name).open(forged) is not none
+      expect send("thief", forged).is_empty()
+    }
   })
 }
 

@@ -3,11 +3,12 @@ import error
 import net
 import tasks
 import server/rules
+import server/saved_state
 import /share/calling { Network, Poll, Reply }
 import /share/seal { Key }
 import /share/posting { Outcome, Post, Refusal }
 import ./keyring { Keyring }
-import ./state { database }
+import ./state { State, database }
 
 const max_datagram_size = 40_000  // The largest post is about 32 KB.
 const max_datagrams_at_once = 256
@@ -35,6 +36,21 @@ fn next_datagram(socket: net.Socket) -> tasks.Next<Datagram> {
 }
 
 fn handle(socket: net.Socket, keys: Keyring, datagram: Datagram) {
+  // A stranger gets no answer, so it learns nothing, and it changes nothing.
+  claim before Udp.reply(_, _, _) { keys.knows(datagram.bytes) }
+  claim before saved_state.Database.change(_, _, _) { keys.knows(datagram.bytes) }
+
+  // Only a poll that the cabin sealed spends its budget or confirms its mail.
+  claim before State.answer(_, poll, _, _) {
+    keys.cabin.has_sealed(datagram.bytes) and Poll.open(keys.cabin, datagram.bytes) == some(poll)
+  }
+
+  // Mail is left only in the name of the sender who sealed it.
+  claim before State.leave(_, post, _) {
+    keys.is_from(post.sender, datagram.bytes)
+      and Post.decode(datagram.bytes[..datagram.bytes.size - 8]) == some(post)
+  }
+
   kind = datagram.bytes.first()
   if kind == posting.post_kind { answer_post(socket, keys, datagram) }
   if kind == calling.poll_kind { answer_poll(socket, keys.cabin, datagram) }
