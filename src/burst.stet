@@ -1,8 +1,10 @@
 // Decides what to send next. Each burst is the start of a fresh plan for the bytes that are left,
 // so a loss needs no handling of its own: a lost part is simply one that the cabin still lacks.
+part burst_rules, proofs/burst
+
 import /share/calling { Content, Item, Network, Part, Partial, part_bit, part_size }
 import /share/posting { MessageId, Version }
-import ./knapsack { Candidate, Cost, Offer }
+import ./knapsack { Candidate, Cost, Offer, Pick }
 import ./message { Message }
 
 const max_burst_size = 8  // A slow link's modem has to queue all of these.
@@ -15,60 +17,68 @@ pub data Cabin { partial: List<Partial>, network: Network }
 // A version that the plan includes. `at` is its message's position in the mail.
 data Planned { at: Size, version: Version, offer: Offer }
 
-// Whether a part has the bytes of the version that it names.
-pub spec fn carries(part: Part, message: Message) -> Bool {
-  message.offers(part.item.version) and part.is_piece_of(message.text_of(part.item.version))
-}
-
-pub spec fn is_from(mail: [Mail], content: Content) -> Bool {
-  if content is :part(part) {
-    any one in mail { one.0 == part.item.id and carries(part, one.1) }
-  }
-}
-
 // Returns the datagrams to send now, when `room` bytes of the budget are left.
 pub fn next_burst(mail: [Mail], cabin: Cabin, room: u32) -> List<Content> {
   claim result.sum(content => content.cost(cabin.network)) <= room
   claim every content in result { is_from(mail, content) }
+  claim is_best_burst(mail, cabin, room, result)
 
-  // The cabin is answered for as long as the budget can pay for a done.
-  claim result.is_empty() == (room < Content.done(0).cost(cabin.network))
+  // The cabin is never told "done" while it could pay for some version of a message that it lacks.
+  claim every at in 0..mail.size {
+    if is_within_reach(mail[at], cabin, room - cabin.done_price()) {
+      result.first() is some(:part(_))
+    }
+  }
 
   // Parts always leave room for this, so that the cabin hears that its last ones are confirmed.
   done = Content.done(u16.of(mail.size) else panic("a mailbox has far fewer messages"))
   capacity = Cost.of(room - done.cost(cabin.network)) else return []
-  parts = first_parts(mail, cabin, capacity)
-  if parts.is_empty() { [done] } else { parts }
-}
+  candidates = mail.map(one => candidate_of(one, cabin))
+  picks = knapsack.choose(candidates, capacity)
+  proof solved_is_best(mail, cabin, candidates, picks, capacity)
+  proof each_pick_fits(mail, cabin, picks, capacity)
 
-fn first_parts(mail: [Mail], cabin: Cabin, capacity: Cost) -> List<Content> {
-  claim result.sum(content => content.cost(cabin.network)) <= capacity
-  claim every content in result { is_from(mail, content) }
-
-  var burst = List<Content>(), cost = 0
-  for planned in plan(mail, cabin, capacity) {
-    for part in missing_parts(mail[planned.at], planned.version, cabin) {
-      cost += part.cost(cabin.network)
-
-      // Keeping half back leaves the means to repeat a valuable part, in place of a lesser one.
-      limit = if burst.is_empty() { capacity } else { capacity / 2 }
-      if cost > limit or burst.size == max_burst_size { return burst }
-      burst.push(part)
+  plan = in_order(candidates, picks)
+  parts = first_parts(mail, cabin, plan, capacity)
+  if parts.is_empty() {
+    proof nothing_is_picked(mail, cabin, candidates, picks, plan)
+    prove every at in 0..mail.size { not is_within_reach(mail[at], cabin, capacity) } by {
+      none_is_within_reach(mail, cabin, picks, capacity, at)
     }
+
+    prove follows(mail, cabin, picks, [done])
+    return [done]
   }
 
-  burst
+  proof start_follows(mail, cabin, candidates, picks, plan, parts)
+  parts
 }
 
-// Returns the best versions that fit. The most valuable is first, as the link may drop at any time.
-fn plan(mail: [Mail], cabin: Cabin, capacity: Cost) -> List<Planned> {
-  candidates = mail.map(one => Candidate {
-    full: offer(one, :full, cabin),
-    short: if one.1.short is :waiting(_) { offer(one, :short, cabin) } else { none },
-  })
+fn candidate_of(mail: Mail, cabin: Cabin) -> Candidate {
+  claim stands_for(result, mail, cabin)
+
+  Candidate {
+    full: offer(mail, :full, cabin),
+    short: if mail.1.short is :waiting(_) { offer(mail, :short, cabin) } else { none },
+  }
+}
+
+// Parts that have arrived are already paid for, so only the others count.
+fn offer(mail: Mail, version: Version, cabin: Cabin) -> Offer {
+  cost = missing_parts(mail, version, cabin).sum(part => part.cost(cabin.network))
+  Offer { cost, points: mail.1.points(version) }
+}
+
+// The most valuable version is first, as the link may drop at any time.
+fn in_order(candidates: [Candidate], picks: [Pick]) -> List<Planned> {
+  proved require picks.size == candidates.size
+  claim lists_picks(result, candidates, picks, picks.size)
+  claim is_by_points(result)
 
   var chosen = List<Planned>()
-  for at, pick in knapsack.choose(candidates, capacity) {
+  for at, pick in picks {
+    invariant lists_picks(chosen, candidates, picks, at)
+
     version: Version = match pick {
       :skip => continue
       :short => :short
@@ -81,16 +91,60 @@ fn plan(mail: [Mail], cabin: Cabin, capacity: Cost) -> List<Planned> {
   chosen.sorted_by(planned => (-planned.offer.points, planned.offer.cost))
 }
 
-// Parts that have arrived are already paid for, so only the others count.
-fn offer(mail: Mail, version: Version, cabin: Cabin) -> Offer {
-  cost = missing_parts(mail, version, cabin).sum(part => part.cost(cabin.network))
-  Offer { cost, points: mail.1.points(version) }
+fn first_parts(mail: [Mail], cabin: Cabin, plan: [Planned], capacity: Cost) -> List<Content> {
+  proved require every planned in plan { planned.at < mail.size }
+  proved require every planned in plan {
+    price(mail[planned.at], planned.version, cabin) <= capacity
+  }
+
+  claim result.sum(content => content.cost(cabin.network)) <= capacity
+  claim result.size <= 8
+  claim every content in result { is_from(mail, content) }
+  claim starts_plan(mail, cabin, plan, result)
+  claim if result.is_empty() {
+    every planned in plan { price(mail[planned.at], planned.version, cabin) == 0 }
+  }
+
+  var burst = List<Content>(), cost = 0
+  for turn, planned in plan {
+    invariant cost == burst.sum(content => content.cost(cabin.network))
+    invariant has_reached(mail, cabin, plan, burst, turn)
+    invariant if burst.is_empty() {
+      every i in 0..turn { price(mail[plan[i].at], plan[i].version, cabin) == 0 }
+    }
+
+    parts = missing_parts(mail[planned.at], planned.version, cabin)
+    spec before = burst
+    for sent, part in parts {
+      invariant cost == burst.sum(content => content.cost(cabin.network))
+      invariant burst == before + parts[..sent]
+      invariant has_reached(mail, cabin, plan, burst, turn)
+
+      cost += part.cost(cabin.network)
+
+      // Keeping half back leaves the means to repeat a valuable part, in place of a lesser one.
+      limit = if burst.is_empty() { capacity } else { capacity / 2 }
+      prove part.cost(cabin.network) <= parts.sum(content => content.cost(cabin.network))
+      prove if burst.is_empty() { cost <= capacity }
+      if cost > limit or burst.size == max_burst_size { return burst }
+      burst.push(part)
+    }
+
+    prove if burst.is_empty() { parts.is_empty() }
+    prove if parts.is_empty() { price(mail[planned.at], planned.version, cabin) == 0 }
+  }
+
+  prove if burst.is_empty() {
+    every i in 0..plan.size { price(mail[plan[i].at], plan[i].version, cabin) == 0 }
+  }
+
+  burst
 }
 
 fn missing_parts(mail: Mail, version: Version, cabin: Cabin) -> List<Content> {
-  claim every content in result {
-    content is :part(part) and part.item == Item { id: mail.0, version } and carries(part, mail.1)
-  }
+  claim every content in result { is_missing(mail, version, cabin, content) }
+  claim covers(result, mail, version, cabin)
+  claim result.sum(content => content.cost(cabin.network)) == price(mail, version, cabin)
 
   (id, message) = mail
   item = Item { id, version }
@@ -100,6 +154,15 @@ fn missing_parts(mail: Mail, version: Version, cabin: Cabin) -> List<Content> {
 
   var parts = List<Content>()
   for index in 0..count {
+    invariant every content in parts { is_missing(mail, version, cabin, content) }
+    invariant every i in 0..index {
+      if cabin.lacks(item, i) { has_part(parts, item, i) }
+    }
+
+    invariant parts.sum(content => content.cost(cabin.network))
+      == range_list(0, index).sum(i => cabin.part_price(item, document.size, i))
+
+    prove cabin.lacks(item, index) == ((held & part_bit(index)) == 0)
     if (held & part_bit(index)) != 0 { continue }
     bytes = copy document[index * part_size..].first_items(part_size)
     parts.push(:part(Part { item, index, count, bytes }))

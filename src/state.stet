@@ -274,6 +274,21 @@ pub fn State.answer(edit self, poll: Poll, network: Network, now: Moment) -> Lis
     }
   }
 
+  // The replies are the best burst for all that's in the mailbox, and all that's left of the
+  // budget.
+  claim if not is_stale {
+    burst.is_best_burst(
+      @messages.entries(),
+      Cabin { partial: poll.partial, network },
+      @session.budget - @session.spent + cost,
+      result.map(reply => reply.content),
+    )
+  }
+
+  claim every reply in result {
+    reply.round == poll.round and reply.burst_size == result.size
+  }
+
   if not @session.advance(poll) { return [] }
   @confirm_all(poll.confirmed)
   @drop_expired(now)

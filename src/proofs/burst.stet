@@ -1,0 +1,206 @@
+// Why the solver's choice is the best use of the budget, and why a burst follows it.
+part of burst
+
+// ## From the mail to the solver
+
+spec fn stands_for(candidate: Candidate, mail: Mail, cabin: Cabin) -> Bool {
+  candidate.full.cost == price(mail, :full, cabin)
+    and candidate.full.points == pick_worth(mail.1, :full)
+    and (candidate.short?.cost else 0) == price(mail, :short, cabin)
+    and (candidate.short?.points else 0) == pick_worth(mail.1, :short)
+}
+
+spec fn all_stand_for(candidates: [Candidate], mail: [Mail], cabin: Cabin) -> Bool {
+  candidates.size == mail.size
+    and every i in 0..mail.size { stands_for(candidates[i], mail[i], cabin) }
+}
+
+proof fn totals_agree(mail: [Mail], cabin: Cabin, candidates: [Candidate], picks: [Pick]) {
+  require all_stand_for(candidates, mail, cabin), picks.size == mail.size
+  claim knapsack.total_cost(candidates, picks, 0, mail.size) == total_price(mail, cabin, picks)
+  claim knapsack.total_points(candidates, picks, 0, mail.size) == total_worth(mail, picks)
+
+  prove every i in 0..mail.size {
+    knapsack.pick_cost(candidates[i], picks[i]) == pick_price(mail[i], picks[i], cabin)
+  }
+
+  prove every i in 0..mail.size {
+    knapsack.pick_points(candidates[i], picks[i]) == pick_worth(mail[i].1, picks[i])
+  }
+}
+
+proof fn solved_is_best(
+  mail: [Mail],
+  cabin: Cabin,
+  candidates: [Candidate],
+  picks: [Pick],
+  capacity: Int,
+) {
+  spec n = mail.size
+
+  require all_stand_for(candidates, mail, cabin), picks.size == n
+  require knapsack.total_cost(candidates, picks, 0, n) <= capacity
+  require every other: List<Pick> {
+    if other.size == n and knapsack.total_cost(candidates, other, 0, n) <= capacity {
+      knapsack.total_points(candidates, other, 0, n)
+        <= knapsack.total_points(candidates, picks, 0, n)
+    }
+  }
+
+  claim is_best(mail, cabin, picks, capacity)
+
+  totals_agree(mail, cabin, candidates, picks)
+  prove every other: List<Pick> {
+    if other.size == n and total_price(mail, cabin, other) <= capacity {
+      total_worth(mail, other) <= total_worth(mail, picks)
+    }
+  } by {
+    totals_agree(mail, cabin, candidates, other)
+  }
+}
+
+proof fn each_pick_fits(mail: [Mail], cabin: Cabin, picks: [Pick], capacity: Int) {
+  require picks.size == mail.size, is_best(mail, cabin, picks, capacity)
+  claim every at in 0..mail.size { pick_price(mail[at], picks[at], cabin) <= capacity }
+}
+
+// If the best picks cost nothing, adding a message that's within reach would make better ones.
+proof fn none_is_within_reach(
+  mail: [Mail],
+  cabin: Cabin,
+  picks: List<Pick>,
+  capacity: Int,
+  at: Int,
+) {
+  require 0 <= at < mail.size, picks.size == mail.size, picks.size < 1 << 16
+  require is_best(mail, cabin, picks, capacity), total_price(mail, cabin, picks) == 0
+  claim not is_within_reach(mail[at], cabin, capacity)
+
+  if is_within_reach(mail[at], cabin, capacity) {
+    pick: Pick = if price(mail[at], :full, cabin) <= capacity { :full } else { :short }
+    better = picks.with_item_at(at, pick)
+    one_pick_changes(mail, cabin, picks, better, at, mail.size)
+    prove pick_price(mail[at], picks[at], cabin) == 0
+    prove total_price(mail, cabin, better) <= capacity
+    prove total_worth(mail, better) > total_worth(mail, picks)
+  }
+}
+
+proof fn one_pick_changes(
+  mail: [Mail],
+  cabin: Cabin,
+  before: [Pick],
+  after: [Pick],
+  at: Int,
+  count: Int,
+) {
+  require 0 <= at < mail.size,
+    0 <= count <= mail.size,
+    before.size == mail.size,
+    after.size == mail.size
+  require every i in 0..mail.size { i == at or before[i] == after[i] }
+  claim range_list(0, count).sum(i => pick_price(mail[i], after[i], cabin))
+    == range_list(0, count).sum(i => pick_price(mail[i], before[i], cabin))
+      + if at < count {
+        pick_price(mail[at], after[at], cabin) - pick_price(mail[at], before[at], cabin)
+      } else {
+        0
+      }
+
+  claim range_list(0, count).sum(i => pick_worth(mail[i].1, after[i]))
+    == range_list(0, count).sum(i => pick_worth(mail[i].1, before[i]))
+      + if at < count {
+        pick_worth(mail[at].1, after[at]) - pick_worth(mail[at].1, before[at])
+      } else {
+        0
+      }
+
+  if count > 0 { one_pick_changes(mail, cabin, before, after, at, count - 1) }
+}
+
+// ## From the solver to the burst
+
+// The plan has the first `count` picks that aren't skips, and nothing else.
+spec fn lists_picks(plan: [Planned], candidates: [Candidate], picks: [Pick], count: Int) -> Bool {
+  (every planned in plan {
+    planned.at < count
+      and picks[planned.at] is not :skip
+      and planned.version == version_of(picks[planned.at])
+      and planned.offer.points == knapsack.pick_points(candidates[planned.at], picks[planned.at])
+  })
+    and every at in 0..count {
+      picks[at] is :skip or any planned in plan { planned.at == at }
+    }
+}
+
+spec fn is_by_points(plan: [Planned]) -> Bool {
+  every j in 0..plan.size {
+    every i in 0..j { plan[i].offer.points >= plan[j].offer.points }
+  }
+}
+
+// The burst finishes the plan's versions before `turn`, and has nothing of those after it.
+spec fn has_reached(
+  mail: [Mail],
+  cabin: Cabin,
+  plan: [Planned],
+  burst: [Content],
+  turn: Int,
+) -> Bool {
+  (every i in 0..turn { covers(burst, mail[plan[i].at], plan[i].version, cabin) })
+    and every content in burst {
+      any i in 0..plan.size {
+        i <= turn and is_missing(mail[plan[i].at], plan[i].version, cabin, content)
+      }
+    }
+}
+
+spec fn starts_plan(mail: [Mail], cabin: Cabin, plan: [Planned], burst: [Content]) -> Bool {
+  any turn in 0..=plan.size { has_reached(mail, cabin, plan, burst, turn) }
+}
+
+proof fn nothing_is_picked(
+  mail: [Mail],
+  cabin: Cabin,
+  candidates: [Candidate],
+  picks: [Pick],
+  plan: [Planned],
+) {
+  require candidates.size == mail.size,
+    picks.size == mail.size,
+    lists_picks(plan, candidates, picks, picks.size)
+  require every planned in plan { price(mail[planned.at], planned.version, cabin) == 0 }
+  claim total_price(mail, cabin, picks) == 0
+
+  prove every at in 0..mail.size { pick_price(mail[at], picks[at], cabin) == 0 }
+}
+
+proof fn start_follows(
+  mail: [Mail],
+  cabin: Cabin,
+  candidates: [Candidate],
+  picks: [Pick],
+  plan: [Planned],
+  burst: [Content],
+) {
+  require all_stand_for(candidates, mail, cabin), picks.size == mail.size
+  require lists_picks(plan, candidates, picks, picks.size), is_by_points(plan)
+  require 1 <= burst.size <= 8, starts_plan(mail, cabin, plan, burst)
+  claim follows(mail, cabin, picks, burst)
+
+  prove every planned in plan {
+    planned.offer.points == pick_worth(mail[planned.at].1, picks[planned.at])
+  }
+
+  prove every turn in 0..=plan.size {
+    if has_reached(mail, cabin, plan, burst, turn) { follows(mail, cabin, picks, burst) }
+  } by {
+    prove every i in 0..plan.size {
+      if i <= turn {
+        covers_better(mail, cabin, picks, burst, plan[i].offer.points)
+      }
+    }
+
+    prove burst[0] is :part(_)
+  }
+}
