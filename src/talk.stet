@@ -6,7 +6,7 @@ import server/rules
 import server/saved_state
 import /share/calling { Network, Poll, Reply }
 import /share/seal { Key }
-import /share/posting { Outcome, Post, Refusal }
+import /share/posting { MessageId, Outcome, Post, Refusal }
 import ./keyring { Keyring }
 import ./state { State, database }
 
@@ -65,6 +65,11 @@ fn answer_post(socket: net.Socket, keys: Keyring, datagram: Datagram) {
 }
 
 fn save_post(body: [u8]) -> Outcome fails error.Error {
+  // A sender is told that its message is stored only once that's on disk.
+  claim if succeeds and result is :stored(told) {
+    any saved_state.Database<State>.change<MessageId>(_, _, _) returned saved { saved == told }
+  }
+
   post = Post.decode(body) else return :refused(:malformed)
   id = database.change(
     rules.no_caller(),
@@ -77,6 +82,21 @@ fn save_post(body: [u8]) -> Outcome fails error.Error {
 }
 
 fn answer_poll(socket: net.Socket, key: Key, datagram: Datagram) {
+  // All that's sent is the burst that was charged for, once, and only after the charge is saved.
+  claim before send_replies(_, _, _, _, burst) {
+    saved_state.Database.change returned _
+      and any State.answer(_, _, _, _) returned charged { identical(charged, burst) }
+  }
+
+  claim before send_replies(_, _, _, _, burst) {
+    any saved_state.Database<State>.change<List<Reply>>(_, _, _) returned saved {
+      identical(saved, burst)
+    }
+  }
+
+  claim send_replies.calls.size <= 1
+  claim never uses Udp except [send_replies]
+
   poll = Poll.open(key, datagram.bytes) else return
   network = network_of(datagram.sender)
   replies = database.change(rules.no_caller(), (state, tx) => {
@@ -94,6 +114,16 @@ fn send_replies(socket: net.Socket, cabin: net.Peer, key: Key, session: u32, rep
   claim Udp.reply.calls.sum(call => call.args.bytes.size + 48)
     <= replies.sum(reply => reply.content.cost(:ipv6))
 
+  // Each datagram is one of these replies. If it's a part, its message has just been found in the
+  // saved mailbox, unexpired.
+  claim before Udp.reply(_, to, sent) {
+    to == cabin
+      and last Reply.seal(sealed, _, _) returned made
+      and made == sent
+      and replies.has(sealed)
+      and if sealed.content is :part(part) { last is_still_current(part.item.id) returned true }
+  }
+
   for done, reply in replies {
     invariant Udp.reply.calls.sum(call => call.args.bytes.size + 28)
       <= replies[..done].sum(it => it.content.cost(:ipv4))
@@ -102,14 +132,20 @@ fn send_replies(socket: net.Socket, cabin: net.Peer, key: Key, session: u32, rep
 
     bytes = reply.seal(key, session)
 
-    // A forecast may have expired or been superseded while the change was being saved.
-    if reply.content is :part(part) and not database.state().is_current(part.item.id, Clock.now()) {
-      continue
-    }
+    if reply.content is :part(part) and not is_still_current(part.item.id) { continue }
 
     // One that fails is like one that's lost. It stays charged, since it may have gone out.
     _ = Udp.reply(socket, cabin, bytes)
   }
+}
+
+// A forecast may have expired or been superseded while its charge was being saved.
+fn is_still_current(id: MessageId) -> Bool {
+  claim last saved_state.Database<State>.state returned saved
+    and last Clock.now returned now
+    and result == (saved.messages.row(id) is some(message) and now < message.expires)
+
+  database.state().is_current(id, Clock.now())
 }
 
 fn network_of(peer: net.Peer) -> Network {

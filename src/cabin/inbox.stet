@@ -18,9 +18,9 @@ pub fn save_collector(inbox: Path, collector: Collector) {
 
 // Returns the file's name, once it's safely on disk.
 pub fn save_document(inbox: Path, document: Document) -> Text {
-  // All that follows the heading is saved.
+  // All that follows the heading is saved, and synced.
   claim if succeeds { io.save returned _ }
-  claim before io.save(_, saved) { document.bytes.cut('\n').1 == some(saved) }
+  claim before io.save(_, saved, durable) { durable and document.bytes.cut('\n').1 == some(saved) }
 
   (heading, rest) = document.bytes.cut('\n')
   body = rest else fail error.other("a message has no heading")
