@@ -1,4 +1,6 @@
 // The datagrams that the cabin and the server exchange in a session. PROTOCOL.md has their layout.
+part calling_layout
+
 import cursor
 import ./posting { MessageId, Version }
 import ./seal { Key }
@@ -68,11 +70,19 @@ pub fn Content.cost(self, network: Network) -> Size {
 }
 
 fn put_item(edit out: List<u8>, item: Item) {
+  claim out == old out + item_bytes(item)
+
   out.put_be32(item.id)
   out.push(if item.version is :short { 1 } else { 0 })
 }
 
 fn read_item(edit input: cursor.Cursor) -> Item? {
+  claim every item: Item {
+    if (old input.rest).starts_with(item_bytes(item)) {
+      succeeds and result == some(item) and old input.rest == item_bytes(item) + input.rest
+    }
+  }
+
   id = input.be32()
   match input.u8() {
     0 => Item { id, version: :full }
@@ -82,38 +92,128 @@ fn read_item(edit input: cursor.Cursor) -> Item? {
 }
 
 pub fn Poll.seal(self, key: Key) -> List<u8> {
+  claim result == key.sealed(poll_bytes(self), [])
+
   var out: List<u8> = [poll_kind]
   out.put_be32(@session)
   out.put_be16(@round)
   out.put_be32(@budget)
-  out.put_be16(u16.of(@confirmed.size) else panic("a mailbox has far fewer messages"))
-  for item in @confirmed { put_item(edit out, item) }
-  for partial in @partial {
-    put_item(edit out, partial.item)
-    out.put_be32(partial.parts)
-  }
-
+  put_confirmed(edit out, @confirmed)
+  put_partials(edit out, @partial)
   key.seal(out)
 }
 
+fn put_confirmed(edit out: List<u8>, items: [Item]) {
+  claim out == old out + confirmed_bytes(items)
+
+  out.put_be16(u16.of(items.size) else panic("a mailbox has far fewer messages"))
+  for done, item in items {
+    invariant out == old out + big_endian_bytes(items.size, 2) + items[..done].flat_map(item_bytes)
+
+    put_item(edit out, item)
+  }
+}
+
+fn put_partials(edit out: List<u8>, partials: [Partial]) {
+  claim out == old out + partials.flat_map(partial_bytes)
+
+  for done, partial in partials {
+    invariant out == old out + partials[..done].flat_map(partial_bytes)
+
+    put_item(edit out, partial.item)
+    out.put_be32(partial.parts)
+  }
+}
+
 pub fn Poll.open(key: Key, datagram: [u8]) -> Poll? {
+  // It's read as it was written, so a confirmation can't turn into another on the way.
+  claim every poll: Poll {
+    if poll.confirmed.size < 1 << 16 and datagram == key.sealed(poll_bytes(poll), []) {
+      result == some(poll)
+    }
+  }
+
   read_poll(try key.open(datagram)) catch _ { none }
 }
 
 fn read_poll(body: [u8]) -> Poll? {
-  var input = cursor.new(body)
-  if input.u8() != poll_kind { return none }
-  var poll = Poll { session: input.be32(), round: input.be16(), budget: input.be32() }
-  for _ in 0..input.be16() { poll.confirmed.push(try read_item(edit input)) }
-  while not input.is_at_end() {
-    poll.partial.push(Partial { item: try read_item(edit input), parts: input.be32() })
+  claim every poll: Poll {
+    if poll.confirmed.size < 1 << 16 and body == poll_bytes(poll) {
+      succeeds and result == some(poll)
+    }
   }
 
-  poll
+  var input = cursor.new(body)
+  if input.u8() != poll_kind { return none }
+  Poll {
+    session: input.be32(),
+    round: input.be16(),
+    budget: input.be32(),
+    confirmed: try read_confirmed(edit input),
+    partial: try read_partials(edit input),
+  }
+}
+
+fn read_confirmed(edit input: cursor.Cursor) -> List<Item>? {
+  claim every items: List<Item> {
+    if items.size < 1 << 16 and (old input.rest).starts_with(confirmed_bytes(items)) {
+      succeeds and result == some(items) and old input.rest == confirmed_bytes(items) + input.rest
+    }
+  }
+
+  count = Int(input.be16())
+  var found = List<Item>()
+  for done in 0..count {
+    invariant every items: List<Item> {
+      if items.size < 1 << 16 and (old input.rest).starts_with(confirmed_bytes(items)) {
+        count == items.size
+          and found == items[..done]
+          and old input.rest
+            == big_endian_bytes(count, 2) + items[..done].flat_map(item_bytes) + input.rest
+      }
+    }
+
+    found.push(try read_item(edit input))
+  }
+
+  found
+}
+
+fn read_partial(edit input: cursor.Cursor) -> Partial? {
+  claim every partial: Partial {
+    if (old input.rest).starts_with(partial_bytes(partial)) {
+      succeeds and result == some(partial) and old input.rest == partial_bytes(partial) + input.rest
+    }
+  }
+
+  Partial { item: try read_item(edit input), parts: input.be32() }
+}
+
+fn read_partials(edit input: cursor.Cursor) -> List<Partial>? {
+  claim every partials: List<Partial> {
+    if old input.rest == partials.flat_map(partial_bytes) { succeeds and result == some(partials) }
+  }
+
+  var found = List<Partial>()
+  while not input.is_at_end() {
+    invariant every partials: List<Partial> {
+      if old input.rest == partials.flat_map(partial_bytes) {
+        found.size <= partials.size
+          and found == partials[..found.size]
+          and input.rest == partials[found.size..].flat_map(partial_bytes)
+      }
+    }
+
+    found.push(try read_partial(edit input))
+  }
+
+  found
 }
 
 // The session's number is the tag's context, which saves sending it in each reply.
 pub fn Reply.seal(self, key: Key, session: u32) -> List<u8> {
+  claim result == key.sealed(reply_bytes(self), big_endian_bytes(Int(session), 4))
+
   // A reply is charged for every byte that the link carries.
   claim @content.cost(:ipv4) == result.size + 28 and @content.cost(:ipv6) == result.size + 48
 
@@ -134,10 +234,27 @@ pub fn Reply.seal(self, key: Key, session: u32) -> List<u8> {
 }
 
 pub fn Reply.open(key: Key, session: u32, datagram: [u8]) -> Reply? {
+  // It's read as it was written, so a part reaches the cabin with its own item, place and bytes.
+  claim every reply: Reply {
+    if datagram == key.sealed(reply_bytes(reply), big_endian_bytes(Int(session), 4)) {
+      result == some(reply)
+    }
+  }
+
+  // Nothing is read unless it was sealed with this key, for this session.
+  claim if result is not none {
+    datagram.size >= 8
+      and datagram == key.sealed(datagram[..datagram.size - 8], big_endian_bytes(Int(session), 4))
+  }
+
   read_reply(try key.open(datagram, context: session.be_bytes())) catch _ { none }
 }
 
 fn read_reply(body: [u8]) -> Reply? {
+  claim every reply: Reply {
+    if body == reply_bytes(reply) { succeeds and result == some(reply) }
+  }
+
   var input = cursor.new(body)
   kind = input.u8()
   round = input.be16()

@@ -1,0 +1,34 @@
+// PROTOCOL.md's tables for a session. Each writer claims to write these bytes, and each reader to
+// read them back.
+part of calling
+
+spec fn item_bytes(item: Item) -> List<u8> {
+  version: u8 = if item.version is :full { 0 } else { 1 }
+  big_endian_bytes(Int(item.id), 4) + [version]
+}
+
+spec fn confirmed_bytes(items: [Item]) -> List<u8> {
+  big_endian_bytes(items.size, 2) + items.flat_map(item_bytes)
+}
+
+spec fn partial_bytes(partial: Partial) -> List<u8> {
+  item_bytes(partial.item) + big_endian_bytes(Int(partial.parts), 4)
+}
+
+spec fn poll_bytes(poll: Poll) -> List<u8> {
+  [u8(3)]
+    + big_endian_bytes(Int(poll.session), 4)
+    + big_endian_bytes(Int(poll.round), 2)
+    + big_endian_bytes(Int(poll.budget), 4)
+    + confirmed_bytes(poll.confirmed)
+    + poll.partial.flat_map(partial_bytes)
+}
+
+spec fn reply_bytes(reply: Reply) -> List<u8> {
+  burst = big_endian_bytes(Int(reply.round), 2) + [reply.burst_size]
+  match reply.content {
+    :part(part) =>
+      [u8(4)] + burst + item_bytes(part.item) + [u8(part.index), u8(part.count)] + part.bytes
+    :done(waiting) => [u8(5)] + burst + big_endian_bytes(Int(waiting), 2)
+  }
+}
