@@ -71,8 +71,29 @@ pub State is saved_state.Stored {
 
     tx.guard_rule("only a newer forecast supersedes one, which is then removed", older_is_gone)
 
+    session = after.session
+    bill_only_grows = session.number > before.session.number
+      or (session.number == before.session.number
+        and session.round >= before.session.round
+        and session.budget == before.session.budget
+        and session.spent >= before.session.spent)
+
+    kept_bill = tx.keeps_rule("only a new session renews the budget", bill_only_grows)
+    proved require kept_bill
+
+    // The cabin joins parts from different sessions, and confirms them by their id alone.
+    ids_are_fixed = after.last_id >= before.last_id
+      and after.messages.all_changes(before.messages, (id, was, now) => {
+        edited = now else return true
+        original = was else return before.last_id < id <= after.last_id
+        edited == original or edited == Message { ..original, short: :confirmed }
+      })
+
+    tx.guard_rule("an id always stands for the same message", ids_are_fixed)
+
     if not tx.skips_proof {
       proved require if before.has_only_newest() { after.has_only_newest() and older_is_gone }
+      proved require if before.has_only_given_ids() { after.has_only_given_ids() and ids_are_fixed }
     }
   }
 }
@@ -90,6 +111,12 @@ spec fn State.has_only_newest(self) -> Bool {
 }
 
 pub proof fn new_state_has_only_newest() { claim State {}.has_only_newest() }
+
+spec fn State.has_only_given_ids(self) -> Bool {
+  every id: MessageId { @messages.row(id) is none or id <= @last_id }
+}
+
+pub proof fn new_state_has_only_given_ids() { claim State {}.has_only_given_ids() }
 
 // ## Senders
 

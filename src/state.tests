@@ -192,8 +192,35 @@ test "the store refuses a change that keeps a superseded forecast, or adds one" 
     after.topics.put(("met", "wind"), Newest { id: id + 1, issued: noon + 1s })
   } else {
     after.messages.insert(id + 1, Message.of(forecast("gale", noon - 1s)))
+    after.last_id = id + 1
   }
 
+  saved_state.run_rules(before, after, edit tx)
+  expect tx.broken_rule is not none
+}
+
+test "the store refuses a change that rewrites a message, or uses an id again" {
+  var before = State {}
+  id = before.leave(letter("hello"), noon)
+  var after = copy before, tx = saved_state.fake_tx("", noon)
+  match each(0..3) {
+    0 => after.messages.put(id, Message.of(letter("goodbye")))
+    1 => after.messages.put(id - 1, Message.of(letter("goodbye")))
+    else => after.last_id = id - 1
+  }
+
+  saved_state.run_rules(before, after, edit tx)
+  expect tx.broken_rule is not none
+}
+
+test "the store refuses a change that refunds a session, raises its budget or reopens an old one" {
+  var before = State {}
+  _ = before.poll(5, 1, 1_000)
+  (session, round, budget, spent) =
+    each((5, 1, 1_000, 41), (5, 1, 1_001, 42), (5, 0, 1_000, 42), (4, 1, 1_000, 42))
+  var after = State {}, tx = saved_state.fake_tx("", noon)
+  _ = after.session.advance(Poll { session: u32(session), round: u16(round), budget: u32(budget) })
+  after.session.spend(spent)
   saved_state.run_rules(before, after, edit tx)
   expect tx.broken_rule is not none
 }

@@ -51,6 +51,8 @@ fn handle(socket: net.Socket, keys: Keyring, datagram: Datagram) {
       and Post.decode(datagram.bytes[..datagram.bytes.size - 8]) == some(post)
   }
 
+  claim never uses Udp except [answer_post, answer_poll]
+
   kind = datagram.bytes.first()
   if kind == posting.post_kind { answer_post(socket, keys, datagram) }
   if kind == calling.poll_kind { answer_poll(socket, keys.cabin, datagram) }
