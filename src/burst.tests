@@ -23,9 +23,14 @@ fn long_message(importance: Importance, parts: Int) -> Message {
 }
 
 // Messages are numbered from 1.
-fn burst_of(messages: [Message], room: u32, partial: List<Partial> = []) -> List<Text> {
+fn burst_of(
+  messages: [Message],
+  room: u32,
+  partial: List<Partial> = [],
+  network: Network = :ipv4,
+) -> List<Text> {
   mail = List.filled_by(messages.size, i => (MessageId(i + 1), copy messages[i]))
-  next_burst(mail, Cabin { partial, network: :ipv4 }, room).map(content => match content {
+  next_burst(mail, Cabin { partial, network }, room).map(content => match content {
     :part(part) => "{part.item.id} {part.item.version.name} {part.index + 1}/{part.count}"
     :done(waiting) => "done {waiting}"
   })
@@ -85,4 +90,73 @@ test "the parts of the largest message join up to its heading and its body" {
   }
 
   expect joined == concat(["{name}-{name}\n", largest.full])
+}
+
+// ## Against a plain version of PROTOCOL.md's "What a burst holds"
+
+type BodySize = Int where 1 <= it <= 3_000
+type Room = Int where 0 <= it <= 12_000
+data Draft { size: BodySize, short_size: BodySize?, is_short_confirmed: Bool, held: u8 }
+type Drafts = List<Draft> where it.size <= 4
+
+// A part that's missing, as `burst_of` describes it, and its cost.
+data Piece { text: Text, cost: Int }
+data Choice { worth: Int = 0, pieces: List<Piece> = [] }
+
+fn pieces_of(id: Int, version: Str, body_size: Int, held: u8, overhead: Int) -> List<Piece> {
+  sizes = List.filled("mum\n".size + body_size, 0).chunks(512).map(chunk => chunk.size)
+  var pieces = List<Piece>()
+  for i, size in sizes {
+    if ((held >> i) & 1) == 1 { continue }
+    pieces.push(Piece { text: "{id} {version} {i + 1}/{sizes.size}", cost: size + overhead })
+  }
+
+  pieces
+}
+
+// Each message is three times as important as the one before it, so no two choices tie.
+fn importance_of(id: Int) -> Importance { Int(3).pow(id - 1) }
+
+// Returns every way to choose among the drafts, with the most valuable pieces first.
+fn choices_of(drafts: [Draft], overhead: Int) -> List<Choice> {
+  draft = drafts.last() else return [Choice {}]
+  id = drafts.size
+  halves = if draft.is_short_confirmed { 1 } else { 2 }
+  full = pieces_of(id, "full", draft.size, draft.held, overhead)
+  var own: List<Choice> = [Choice {}, Choice { worth: halves * importance_of(id), pieces: full }]
+  if not draft.is_short_confirmed and draft.short_size is some(size) {
+    own.push(Choice { worth: importance_of(id), pieces: pieces_of(id, "short", size, 0, overhead) })
+  }
+
+  choices_of(drafts[..id - 1], overhead).flat_map(rest => {
+    own.map(first => Choice { worth: first.worth + rest.worth, pieces: first.pieces + rest.pieces })
+  })
+}
+
+fn plain_burst(drafts: [Draft], room: Int, extra_header: Int) -> List<Text> {
+  capacity = room - 42 - extra_header
+  fitting = choices_of(drafts, 47 + extra_header)
+    .filter(choice => choice.pieces.sum(piece => piece.cost) <= capacity)
+  best = fitting.max_by(choice => choice.worth) else return []
+  var burst = copy best.pieces.first_items(8)
+  while burst.size > 1 and 2 * burst.sum(piece => piece.cost) > capacity { _ = burst.pop() }
+  if burst.is_empty() { ["done {drafts.size}"] } else { burst.map(piece => piece.text) }
+}
+
+test "a burst is just what trying every choice gives" (
+  drafts: Drafts,
+  room: Room,
+  network: Network,
+) {
+  var messages = List<Message>(), partial = List<Partial>()
+  for i, draft in drafts {
+    var one =
+      message(importance_of(i + 1), draft.size + 51, draft.short_size.map(size => size + 51))
+    if draft.is_short_confirmed { one.short = :confirmed }
+    messages.push(one)
+    partial.append(holding(MessageId(i + 1), draft.held))
+  }
+
+  expect burst_of(messages, u32(room), partial, network)
+    == plain_burst(drafts, room, if network is :ipv6 { 20 } else { 0 })
 }
