@@ -1,3 +1,25 @@
+import codec
+
+test "the datagrams are laid out as PROTOCOL.md says" {
+  post = Post {
+    sender: "a",
+    issued: Moment.from_ms(-1),
+    expires: Moment.from_ms(2),
+    importance: 3,
+    topic: "bc",
+    short: [4],
+    full: [5, 6],
+  }
+
+  expect codec.hex(post.encode())
+    == "01 0161 ffffffffffffffff 0000000000000002 03 026263 000104 0506".replace(" ", "")
+  expect codec.hex(Outcome.stored(0xAABBCCDD).encode()) == "0200aabbccdd"
+
+  refusals: [Refusal] = [:malformed, :full, :expired, :superseded, :future]
+  expect refusals.map(refusal => codec.hex(Outcome.refused(refusal).encode()))
+    == ["0201", "0202", "0203", "0204", "0205"]
+}
+
 test "a post reads back, with its times in whole milliseconds" (given: Post) {
   post = Post {
     ..given,
