@@ -117,9 +117,7 @@ fn put_confirmed(edit out: List<u8>, items: [Item]) {
 fn put_partials(edit out: List<u8>, partials: [Partial]) {
   claim out == old out + partials.flat_map(partial_bytes)
 
-  for done, partial in partials {
-    invariant out == old out + partials[..done].flat_map(partial_bytes)
-
+  for partial in partials {
     put_item(edit out, partial.item)
     out.put_be32(partial.parts)
   }

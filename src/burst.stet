@@ -23,7 +23,8 @@ pub fn next_burst(mail: [Mail], cabin: Cabin, room: u32) -> List<Content> {
   claim every content in result { is_from(mail, content) }
   claim is_best_burst(mail, cabin, room, result)
 
-  // The cabin is never told "done" while it could pay for some version of a message that it lacks.
+  // The cabin is never told "done" while it could pay for a version of some message, unless its
+  // poll lists every part of one of that message's versions as held.
   claim every at in 0..mail.size {
     if is_within_reach(mail[at], cabin, room - cabin.done_price()) {
       result.first() is some(:part(_))
@@ -46,7 +47,6 @@ pub fn next_burst(mail: [Mail], cabin: Cabin, room: u32) -> List<Content> {
       none_is_within_reach(mail, cabin, picks, capacity, at)
     }
 
-    prove follows(mail, cabin, picks, [done])
     return [done]
   }
 
@@ -77,8 +77,6 @@ fn in_order(candidates: [Candidate], picks: [Pick]) -> List<Planned> {
 
   var chosen = List<Planned>()
   for at, pick in picks {
-    invariant lists_picks(chosen, candidates, picks, at)
-
     version: Version = match pick {
       :skip => continue
       :short => :short
@@ -114,28 +112,17 @@ fn first_parts(mail: [Mail], cabin: Cabin, plan: [Planned], capacity: Cost) -> L
     }
 
     parts = missing_parts(mail[planned.at], planned.version, cabin)
-    spec before = burst
-    for sent, part in parts {
+    for part in parts {
       invariant cost == burst.sum(content => content.cost(cabin.network))
-      invariant burst == before + parts[..sent]
       invariant has_reached(mail, cabin, plan, burst, turn)
 
       cost += part.cost(cabin.network)
 
       // Keeping half back leaves the means to repeat a valuable part, in place of a lesser one.
       limit = if burst.is_empty() { capacity } else { capacity / 2 }
-      prove part.cost(cabin.network) <= parts.sum(content => content.cost(cabin.network))
-      prove if burst.is_empty() { cost <= capacity }
       if cost > limit or burst.size == max_burst_size { return burst }
       burst.push(part)
     }
-
-    prove if burst.is_empty() { parts.is_empty() }
-    prove if parts.is_empty() { price(mail[planned.at], planned.version, cabin) == 0 }
-  }
-
-  prove if burst.is_empty() {
-    every i in 0..plan.size { price(mail[plan[i].at], plan[i].version, cabin) == 0 }
   }
 
   burst
@@ -154,7 +141,6 @@ fn missing_parts(mail: Mail, version: Version, cabin: Cabin) -> List<Content> {
 
   var parts = List<Content>()
   for index in 0..count {
-    invariant every content in parts { is_missing(mail, version, cabin, content) }
     invariant every i in 0..index {
       if cabin.lacks(item, i) { has_part(parts, item, i) }
     }

@@ -81,8 +81,10 @@ proof fn none_is_within_reach(
     better = picks.with_item_at(at, pick)
     one_pick_changes(mail, cabin, picks, better, at, mail.size)
     prove pick_price(mail[at], picks[at], cabin) == 0
+
+    // So these picks fit and are worth more, which can't be.
     prove total_price(mail, cabin, better) <= capacity
-    prove total_worth(mail, better) > total_worth(mail, picks)
+      and total_worth(mail, better) > total_worth(mail, picks)
   }
 }
 
@@ -171,8 +173,6 @@ proof fn nothing_is_picked(
     lists_picks(plan, candidates, picks, picks.size)
   require every planned in plan { price(mail[planned.at], planned.version, cabin) == 0 }
   claim total_price(mail, cabin, picks) == 0
-
-  prove every at in 0..mail.size { pick_price(mail[at], picks[at], cabin) == 0 }
 }
 
 proof fn start_follows(
