@@ -47,7 +47,7 @@ proof fn solved_is_best(
     }
   }
 
-  claim is_best(mail, cabin, picks, capacity)
+  claim is_best(mail, cabin, picks, capacity) and total_price(mail, cabin, picks) <= capacity
 
   totals_agree(mail, cabin, candidates, picks)
   prove every other: List<Pick> {
@@ -60,7 +60,7 @@ proof fn solved_is_best(
 }
 
 proof fn each_pick_fits(mail: [Mail], cabin: Cabin, picks: [Pick], capacity: Int) {
-  require picks.size == mail.size, is_best(mail, cabin, picks, capacity)
+  require picks.size == mail.size, total_price(mail, cabin, picks) <= capacity
   claim every at in 0..mail.size { pick_price(mail[at], picks[at], cabin) <= capacity }
 }
 
@@ -80,7 +80,7 @@ proof fn none_is_within_reach(
     pick: Pick = if price(mail[at], :full, cabin) <= capacity { :full } else { :short }
     better = picks.with_item_at(at, pick)
     one_pick_changes(mail, cabin, picks, better, at, mail.size)
-    prove pick_price(mail[at], picks[at], cabin) == 0
+    each_pick_fits(mail, cabin, picks, 0)
 
     // So these picks fit and are worth more, which can't be.
     prove total_price(mail, cabin, better) <= capacity
