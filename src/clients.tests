@@ -50,9 +50,9 @@ fn store(text: Str, options: Str = "") -> Text {
   run_leave(text, options).stdout.trim().trim_prefix("stored as ")
 }
 
-fn run_cabin(budget: Int) -> CommandResult {
+fn run_cabin(budget: Int, inbox: Str = "inbox") -> CommandResult {
   host("cabin").run_command(
-    "CABIN_KEY=key-of-the-cabin --server server:8090 --inbox inbox --budget {budget}",
+    "CABIN_KEY=key-of-the-cabin --server server:8090 --inbox {inbox} --budget {budget}",
     program: "cabin",
   )
 }
@@ -81,6 +81,21 @@ test "a cabin that can't hear the server gives up, and loses nothing" {
 
     scenarios.heal_network()
     expect run_cabin(200).stdout == "{id}-mum.full\n0 messages still waiting\n"
+  })
+}
+
+test "a call that repeats an earlier one's session number doesn't get its larger budget" {
+  with_server(() => {
+    began = scenarios.checkpoint().at
+    expect run_cabin(50_000, inbox: "old").exit_code == 0
+    id = store("Snow. ".repeat(1_000))
+
+    // A new inbox has only the clock to go by, and that's back where it was.
+    host("cabin").move_clock(Duration.from_ms(began - scenarios.checkpoint().at))
+    earlier = Udp.reply.calls.size
+    _ = run_cabin(100)
+    expect Udp.reply.calls[earlier..].sum(call => 28 + call.args.bytes.size) <= 100
+    expect run_cabin(50_000).stdout == "{id}-mum.full\n0 messages still waiting\n"
   })
 }
 
