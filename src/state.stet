@@ -271,6 +271,9 @@ pub fn State.answer(edit self, poll: Poll, network: Network, now: Moment) -> Lis
       and @session.spent == was.spent + cost
   }
 
+  // Whoever opened the session, no answer takes it over the budget of the poll that asked.
+  claim if cost > 0 { @session.spent <= poll.budget }
+
   // A poll from an earlier session or round costs nothing, and changes nothing. Any other is from
   // an earlier round once it has been answered.
   claim if is_stale { result.is_empty() and identical(self, old self) }
