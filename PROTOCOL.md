@@ -41,7 +41,7 @@ The cabin sends a **poll**, and the server answers with a *burst* of replies. It
 
 An item is a message's 4-byte id, and then 0 for its full version or 1 for its short one.
 
-Each session needs a higher number than the last, starting from 1, and each of its polls a higher round, even a poll that's sent because the last got no answer. Any other poll is ignored. The budget is the one in the first poll that the server gets. The cabin lists its partial items in every poll, and an item that it confirms until that poll or a later one gets a reply.
+Each session needs a higher number than the last, starting from 1, and each of its polls a higher round, even a poll that's sent because the last got no answer. Any other poll is ignored. The budget is the one in the first poll that the server gets, and a later poll that names a smaller one is ignored too. The cabin lists its partial items in every poll, and an item that it confirms until that poll or a later one gets a reply.
 
 A reply is a **part** or a **done**. Its context is the session's 4-byte number.
 

@@ -23,7 +23,7 @@ PROTOCOL.md describes the datagrams, and NOTES.md the choices that the spec left
 ## What's proved
 The rules' numbers are those in NOTES.md.
 
-- **The budget (rule 1).** The replies that are chosen in a session never add up to more than the budget that opened it. Each is charged for its whole datagram and its IP and UDP headers, every time. A burst is sent at most once, only after its charge is saved, and puts out no more than was charged. A repeated or older poll gets nothing and changes nothing. No change to the store refunds a session or reopens an old one.
+- **The budget (rule 1).** The replies that are chosen in a session never add up to more than the budget that opened it, or that of the poll which they answer. Each is charged for its whole datagram and its IP and UDP headers, every time. A burst is sent at most once, only after its charge is saved, and puts out no more than was charged. A repeated or older poll gets nothing and changes nothing. No change to the store refunds a session or reopens an old one.
 - **Leaving mail.** A new post that's accepted is stored as it was written, with its short version and its importance, and its sender is told so only once it's saved. An id never comes to stand for another message. A post that can be read is refused only if it has expired, if it's a forecast from the future or older than its topic's newest, or if a quota or the ids have run out.
 - **Keeping mail (rules 2 and 3).** A new poll removes a message that hasn't expired exactly when it confirms its full version. Otherwise the message stays as it was, but for a short version that's confirmed. A post changes or removes one only if it is the forecast that the post supersedes.
 - **Whole messages (rules 2 and 3).** Each part has the bytes of the version and the place that it names, and polls and replies are read as they were written. Given such parts, in any order and with any repeats, the cabin puts together the whole document or nothing. It confirms only an item that it has put together and saved, and its polls confirm no others.

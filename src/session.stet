@@ -16,11 +16,12 @@ pub Session is store.Row
 pub fn Session.new() -> Session { Session {} }
 
 // Moves on to a poll's round. Returns false for a copy of a poll, or one that has been overtaken,
-// since the cabin would pay for an answer that it isn't waiting for.
+// since the cabin would pay for an answer that it isn't waiting for. So it does for a poll with a
+// smaller budget than its session's, which is from another call that chose the same number.
 pub fn Session.advance(edit self, poll: Poll) -> Bool {
   if poll.session > @number {
     self = Session { number: poll.session, round: poll.round, budget: poll.budget }
-  } else if poll.session == @number and poll.round > @round {
+  } else if poll.session == @number and poll.round > @round and poll.budget >= @budget {
     @round = poll.round
   } else {
     return false

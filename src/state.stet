@@ -257,8 +257,8 @@ spec fn is_kept(kept: Message, message: Message, has_short: Bool) -> Bool {
 // Takes a poll's confirmations, and returns the replies to it, which are charged to its session.
 pub fn State.answer(edit self, poll: Poll, network: Network, now: Moment) -> List<Reply> {
   spec was = old @session
-  spec is_stale =
-    poll.session < was.number or (poll.session == was.number and poll.round <= was.round)
+  spec is_ignored = poll.session < was.number
+    or (poll.session == was.number and (poll.round <= was.round or poll.budget < was.budget))
   spec cost = result.sum(reply => reply.content.cost(network))
 
   // A session's replies add up to no more than the budget that it was opened with.
@@ -274,17 +274,17 @@ pub fn State.answer(edit self, poll: Poll, network: Network, now: Moment) -> Lis
   // Whoever opened the session, no answer takes it over the budget of the poll that asked.
   claim if cost > 0 { @session.spent <= poll.budget }
 
-  // A poll from an earlier session or round costs nothing, and changes nothing. Any other is from
-  // an earlier round once it has been answered.
-  claim if is_stale { result.is_empty() and identical(self, old self) }
-  claim if not is_stale {
+  // A poll from an earlier session or round, or with less than its session's budget, costs nothing
+  // and changes nothing. Any other is from an earlier round once it has been answered.
+  claim if is_ignored { result.is_empty() and identical(self, old self) }
+  claim if not is_ignored {
     @session.number == poll.session and @session.round == poll.round
   }
 
   // A live message is removed if its full version is confirmed. Otherwise it stays as it was, apart
   // from a short version that's confirmed.
   claim every id: MessageId {
-    if not is_stale and (old self).messages.row(id) is some(message) and now < message.expires {
+    if not is_ignored and (old self).messages.row(id) is some(message) and now < message.expires {
       if confirms(poll.confirmed, id, :full) {
         @messages.row(id) is none
       } else {
@@ -306,7 +306,7 @@ pub fn State.answer(edit self, poll: Poll, network: Network, now: Moment) -> Lis
 
   // The replies are the best burst for all that's in the mailbox, and all that's left of the
   // budget.
-  claim if not is_stale {
+  claim if not is_ignored {
     burst.is_best_burst(
       @messages.entries(),
       Cabin { partial: poll.partial, network },

@@ -169,6 +169,14 @@ test "a copy of a poll, or one that was overtaken, costs nothing" {
   expect state.session.spent == 42
 }
 
+test "a poll with less than its session's budget is ignored, until it opens the next session" {
+  var state = State {}
+  expect state.poll(5, 0, 1_000) == 42
+  expect state.poll(5, 1, 999) == 0
+  expect state.poll(5, 1, 1_000) == 42
+  expect state.poll(6, 0, 999) == 42
+}
+
 test "a confirmation counts even when the budget is gone" {
   var state = State {}
   id = state.leave(letter("hello"), noon)
