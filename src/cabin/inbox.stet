@@ -13,6 +13,9 @@ pub fn load_collector(inbox: Path) -> Collector {
 }
 
 pub fn save_collector(inbox: Path, collector: Collector) {
+  claim if succeeds { io.save returned _ }
+  claim before io.save(_, _, durable) { durable }
+
   io.save("{inbox}/.collector.json", json.encode(collector))
 }
 

@@ -17,6 +17,12 @@ claim before Collector.confirm(_, item) {
     and inbox.save_document(document: document) returned _
 }
 
+// The cabin may be switched off while it waits, so all that has arrived is on disk by then.
+claim before Udp.receive(_, _, _) {
+  after Collector.receive returned _ { inbox.save_collector returned _ }
+    and after Collector.confirm returned _ { inbox.save_collector returned _ }
+}
+
 // All that's sent is the collector's latest poll.
 claim before Poll.seal(poll, _) {
   last Collector.next_poll returned made and identical(made, poll)
