@@ -48,6 +48,18 @@ type Call { socket: net.Socket, key: Key, folder: Path, wait: Duration, collecto
 
 type RoundEnd = unanswered | answered | done(waiting: u16)
 
+// Saves what a reply brings. If that completes a message, returns the name of its file.
+fn Call.keep(edit self, reply: Reply) -> Text? {
+  var name: Text? = none
+  if @collector.receive(reply) is some(document) {
+    name = inbox.save_document(@folder, document)
+    @collector.confirm(document.item)
+  }
+
+  inbox.save_collector(@folder, @collector)
+  name
+}
+
 // Sends a poll, and takes replies until its whole burst has come or the link goes quiet.
 fn Call.run_round(edit self, poll: Poll) -> RoundEnd {
   link.send(@socket, poll.seal(@key))
@@ -56,12 +68,7 @@ fn Call.run_round(edit self, poll: Poll) -> RoundEnd {
     reply = link.receive(@socket, @wait, datagram => Reply.open(@key, poll.session, datagram))
       else return end
     end = :answered
-    if @collector.receive(reply) is some(document) {
-      name = inbox.save_document(@folder, document)
-      @collector.confirm(document.item)
-      Console.print(name)
-    }
-
+    if @keep(reply) is some(name) { Console.print(name) }
     if reply.content is :done(waiting) { return :done(waiting) }
     if reply.round == poll.round { burst.push_unique(reply.content) }
     if reply.round == poll.round and burst.size == reply.burst_size { return end }
@@ -75,9 +82,7 @@ fn Call.run(edit self, budget: u32) -> u16 {
 
   var unanswered = 0
   while unanswered < max_unanswered_polls {
-    end = @run_round(@collector.next_poll(budget))
-    inbox.save_collector(@folder, @collector)
-    match end {
+    match @run_round(@collector.next_poll(budget)) {
       :unanswered => unanswered += 1
       :answered => unanswered = 0
       :done(waiting) => return waiting
