@@ -15,11 +15,15 @@ fn with_cabin(scene: fn()) {
   })
 }
 
+fn next_poll() -> Poll {
+  Poll.open(key(), write_bytes("mailbox", [], 10s).bytes()) else panic("there's no poll")
+}
+
 // Starts a call, and returns it with its first poll.
 fn start_call() -> (HostProcess, Poll) {
   cabin =
     start_command("CABIN_KEY=key-of-the-cabin --server 127.0.0.1:7400 --inbox inbox --budget 9000")
-  (cabin, Poll.open(key(), write_bytes("mailbox", [], 1s).bytes()) else panic("there's no poll"))
+  (cabin, next_poll())
 }
 
 // Sends one part of a burst of eight, so the cabin goes on waiting for the rest.
@@ -42,5 +46,27 @@ test "what has arrived isn't paid for again, if the cabin is stopped in the midd
     (_, next) = start_call()
     expect next.confirmed == [letter]
     expect next.partial == [Partial { item: parcel, parts: 0b10 }]
+  })
+}
+
+// Makes a call that brings a letter of one part, and returns the name of its file.
+fn collect(id: u32, text: Str) -> Text {
+  (cabin, poll) = start_call()
+  item = Item { id, version: :full }
+  send_part(poll, Part { item, index: 0, count: 1, bytes: copy "mum\n{text}".bytes })
+  next = next_poll()
+  expect next.confirmed == [item]
+  done = Reply { round: next.round, burst_size: 1, content: :done(0) }
+  _ = write_bytes("mailbox", done.seal(key(), poll.session), 200ms)
+  expect cabin.wait_for_exit(1s) == 0
+  cabin.stdout().lines()[0]
+}
+
+test "a letter in the inbox isn't replaced by another that a restored mailbox gave the same id" {
+  with_cabin(() => {
+    texts = ["first", "second", "third", "second"]
+    names = texts.map(text => collect(7, text))
+    for i, name in names { expect scenarios.read_file("inbox/{name}") == texts[i] }
+    expect names == ["7-mum.full", "7-mum.2.full", "7-mum.3.full", "7-mum.2.full"]
   })
 }
