@@ -25,6 +25,14 @@ pub fn save_document(inbox: Path, document: Document) -> Text {
   claim if succeeds { io.save returned _ }
   claim before io.save(_, saved, durable) { durable and document.bytes.cut('\n').1 == some(saved) }
 
+  // It's never saved over a file that says anything else.
+  claim before io.save(path, saved, _) {
+    (any io.read(looked_at, _) returned found { looked_at == path and found == saved })
+      or any io.read(looked_at, _) failed problem {
+        looked_at == path and problem.reason is :missing
+      }
+  }
+
   (heading, rest) = document.bytes.cut('\n')
   body = rest else fail error.other("a message has no heading")
   name = "{document.item.id}-{heading.utf8_lossy()}.{document.item.version.name}"

@@ -23,6 +23,15 @@ claim before Udp.receive(_, _, _) {
     and after Collector.confirm returned _ { inbox.save_collector returned _ }
 }
 
+// There's no way around the rules in inbox.stet on how mail is saved.
+claim never uses files except [
+  files.read,
+  io.make_folders,
+  io.lock,
+  inbox.save_collector,
+  inbox.save_document,
+]
+
 // All that's sent is the collector's latest poll.
 claim before Poll.seal(poll, _) {
   last Collector.next_poll returned made and identical(made, poll)
