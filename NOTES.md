@@ -22,6 +22,7 @@
 - A forecast is refused if it was issued over five minutes ahead of the server's clock. A sender may use 10,000 topics, ever.
 - A message that's larger than every budget is never begun. It waits until it expires, and only its short version can go.
 - The cabin confirms an item only once its file is on disk. It keeps unanswered confirmations and partly received items for its next session, even if it's stopped or loses power while it waits, and drops a partial item after a whole session in which it didn't grow.
+- The cabin never saves a message over a file that says something else. It adds a number to the name instead, as in `1800000000-mum.2.full`.
 - The cabin gives up, with exit code 1, after five unanswered polls in a row. That also happens when losses have used the last of the budget.
 - The cabin numbers a session by its clock in seconds, or one more than its last if that's higher. So if its clock was once far ahead, it needs the inbox's `.collector.json` to be heard again. A new inbox may repeat the last session's number, and then that one call gets no more than is left of that session's budget, or no answer if its own is smaller.
 - `leave` sends a post as one datagram, which IP may fragment, and gives up after five tries.

@@ -35,8 +35,24 @@ pub fn save_document(inbox: Path, document: Document) -> Text {
 
   (heading, rest) = document.bytes.cut('\n')
   body = rest else fail error.other("a message has no heading")
-  name = "{document.item.id}-{heading.utf8_lossy()}.{document.item.version.name}"
-  path = inbox.inside(name) else fail error.other("a message has a bad heading")
-  io.save(path, body)
-  name
+  stem = "{document.item.id}-{heading.utf8_lossy()}"
+
+  // A mailbox that was restored from a backup may give an old id to a new message.
+  var number = 1
+  loop {
+    suffix: Text = if number == 1 { "" } else { ".{number}" }
+    name = "{stem}{suffix}.{document.item.version.name}"
+    path = inbox.inside(name) else fail error.other("a message has a bad heading")
+    if is_free_for(path, body) {
+      io.save(path, body)
+      return name
+    }
+
+    number += 1
+  }
+}
+
+fn is_free_for(path: Path, body: [u8]) -> Bool {
+  existing = io.read(path) catch io.Error { reason: :missing, .. } { return true }
+  existing == body
 }
