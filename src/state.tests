@@ -169,6 +169,14 @@ test "a copy of a poll, or one that was overtaken, costs nothing" {
   expect state.session.spent == 42
 }
 
+test "a poll for session 0 is ignored, even before the first session" {
+  var state = State {}
+  item = calling.Item { id: state.leave(letter("hello"), noon), version: :full }
+  poll = Poll { session: 0, round: u16(each(0, 1)), budget: 1_000, confirmed: [item] }
+  expect state.answer(poll, :ipv4, noon).is_empty()
+  expect state.texts() == ["hello"]
+}
+
 test "a poll with less than its session's budget is ignored, until it opens the next session" {
   var state = State {}
   expect state.poll(5, 0, 1_000) == 42
