@@ -257,7 +257,7 @@ spec fn is_kept(kept: Message, message: Message, has_short: Bool) -> Bool {
 // Takes a poll's confirmations, and returns the replies to it, which are charged to its session.
 pub fn State.answer(edit self, poll: Poll, network: Network, now: Moment) -> List<Reply> {
   spec was = old @session
-  spec is_ignored = poll.session < was.number
+  spec is_ignored = poll.session < max(was.number, 1)
     or (poll.session == was.number and (poll.round <= was.round or poll.budget < was.budget))
   spec cost = result.sum(reply => reply.content.cost(network))
 
@@ -274,8 +274,9 @@ pub fn State.answer(edit self, poll: Poll, network: Network, now: Moment) -> Lis
   // Whoever opened the session, no answer takes it over the budget of the poll that asked.
   claim if cost > 0 { @session.spent <= poll.budget }
 
-  // A poll from an earlier session or round, or with less than its session's budget, costs nothing
-  // and changes nothing. Any other is from an earlier round once it has been answered.
+  // A poll from session 0, from an earlier session or round, or with less than its session's
+  // budget, costs nothing and changes nothing. Any other is from an earlier round once it has been
+  // answered.
   claim if is_ignored { result.is_empty() and identical(self, old self) }
   claim if not is_ignored {
     @session.number == poll.session and @session.round == poll.round
