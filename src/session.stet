@@ -19,6 +19,7 @@ pub fn Session.new() -> Session { Session {} }
 // since the cabin would pay for an answer that it isn't waiting for. So it does for a poll with a
 // smaller budget than its session's, which is from another call that chose the same number.
 pub fn Session.advance(edit self, poll: Poll) -> Bool {
+  if poll.session == 0 { return false }  // That number stands for a cabin that has never called.
   if poll.session > @number {
     self = Session { number: poll.session, round: poll.round, budget: poll.budget }
   } else if poll.session == @number and poll.round > @round and poll.budget >= @budget {
