@@ -101,17 +101,30 @@ test "a sender's topics are limited" {
   expect state.leave(forecast("gale", noon), noon) fails :full
 }
 
-test "a sender's posts are limited, even once they're delivered" {
-  var state = State {}
-  for i in 1..100_000 {
+// Records posts that have been delivered, and that expire an hour after noon.
+fn State.add_receipts(edit self, sender: Name, count: Int) {
+  for i in 0..count {
     var fingerprint = [u8(0); 32]
     for at, byte in u32(i).be_bytes() { fingerprint[at] = byte }
-    state.receipts.put(("mum", fingerprint), Receipt { id: 0, expires: noon + 1h })
+    @receipts.put((sender, fingerprint), Receipt { id: 0, expires: noon + 1h })
   }
+}
 
+test "a sender's posts are limited, even once they're delivered" {
+  var state = State {}
+  state.add_receipts("mum", 99_999)
   _ = state.leave(letter("last"), noon)
   expect state.leave(letter("one more"), noon) fails :full
   _ = state.leave(letter("one more", "dad"), noon)
+}
+
+// The store refuses a change of over 64 MiB, and there's no limit on the number of senders.
+test "no change has more to forget than one sender's quota, however many posts have expired" {
+  var state = State {}
+  for i in 0..3 { state.add_receipts("sender{i}", 34_000) }
+  _ = state.answer(Poll { session: 1, round: 0, budget: 100 }, :ipv4, noon + 2h)
+  _ = state.leave(Post { ..letter("hello", "sender1"), expires: noon + 3h }, noon + 2h)
+  expect 3 * 34_000 + 1 - state.receipts.size() <= 100_000
 }
 
 fn State.points(self, id: MessageId) -> Int? { @messages.get(id)?.points(:full) }
