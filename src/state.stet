@@ -295,6 +295,9 @@ pub fn State.answer(edit self, poll: Poll, network: Network, now: Moment) -> Lis
     }
   }
 
+  // However many posts are remembered, they add nothing to the change that the cabin waits for.
+  claim identical(@receipts, old @receipts)
+
   // Every part is of a message that's in the mailbox and hasn't expired, and has the bytes of the
   // version that it names.
   claim every reply in result {

@@ -127,6 +127,24 @@ test "no change has more to forget than one sender's quota, however many posts h
   expect 3 * 34_000 + 1 - state.receipts.size() <= 100_000
 }
 
+type Sender = m | mu | mum
+type Minutes = Int where 0 <= it <= 5
+data Posting { sender: Sender, after: Minutes, life: Minutes }
+
+test "a post forgets just its own sender's posts that have expired" (postings: List<Posting>) {
+  var state = State {}, now = noon, remembered = List<(Text, Moment)>()
+  for i, one in postings {
+    now += 1m * one.after
+    post = Post { ..letter("{i}", Name(one.sender.name)), expires: now + 1m * (one.life + 1) }
+    _ = state.leave(post, now)
+    remembered.retain(((sender, expires)) => sender != post.sender or now <= expires)
+    remembered.push((post.sender, post.expires))
+    found: List<(Text, Moment)> =
+      state.receipts.all().map(row => (Text(row.key().0), row.value().expires))
+    expect found.sorted() == remembered.sorted()
+  }
+}
+
 fn State.points(self, id: MessageId) -> Int? { @messages.get(id)?.points(:full) }
 
 test "confirming a short version keeps the full one, at half its worth" {
