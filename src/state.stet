@@ -25,10 +25,12 @@ pub MessageIndexes is store.Indexes<MessageId, Message> {
 // datagram doesn't make the cabin pay twice. The key is the sender and the post's fingerprint.
 type ReceiptKey = (Name, [u8; 32])
 data Receipt { id: MessageId, expires: Moment }
-data ReceiptIndexes { expires: store.Index<Moment> }
+data ReceiptIndexes { expires: store.Index<(Name, Moment)> }
 
 ReceiptIndexes is store.Indexes<ReceiptKey, Receipt> {
-  fn add_keys(edit self, _key: ReceiptKey, receipt: Receipt) { @expires.add(receipt.expires) }
+  fn add_keys(edit self, key: ReceiptKey, receipt: Receipt) {
+    @expires.add((key.0, receipt.expires))
+  }
 }
 
 // The newest forecast on one of a sender's topics. It outlasts that forecast, so that an older one
@@ -199,6 +201,7 @@ pub fn State.leave(edit self, post: Post, now: Moment) -> MessageId fails Refusa
   if @receipts.get(receipt_key) is some(first) { return first.id }
 
   @drop_expired(now)
+  @drop_expired_receipts(post.sender, now)
 
   // Ids keep up with the clock, so that a mailbox which was wiped or restored from a backup doesn't
   // give out one that the cabin already knows.
@@ -378,6 +381,9 @@ fn State.drop_expired(edit self, now: Moment) {
   for id in @messages.all().keys() {
     if @messages.get(id) is some(message) and message.expires <= now { @messages.remove(id) }
   }
+}
 
-  _ = @receipts.remove_range_by(it => it.expires, :before(now))
+// A sender's quota bounds this. All the senders' together could be more than one change may write.
+fn State.drop_expired_receipts(edit self, sender: Name, now: Moment) {
+  _ = @receipts.remove_range_by(it => it.expires, :between(sender, (sender, now)))
 }
