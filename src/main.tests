@@ -99,6 +99,15 @@ test "copies of a post that arrive together are stored once" {
   })
 }
 
+test "a copy of a post isn't answered while the first is still being saved" {
+  with_server(() => {
+    post = letter("hello")
+    scenarios.set_disk_fault(:slow(5s))
+    for _ in 0..3 { expect leave(post) is none }
+    expect not write_bytes("sender", [], 10s).bytes().is_empty()
+  })
+}
+
 test "a post without its sender's key gets no answer" {
   with_server(() => {
     expect send("thief", key_of("met").seal(letter("hello").encode())).is_empty()
