@@ -1,6 +1,11 @@
 # Notes
 
 ## Open questions about the spec
+- **Must rule 2 outlast a restore from a backup, or a wiped data folder?** It doesn't always. An id is the clock's seconds, or one more than the last id, so a rush of 250 posts puts ids four minutes ahead. A mailbox that's restored in that time gives some out again. If the cabin still owes a confirmation for one, the new message is deleted unsent, and if it holds parts of one, they may be joined to the new message's. So after a restore, keep the server off until its clock, in seconds since 1970, is past the highest id in the inbox. To close the gap, ids would have to be longer, which every part pays for, or posts limited to one a second.
+- **Does rule 6 cover someone who can see the link?** Not fully. They can't make a poll, but if their copy of one arrives first, its burst goes to them and is charged to the cabin. Tying a session to an address would narrow that, and would end a session whose address changes.
+- **Should a message that's larger than every budget come a piece at a time?** We say no, since a piece is worth nothing alone. So 16,000 bytes never arrive by calls of 10,000. The message waits until it expires, and only its short version can go.
+- **Should a newer forecast that's refused still supersede the older one?** We say no. So if it has already expired when it arrives, the older one is still sent.
+- **Should the owner be able to reset the session number?** There's no way now. If the cabin's clock was once far ahead and its `.collector.json` is then lost, it isn't heard until the clock gets there, or the mailbox is wiped.
 - **Which headers count?** The link's own framing can't be seen from here. We count the mailbox's header, UDP's and IP's. The cabin's own datagrams aren't counted, since the spec limits "the server's bytes".
 - **What is a short version worth?** We say half of the message. Once the cabin has it, the full message is worth the other half.
 - **Does the most important message always go?** No. The spec asks for a knapsack, so several small messages beat a large one if their importances add up to more.
@@ -18,11 +23,10 @@
 ## Other rules
 - A message has expired from the very millisecond that it names, by the server's clock.
 - The mailbox holds 1,000 messages, and 250 from each sender. A sender may have 100,000 posts that haven't expired, counting the delivered ones. Past that a post is refused, and nothing is evicted for it.
-- A forecast that arrives after a newer one is refused, even if the newer one has been delivered or has expired. Of two that were issued at the same time, the second to arrive wins. One that's refused supersedes nothing.
+- A forecast that arrives after a newer one is refused, even if the newer one has been delivered or has expired. Of two that were issued at the same time, the second to arrive wins.
 - A forecast is refused if it was issued over five minutes ahead of the server's clock. A sender may use 10,000 topics, ever.
-- A message that's larger than every budget is never begun. It waits until it expires, and only its short version can go.
 - The cabin confirms an item only once its file is on disk. It keeps unanswered confirmations and partly received items for its next session, even if it's stopped or loses power while it waits, and drops a partial item after a whole session in which it didn't grow.
 - The cabin never saves a message over a file that says something else. It adds a number to the name instead, as in `1800000000-mum.2.full`.
 - The cabin gives up, with exit code 1, after five unanswered polls in a row. That also happens when losses have used the last of the budget.
-- The cabin numbers a session by its clock in seconds, or one more than its last if that's higher. So if its clock was once far ahead, it needs the inbox's `.collector.json` to be heard again. A new inbox may repeat the last session's number, and then that one call gets no more than is left of that session's budget, or no answer if its own is smaller.
+- The cabin numbers a session by its clock in seconds, or one more than its last if that's higher. A new inbox may repeat the last session's number, and then that one call gets no more than is left of that session's budget, or no answer if its own is smaller.
 - `leave` sends a post as one datagram, which IP may fragment, and gives up after five tries.

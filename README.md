@@ -23,15 +23,15 @@ PROTOCOL.md describes the datagrams, and NOTES.md the choices that the spec left
 ## What's proved
 The rules' numbers are those in NOTES.md.
 
-- **The budget (rule 1).** The replies that are chosen in a session never add up to more than the budget that opened it, or that of the poll which they answer. Each is charged for its whole datagram and its IP and UDP headers, every time. A burst is sent at most once, only after its charge is saved, and puts out no more than was charged. A repeated or older poll gets nothing and changes nothing. No change to the store refunds a session or reopens an old one.
+- **The budget (rule 1).** The replies that are chosen in a session never add up to more than the budget that opened it, or that of the poll which they answer. Each is charged for its whole datagram and its IP and UDP headers, every time. A burst is sent at most once, only after its charge is saved, and puts out no more than was charged. A poll that's repeated, older or names less than its session's budget gets nothing and changes nothing. No change to the store refunds a session or reopens an old one.
 - **Leaving mail.** A new post that's accepted is stored as it was written, with its short version and its importance, and its sender is told so only once it's saved. An id never comes to stand for another message. A post that can be read is refused only if it has expired, if it's a forecast from the future or older than its topic's newest, or if a quota or the ids have run out.
-- **Keeping mail (rules 2 and 3).** A new poll removes a message that hasn't expired exactly when it confirms its full version. Otherwise the message stays as it was, but for a short version that's confirmed. A post changes or removes one only if it is the forecast that the post supersedes.
+- **Keeping mail (rules 2 and 3).** A new poll removes a message that hasn't expired exactly when it confirms its full version. Otherwise the message stays as it was, but for a short version that's confirmed. A post changes or removes such a message only if it is the forecast that the post supersedes.
 - **Whole messages (rules 2 and 3).** Each part has the bytes of the version and the place that it names, and polls and replies are read as they were written. Given such parts, in any order and with any repeats, the cabin puts together the whole document or nothing. It confirms only an item that it has put together and saved, and its polls confirm no others. It saves its record of what has arrived before it waits for more, and never saves a message over a file that it finds says something else.
 - **Forecasts (rule 4).** Every part that's chosen is of a message that's in the mailbox and hasn't expired, and it's sent only if a look at the saved mailbox and the clock finds that still true once the charge is saved. The mailbox only ever has the newest accepted forecast on each of a sender's topics, and one that was issued earlier never replaces it.
 - **The best use of the budget (rule 5).** Each burst follows a choice of versions that fits what's left, less one done, and no other choice from the mailbox that fits is worth more, by PROTOCOL.md's costs and worths. It has only parts of that choice that the poll doesn't list as held, and has none of a version unless it finishes the more valuable ones. It's a done only if that choice leaves nothing to send, and it's empty only if a done doesn't fit. src/burst_rules.stet has the exact words.
 - **Keys (rule 6).** The server takes a poll only if it has the tag of the cabin's key, and a post only if it has the tag of the sender whom it names. A datagram with neither changes nothing and gets no answer.
 
-These take the word of Stet's store, whose rows they're about, and of `io.save`. They don't show that a tag is hard to forge. The rules on ids and on the newest forecast are proved of a mailbox that began empty. Those two, and the one on refunds, are also checked on every change as the server runs.
+These take the word of Stet's store, whose rows they're about, and of `io.save`. They don't show that a tag is hard to forge, or stop someone who sees a poll from getting its burst with a copy. They don't reach across a restore from a backup, which can repeat an id and so lose a message (see NOTES.md). The rules on ids and on the newest forecast are proved of a mailbox that began empty. Those two, and the one on refunds, are also checked on every change as the server runs.
 
 ## What's only tested
 - That the budget and the mail outlast crashes, power cuts and simultaneous requests.
@@ -39,6 +39,6 @@ These take the word of Stet's store, whose rows they're about, and of `io.save`.
 - How long a burst is, that no part is in it twice, and how ties are broken.
 - That mail does arrive, and only once, over a link that loses, repeats and delays datagrams.
 - How a post and its outcome are written and read, that a post is remembered until it expires so that a copy isn't stored again, and that a post over a quota or from the future is refused.
-- `leave`, and the rest of the cabin's client: which replies it takes, how it lists the parts that it holds, how it names its files, and that it reads back what it kept from its last session.
+- `leave`, and the rest of the cabin's client: which replies it takes, how it lists the parts that it holds, how it names its files, and that it writes and reads back all of its record of what has arrived.
 
 With a full mailbox of the largest messages, a poll took 0.04 s for a budget of 1 MB. With no real limit on the budget it took 0.4 s, and the server used 220 MB.

@@ -204,7 +204,7 @@ pub fn State.leave(edit self, post: Post, now: Moment) -> MessageId fails Refusa
   @drop_expired_receipts(post.sender, now)
 
   // Ids keep up with the clock, so that a mailbox which was wiped or restored from a backup doesn't
-  // give out one that the cabin already knows.
+  // give out one that the cabin already knows, unless a rush of posts had put them ahead of it.
   id = MessageId.of(max(Int(@last_id) + 1, now.seconds())) else fail :full
   if post.topic is some(topic) {
     if post.issued > now + max_clock_lead { fail :future }
