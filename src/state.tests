@@ -136,7 +136,8 @@ test "a post forgets just its own sender's posts that have expired" (postings: L
   for i, one in postings {
     now += 1m * one.after
     post = Post { ..letter("{i}", Name(one.sender.name)), expires: now + 1m * (one.life + 1) }
-    _ = state.leave(post, now)
+    id = state.leave(post, now)
+    state.confirm(id, :full)  // It's delivered, so the mailbox doesn't fill up.
     remembered.retain(((sender, expires)) => sender != post.sender or now <= expires)
     remembered.push((post.sender, post.expires))
     found: List<(Text, Moment)> =
