@@ -1,5 +1,5 @@
 // These tests run the server and its clients together, on simulated machines.
-import server/scenarios { CommandResult, host, stored_rows }
+import server/scenarios { CommandResult, host, stored_rows, write_bytes }
 import ./cabin/main as cabin
 import ./leave/main as leave
 import ./main
@@ -11,7 +11,7 @@ fn with_server(scene: fn()) {
     main.main,
     settings: [
       "--listen", "0.0.0.0:8090", "--data", "data", "CABIN_KEY=key-of-the-cabin",
-      "SENDER_KEYS=mum:key-of-the-sender",
+      "SENDER_KEYS=mum:key-of-the-sender,sis:key-of-the-sender",
     ],
     other_programs: name => {
       if name == "cabin" { return cabin.main() }
@@ -21,9 +21,14 @@ fn with_server(scene: fn()) {
   )
 }
 
-fn run_leave(text: Str, options: Str = "", key: Str = "key-of-the-sender") -> CommandResult {
+fn run_leave(
+  text: Str,
+  options: Str = "",
+  key: Str = "key-of-the-sender",
+  from: Str = "mum",
+) -> CommandResult {
   host("town").run_command(
-    "SENDER_KEY={key} --server server:8090 --from mum --keep 48h {options}",
+    "SENDER_KEY={key} --server server:8090 --from {from} --keep 48h {options}",
     input: text,
     program: "leave",
   )
@@ -108,5 +113,93 @@ test "whatever fails at either end, the message ends up in the inbox" {
     host("cabin").start()
     expect run_cabin(1_000).stdout.ends_with("0 messages still waiting\n")
     expect host("cabin").read_file("inbox/{id}-mum.full") == text
+  })
+}
+
+// ## Restores
+
+type Files = Map<Text, List<u8>>
+
+fn files_in(machine: scenarios.TestHost, folder: Str) -> Files {
+  var files = Files()
+  for path, bytes in machine.edit_disk(disk => copy disk.files) {
+    if path.strip_prefix("{folder}/") is some(name) { files[name] = bytes }
+  }
+
+  files
+}
+
+fn mail_in_inbox() -> Files {
+  var files = files_in(host("cabin"), "inbox")
+  files.retain((name, _) => not name.starts_with("."))
+  files
+}
+
+fn back_up() -> Files { files_in(scenarios.main_host(), "data") }
+
+// A backup with no files wipes the mailbox.
+fn restore(backup: Files) {
+  scenarios.send_sigterm()
+  for name, _ in back_up() { scenarios.remove_file("data/{name}") }
+  for name, bytes in backup { scenarios.write_file("data/{name}", bytes) }
+  scenarios.start([])
+}
+
+fn leave_a_rush(text: fn(Int) -> Text) {
+  for i in 0..30 { expect run_leave(text(i), from: "sis").exit_code == 0 }
+}
+
+// Makes a call of which only the first poll gets through, and only the parts that `arrives` picks.
+fn make_cut_call(budget: Int, arrives: fn(Int) -> Bool) {
+  scenarios.udp_listen_at("near", 7400)
+  scenarios.udp_connect_to("far", 8090)
+  call = host("cabin").start_command(
+    "CABIN_KEY=key-of-the-cabin --server server:7400 --inbox inbox --budget {budget}",
+    program: "cabin",
+  )
+
+  var request = write_bytes("near", [], 1s).bytes()
+  for i in 0..8 {
+    part = write_bytes("far", replace(edit request, []), 1s).bytes()
+    expect not part.is_empty()
+    if arrives(i) { _ = write_bytes("near", part, 10ms) }
+  }
+
+  call.signal(:int)
+  expect call.wait_for_exit(1s) != 0
+  for name in ["near", "far"] { scenarios.close(name) }
+}
+
+// Mum leaves a letter, and the next call has to add just that to the inbox.
+fn expect_delivery(text: Str, budget: Int) {
+  var expected = mail_in_inbox()
+  name = "{store(text)}-mum.full"
+  expect run_cabin(budget).stdout == "{name}\n0 messages still waiting\n"
+  expected[name] = copy text.bytes
+  expect mail_in_inbox() == expected
+}
+
+test "a confirmation from before a restore or a wipe doesn't delete a new letter" {
+  with_server(() => {
+    (backup, times) = each((back_up(), 1), (Files(), 1), (Files(), 2))
+    for _ in 0..times {
+      leave_a_rush(i => "Note {i}")
+      make_cut_call(5_000, _ => true)
+      restore(backup)
+    }
+
+    expect mail_in_inbox().size >= 8
+    expect_delivery("Ring the doctor", 5_000)
+  })
+}
+
+test "parts from before a restore aren't joined to a new letter's" {
+  with_server(() => {
+    backup = back_up()
+    leave_a_rush(_ => "A".repeat(900))
+    make_cut_call(50_000, i => i % 2 == 0)
+    restore(backup)
+    expect mail_in_inbox().is_empty()
+    expect_delivery("B".repeat(900), 50_000)
   })
 }
