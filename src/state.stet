@@ -4,6 +4,7 @@ import server/store
 import /share/posting { MessageId, Name, Post, Refusal, Version }
 import /share/calling { Item, Network, Poll, Reply }
 import ./burst { Cabin }
+import ./ids
 import ./message { Message }
 import ./session { Session }
 
@@ -154,6 +155,7 @@ pub fn State.leave(edit self, post: Post, now: Moment) -> MessageId fails Refusa
 
   // Its id has never been used, so no confirmation or part of another message is taken for its.
   claim if succeeds and receipt is none { result > old @last_id and @last_id == result }
+  claim if succeeds and receipt is none { ids.next_id(old @last_id, now) == result }
 
   // A copy of a post gets the first one's id, and stores nothing.
   claim if succeeds {
@@ -203,9 +205,7 @@ pub fn State.leave(edit self, post: Post, now: Moment) -> MessageId fails Refusa
   @drop_expired(now)
   @drop_expired_receipts(post.sender, now)
 
-  // Ids keep up with the clock, so that a mailbox which was wiped or restored from a backup doesn't
-  // give out one that the cabin already knows, unless a rush of posts had put them ahead of it.
-  id = MessageId.of(max(Int(@last_id) + 1, now.seconds())) else fail :full
+  id = ids.next_id(@last_id, now) else fail :full
   if post.topic is some(topic) {
     if post.issued > now + max_clock_lead { fail :future }
     @supersede(post.sender, topic, Newest { id, issued: post.issued })
