@@ -1,7 +1,6 @@
 # Notes
 
 ## Open questions about the spec
-- **Must rule 2 outlast a restore from a backup, or a wiped data folder?** It doesn't always. An id is the clock's seconds, or one more than the last id, so a rush of 250 posts puts ids four minutes ahead. A mailbox that's restored in that time gives some out again. If the cabin still owes a confirmation for one, the new message is deleted unsent, and if it holds parts of one, they may be joined to the new message's. So after a restore, keep the server off until its clock, in seconds since 1970, is past the highest id in the inbox. To close the gap, ids would have to be longer, which every part pays for, or posts limited to one a second.
 - **Does rule 6 cover someone who can see the link?** Not fully. They can't make a poll, but if their copy of one arrives first, its burst goes to them and is charged to the cabin. Tying a session to an address would narrow that, and would end a session whose address changes.
 - **Should a message that's larger than every budget come a piece at a time?** We say no, since a piece is worth nothing alone. So 16,000 bytes never arrive by calls of 10,000. The message waits until it expires, and only its short version can go.
 - **Should a newer forecast that's refused still supersede the older one?** We say no. So if it has already expired when it arrives, the older one is still sent.
@@ -19,6 +18,8 @@
 4. I'm never sent a forecast that has expired or been superseded.
 5. What's left of my budget goes to the most valuable messages that fit in it.
 6. Nobody without my key can spend my budget or confirm my mail, and nobody without a sender's key can leave any.
+7. A message that the mailbox accepts after a restore or a wipe stays until I confirm that very message, it expires, or a newer forecast replaces it.
+8. Every file that the cabin saves is one version of one message, whole, under its own sender's name.
 
 ## Other rules
 - A message has expired from the very millisecond that it names, by the server's clock.
@@ -26,7 +27,7 @@
 - A forecast that arrives after a newer one is refused, even if the newer one has been delivered or has expired. Of two that were issued at the same time, the second to arrive wins.
 - A forecast is refused if it was issued over five minutes ahead of the server's clock. A sender may use 10,000 topics, ever.
 - The cabin confirms an item only once its file is on disk. It keeps unanswered confirmations and partly received items for its next session, even if it's stopped or loses power while it waits, and drops a partial item after a whole session in which it didn't grow.
-- The cabin never saves a message over a file that says something else. It adds a number to the name instead, as in `1800000000-mum.2.full`.
+- The cabin never saves a message over a file that says something else. It adds a number to the name instead, as in `ID-mum.2.full`.
 - The cabin gives up, with exit code 1, after five unanswered polls in a row. That also happens when losses have used the last of the budget.
 - The cabin numbers a session by its clock in seconds, or one more than its last if that's higher. A new inbox may repeat the last session's number, and then that one call gets no more than is left of that session's budget, or no answer if its own is smaller.
 - `leave` sends a post as one datagram, which IP may fragment, and gives up after five tries.

@@ -17,7 +17,7 @@ A sender seals a **post** with its own key, and sends it again until it gets an 
 | 2 + n | the short version, of up to 16,000 bytes, after its size, which is 0 if there's none |
 | the rest | the full message, from 1 to 16,000 bytes |
 
-The **outcome** has the same key, and its context is the SHA-256 of the post's body. It's `2, 0` and the message's 4-byte id once the message is on disk, or else `2` and a code.
+The **outcome** has the same key, and its context is the SHA-256 of the post's body. It's `2, 0` and the message's 8-byte id once the message is on disk, or else `2` and a code.
 
 | Code | Meaning |
 |-|-|
@@ -26,6 +26,8 @@ The **outcome** has the same key, and its context is the SHA-256 of the post's b
 | 3 | It has already expired |
 | 4 | The server has had a newer forecast on this topic |
 | 5 | The forecast was issued over five minutes ahead of the server's clock |
+
+An id is a *serial* times 10^9, plus the server's time in milliseconds modulo 10^9. The serial is the server's time in seconds, or one more than the last serial if that's higher. So ids rise, and a mailbox that repeats a serial after a restore still gives a new id. A message that was stored when ids had four bytes keeps its number.
 
 ## A session
 The cabin sends a **poll**, and the server answers with a *burst* of replies. It never sends unasked, so switching the link off ends the session at no cost. Both directions are sealed with the cabin's key.
@@ -36,10 +38,10 @@ The cabin sends a **poll**, and the server answers with a *burst* of replies. It
 | 4 | the session's number |
 | 2 | the round |
 | 4 | the budget, in bytes |
-| 2 + 5n | the *items* that the cabin confirms, after their count |
-| 9 each, to the end | an item that it has only partly, and 4 bytes in which bit i is set if it has part i |
+| 2 + 9n | the *items* that the cabin confirms, after their count |
+| 13 each, to the end | an item that it has only partly, and 4 bytes in which bit i is set if it has part i |
 
-An item is a message's 4-byte id, and then 0 for its full version or 1 for its short one.
+An item is a message's 8-byte id, and then 0 for its full version or 1 for its short one.
 
 Each session needs a higher number than the last, starting from 1, and each of its polls a higher round, even a poll that's sent because the last got no answer. Any other poll is ignored. The budget is the one in the first poll that the server gets, and a later poll that names a smaller one is ignored too. The cabin lists its partial items in every poll, and an item that it confirms until that poll or a later one gets a reply.
 
@@ -50,9 +52,9 @@ A reply is a **part** or a **done**. Its context is the session's 4-byte number.
 | 1 | 4 | 5 |
 | 2 | the round that it answers | the same |
 | 1 | how many replies the burst has | 1 |
-| | the item (5), the part's index (1), the item's number of parts (1), and up to 512 bytes | how many messages are still waiting (2) |
+| | the item (9), the part's index (1), the item's number of parts (1), and up to 512 bytes | how many messages are still waiting (2) |
 
-Over IPv4 a part takes 47 bytes from the budget on top of what it carries, and a done takes 42. Over IPv6 each takes 20 more.
+Over IPv4 a part takes 51 bytes from the budget on top of what it carries, and a done takes 42. Over IPv6 each takes 20 more.
 
 An item's parts join up to a *document*. That's the line `SENDER` or `SENDER-TOPIC`, a newline, and then the message.
 

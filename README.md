@@ -20,6 +20,17 @@ SENDER_KEYS has a `name:key` for each sender, with commas between. A message may
 
 PROTOCOL.md describes the datagrams, and NOTES.md the choices that the spec left open.
 
+## Restoring or wiping the mailbox
+Stop the server, replace or remove its data folder, and start it again. You needn't wait, or touch the inbox: a new message gets an id that no earlier one had, so the cabin's confirmations and parts aren't taken for its. These limits are left:
+
+- **A restore brings back what was in the backup,** such as a letter since delivered, which may be paid for again, or a forecast since replaced, which may be sent.
+- **The mailbox forgets all that came after the backup,** or everything if it's wiped. Mail from that time is lost unless the cabin has it. A post that's still being repeated is stored again, and a forecast that's older than a forgotten one is accepted.
+- **That includes the sessions,** so a copy of an old poll is answered again. Let a call end before you restore, or it may get its budget a second time, and spend it on letters that it already has.
+- **Ids rely on the server's clock.** If that goes back, an id can be repeated by a post that arrives at the very millisecond of a forgotten one. If the clock has gone back by over 11 days, or a rush of a million posts has put the ids that far ahead of it, so can one that arrives an exact multiple of 10^9 ms from a forgotten one. The new message could then be deleted unsent, or joined to the old one.
+- **Ids of ten digits are from the earlier programs,** whose restores could give one to two messages. Those two still can't be told apart.
+
+Mailboxes and inboxes from those programs open with their mail, but their datagrams differ, so update all three programs together. Going back takes a backup of both folders from before the update.
+
 ## What's proved
 The rules' numbers are those in NOTES.md.
 
@@ -27,14 +38,16 @@ The rules' numbers are those in NOTES.md.
 - **Leaving mail.** A new post that's accepted is stored as it was written, with its short version and its importance, and its sender is told so only once it's saved. An id never comes to stand for another message. A post that can be read is refused only if it has expired, if it's a forecast from the future or older than its topic's newest, or if a quota or the ids have run out.
 - **Keeping mail (rules 2 and 3).** A new poll removes a message that hasn't expired exactly when it confirms its full version. Otherwise the message stays as it was, but for a short version that's confirmed. A post changes or removes such a message only if it is the forecast that the post supersedes.
 - **Whole messages (rules 2 and 3).** Each part has the bytes of the version and the place that it names, and polls and replies are read as they were written. Given such parts, in any order and with any repeats, the cabin puts together the whole document or nothing. It confirms only an item that it has put together and saved, and its polls confirm no others. It saves its record of what has arrived before it waits for more, and never saves a message over a file that it finds says something else.
+- **Ids across a restore (rules 7 and 8).** Whatever two copies of the mailbox hold, they give new posts the same id only if the server's clock read the same millisecond, or a multiple of 10^9 ms apart. If it was a multiple, the earlier id was also that far ahead of the clock. A new id is never one of the earlier programs', unless the clock is before 1970-01-01T00:00:05Z.
 - **Forecasts (rule 4).** Every part that's chosen is of a message that's in the mailbox and hasn't expired, and it's sent only if a look at the saved mailbox and the clock finds that still true once the charge is saved. The mailbox only ever has the newest accepted forecast on each of a sender's topics, and one that was issued earlier never replaces it.
 - **The best use of the budget (rule 5).** Each burst follows a choice of versions that fits what's left, less one done, and no other choice from the mailbox that fits is worth more, by PROTOCOL.md's costs and worths. It has only parts of that choice that the poll doesn't list as held, and has none of a version unless it finishes the more valuable ones. It's a done only if that choice leaves nothing to send, and it's empty only if a done doesn't fit. src/burst_rules.stet has the exact words.
 - **Keys (rule 6).** The server takes a poll only if it has the tag of the cabin's key, and a post only if it has the tag of the sender whom it names. A datagram with neither changes nothing and gets no answer.
 
-These take the word of Stet's store, whose rows they're about, and of `io.save`. They don't show that a tag is hard to forge, or stop someone who sees a poll from getting its burst with a copy. They don't reach across a restore from a backup, which can repeat an id and so lose a message (see NOTES.md). The rules on ids and on the newest forecast are proved of a mailbox that began empty. Those two, and the one on refunds, are also checked on every change as the server runs.
+These take the word of Stet's store, whose rows they're about, and of `io.save`. They don't show that a tag is hard to forge, or stop someone who sees a poll from getting its burst with a copy. Apart from the one on ids across a restore, they're about one history of the store. The rules that an id stands for one message and that only the newest forecast is kept are proved of a mailbox that began empty. Those two, and the one on refunds, are also checked on every change as the server runs.
 
 ## What's only tested
 - That the budget and the mail outlast crashes, power cuts and simultaneous requests.
+- That those ids do keep new mail safe and whole through restores and wipes, from the post to the file, and that the earlier programs' folders open.
 - That the server gives the proved code the right keys and the right time, tells IPv4 from IPv6, and does send each answer.
 - How long a burst is, that no part is in it twice, and how ties are broken.
 - That mail does arrive, and only once, over a link that loses, repeats and delays datagrams.

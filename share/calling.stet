@@ -62,7 +62,7 @@ pub table Network | header_size: u8 {
 // The bytes that a reply takes from the budget.
 pub fn Content.cost(self, network: Network) -> Size {
   body_size = match self {
-    :part(part) => 11 + part.bytes.size
+    :part(part) => 15 + part.bytes.size
     :done(_) => 6
   }
 
@@ -72,7 +72,7 @@ pub fn Content.cost(self, network: Network) -> Size {
 fn put_item(edit out: List<u8>, item: Item) {
   claim out == old out + item_bytes(item)
 
-  out.put_be32(item.id)
+  out.put_be64(item.id)
   out.push(if item.version is :short { 1 } else { 0 })
 }
 
@@ -83,7 +83,7 @@ fn read_item(edit input: cursor.Cursor) -> Item? {
     }
   }
 
-  id = input.be32()
+  id = input.be64()
   match input.u8() {
     0 => Item { id, version: :full }
     1 => Item { id, version: :short }

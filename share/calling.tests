@@ -7,7 +7,7 @@ fn key() -> Key {
 fn body_in_hex(datagram: [u8]) -> Text { codec.hex(datagram[..datagram.size - seal.tag_size]) }
 
 test "the datagrams are laid out as PROTOCOL.md says" {
-  item = Item { id: 0xAABBCCDD, version: :short }
+  item = Item { id: 0x11223344AABBCCDD, version: :short }
   poll = Poll {
     session: 1,
     round: 2,
@@ -16,8 +16,8 @@ test "the datagrams are laid out as PROTOCOL.md says" {
     partial: [Partial { item, parts: 5 }],
   }
 
-  expect body_in_hex(poll.seal(key()))
-    == "03 00000001 0002 00000003 0001 aabbccdd 01 aabbccdd 01 00000005".replace(" ", "")
+  fields = "03 00000001 0002 00000003 0001 11223344aabbccdd 01 11223344aabbccdd 01 00000005"
+  expect body_in_hex(poll.seal(key())) == fields.replace(" ", "")
 
   part = Reply {
     round: 2,
@@ -25,7 +25,8 @@ test "the datagrams are laid out as PROTOCOL.md says" {
     content: :part(Part { item, index: 4, count: 5, bytes: [6] }),
   }
 
-  expect body_in_hex(part.seal(key(), 1)) == "04 0002 03 aabbccdd 01 04 05 06".replace(" ", "")
+  expect body_in_hex(part.seal(key(), 1))
+    == "04 0002 03 11223344aabbccdd 01 04 05 06".replace(" ", "")
 
   done = Reply { round: 2, burst_size: 1, content: :done(7) }
   expect body_in_hex(done.seal(key(), 1)) == "05 0002 01 0007".replace(" ", "")

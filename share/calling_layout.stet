@@ -4,7 +4,7 @@ part of calling
 
 spec fn item_bytes(item: Item) -> List<u8> {
   version: u8 = if item.version is :full { 0 } else { 1 }
-  big_endian_bytes(Int(item.id), 4) + [version]
+  big_endian_bytes(item.id, 8) + [version]
 }
 
 spec fn confirmed_bytes(items: [Item]) -> List<u8> {

@@ -17,7 +17,7 @@ pub type Name = Text
 
 pub type Importance = Int where 1 <= it <= 100
 pub type Body = List<u8> where 1 <= it.size <= max_body_size
-pub type MessageId = u32
+pub type MessageId = u64
 pub type Version = full | short
 
 // A post that has a topic is a forecast, and supersedes its sender's earlier ones on that topic.
@@ -111,7 +111,7 @@ pub fn Outcome.encode(self) -> List<u8> {
 pub fn Outcome.decode(body: [u8]) -> Outcome? {
   if body.first() != outcome_kind { return none }
   match body[1..] {
-    [0, _, _, _, _] => :stored(try body.be32(2))
+    [0, _, _, _, _, _, _, _, _] => :stored(try body.be64(2))
     [code] => :refused(try Refusal.all.first_where(refusal => refusal.code == code))
     else => none
   }

@@ -13,7 +13,7 @@ test "the datagrams are laid out as PROTOCOL.md says" {
 
   expect codec.hex(post.encode())
     == "01 0161 ffffffffffffffff 0000000000000002 03 026263 000104 0506".replace(" ", "")
-  expect codec.hex(Outcome.stored(0xAABBCCDD).encode()) == "0200aabbccdd"
+  expect codec.hex(Outcome.stored(0x11223344AABBCCDD).encode()) == "020011223344aabbccdd"
 
   refusals: [Refusal] = [:malformed, :full, :expired, :superseded, :future]
   expect refusals.map(refusal => codec.hex(Outcome.refused(refusal).encode()))

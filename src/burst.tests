@@ -2,7 +2,7 @@ import /share/posting { Importance }
 
 const done_cost = 42
 
-// With its heading and its headers, a version of up to 559 bytes costs exactly what's asked for.
+// With its heading and its headers, a version of up to 563 bytes costs exactly what's asked for.
 fn message(importance: Importance, cost: Int, short_cost: Int? = none) -> Message {
   Message {
     sender: "mum",
@@ -10,11 +10,11 @@ fn message(importance: Importance, cost: Int, short_cost: Int? = none) -> Messag
     expires: Moment.epoch(),
     importance,
     short: if short_cost is some(size) {
-      :waiting(List.filled(size - 51, u8('s')))
+      :waiting(List.filled(size - 55, u8('s')))
     } else {
       :absent
     },
-    full: List.filled(cost - 51, u8('f')),
+    full: List.filled(cost - 55, u8('f')),
   }
 }
 
@@ -71,8 +71,8 @@ test "only the parts that the cabin lacks are sent, eight at a time" {
 
 test "a message that has nearly arrived is finished, but one that can't be is given up" {
   mail = [long_message(50, parts: 4), message(10, 300)]
-  expect burst_of(mail, 559 + done_cost, holding(1, 0b1011)) == ["1 full 3/4"]
-  expect burst_of(mail, 559 + done_cost, holding(1, 0b0011)) == ["2 full 1/1"]
+  expect burst_of(mail, 563 + done_cost, holding(1, 0b1011)) == ["1 full 3/4"]
+  expect burst_of(mail, 563 + done_cost, holding(1, 0b0011)) == ["2 full 1/1"]
 }
 
 test "the parts of the largest message join up to its heading and its body" {
@@ -135,7 +135,7 @@ fn choices_of(drafts: [Draft], overhead: Int) -> List<Choice> {
 
 fn plain_burst(drafts: [Draft], room: Int, extra_header: Int) -> List<Text> {
   capacity = room - 42 - extra_header
-  fitting = choices_of(drafts, 47 + extra_header)
+  fitting = choices_of(drafts, 51 + extra_header)
     .filter(choice => choice.pieces.sum(piece => piece.cost) <= capacity)
   best = fitting.max_by(choice => choice.worth) else return []
   var burst = copy best.pieces.first_items(8)
@@ -151,7 +151,7 @@ test "a burst is just what trying every choice gives" (
   var messages = List<Message>(), partial = List<Partial>()
   for i, draft in drafts {
     var one =
-      message(importance_of(i + 1), draft.size + 51, draft.short_size.map(size => size + 51))
+      message(importance_of(i + 1), draft.size + 55, draft.short_size.map(size => size + 55))
     if draft.is_short_confirmed { one.short = :confirmed }
     messages.push(one)
     partial.append(holding(MessageId(i + 1), draft.held))

@@ -54,7 +54,7 @@ spec fn Cabin.done_price(self) -> Int {
 
 spec fn Cabin.part_price(self, item: Item, document_size: Int, index: Int) -> Int {
   if not @lacks(item, index) { return 0 }
-  max(0, min(512, document_size - 512 * index)) + if @network is :ipv4 { 47 } else { 67 }
+  max(0, min(512, document_size - 512 * index)) + if @network is :ipv4 { 51 } else { 71 }
 }
 
 // What it takes from the budget to send each missing part of a version once.

@@ -248,7 +248,7 @@ test "the server's own replies can't be sent back to it as requests" {
 
 test "polls that arrive together share one budget, and a copy gets no answer" {
   with_server(() => {
-    _ = store(letter("x".repeat(49)))
+    _ = store(letter("x".repeat(45)))
     answers = simulate(only: [], () => tasks.map_index(6, i => {
       send_poll(Poll { session: 1, round: u16(i / 2), budget: 250 }, "cabin-{i}")
     }))
@@ -260,7 +260,7 @@ test "polls that arrive together share one budget, and a copy gets no answer" {
 
 test "whatever fails, the budget holds and unconfirmed mail is kept" {
   with_server(() => {
-    text = "x".repeat(49)
+    text = "x".repeat(45)
     _ = store(letter(text))
     poll = Poll { session: 1, round: 0, budget: 250 }
     simulate(() => {

@@ -47,7 +47,10 @@ pub type State {
   pub readonly session: Session = Session.new(),
 }
 
-pub State is store.Tables
+pub State is store.Tables { messages as store.key_version(2, by: widened) }
+
+// Ids once had four bytes. Those keep their numbers, which the cabin may know them by.
+fn widened(id: u32) -> MessageId? { MessageId(id) }
 
 pub fn State.new() -> State { State {} }
 
@@ -175,7 +178,8 @@ pub fn State.leave(edit self, post: Post, now: Moment) -> MessageId fails Refusa
   }
 
   claim if fails :full {
-    not @is_under_quotas(post.sender) or max(old @last_id + 1, now.seconds()) >= 1 << 32
+    not @is_under_quotas(post.sender)
+      or max(old @last_id / 1_000_000_000 + 1, now.seconds()) >= 1 << 32
   }
 
   // The messages that fill those quotas were already there, and haven't expired.

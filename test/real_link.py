@@ -1,6 +1,6 @@
 #!/usr/bin/env python3
 """Runs the built programs on real sockets. The datagrams here are written from PROTOCOL.md alone."""
-import contextlib, glob, hmac, os, random, select, socket, struct, subprocess, time
+import contextlib, glob, hmac, os, random, select, shutil, socket, struct, subprocess, tarfile, time
 
 PORT = int(os.environ["PORT"])
 BIN = os.environ["BIN"]
@@ -93,6 +93,22 @@ def test_all_mail_crosses_a_bad_link_within_each_budget():
         assert received == letters
 
 
+def test_folders_from_when_ids_had_four_bytes_still_open(budget):
+    """The programs of that time wrote these, in a call that was cut once it had saved the short
+    letter, without confirming it, and held two of the long one's six parts."""
+    shutil.rmtree("old", ignore_errors=True)
+    with tarfile.open(f"{os.path.dirname(__file__)}/data/four_byte_ids.tar.gz") as archive:
+        archive.extractall("old")
+    with server("old/data"):
+        options = f"--server 127.0.0.1:{PORT} --inbox old/inbox --budget {budget}"
+        printed = subprocess.check_output([f"{BIN}/cabin", *options.split()], env=ENV)
+    assert printed == b"1799302002-mum.full\n0 messages still waiting\n"
+    assert {name: open(name, "rb").read() for name in glob.glob("old/inbox/*")} == {
+        "old/inbox/1799302001-mum.full": b"Ring the doctor",
+        "old/inbox/1799302002-mum.full": b"".join(b"%5d\n" % i for i in range(500)),
+    }
+
+
 def test_ipv6_headers_are_counted():
     try:
         socket.socket(socket.AF_INET6, socket.SOCK_DGRAM).bind(("::1", 0))
@@ -101,7 +117,7 @@ def test_ipv6_headers_are_counted():
     with server("ipv6", "[::1]"):
         link = connect("::1", socket.AF_INET6)
         assert post(link, "mum", 10, b"hello") == 0
-        needed = (67 + len("mum\nhello")) + 62
+        needed = (71 + len("mum\nhello")) + 62
         assert [reply[0] for reply in poll(link, 1, needed - 1)] == [5]
         assert [reply[0] for reply in poll(link, 2, needed)] == [4]
 
@@ -119,5 +135,7 @@ def test_a_full_mailbox_of_the_largest_messages():
 
 
 test_all_mail_crosses_a_bad_link_within_each_budget()
+test_folders_from_when_ids_had_four_bytes_still_open(10_000)
+test_folders_from_when_ids_had_four_bytes_still_open(1_980 + 4 * 51 + 42)  # just the missing parts
 test_ipv6_headers_are_counted()
 test_a_full_mailbox_of_the_largest_messages()

@@ -37,7 +37,7 @@ pub fn save_document(inbox: Path, document: Document) -> Text {
   body = rest else fail error.other("a message has no heading")
   stem = "{document.item.id}-{heading.utf8_lossy()}"
 
-  // A mailbox that was restored from a backup may give an old id to a new message.
+  // A restored mailbox may have repeated an id, if its clock went back or the id has four bytes.
   var number = 1
   loop {
     suffix: Text = if number == 1 { "" } else { ".{number}" }
