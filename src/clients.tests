@@ -55,9 +55,9 @@ fn store(text: Str, options: Str = "") -> Text {
   run_leave(text, options).stdout.trim().trim_prefix("stored as ")
 }
 
-fn run_cabin(budget: Int, inbox: Str = "inbox") -> CommandResult {
+fn run_cabin(budget: Int, inbox: Str = "inbox", options: Str = "") -> CommandResult {
   host("cabin").run_command(
-    "CABIN_KEY=key-of-the-cabin --server server:8090 --inbox {inbox} --budget {budget}",
+    "CABIN_KEY=key-of-the-cabin --server server:8090 --inbox {inbox} --budget {budget} {options}",
     program: "cabin",
   )
 }
@@ -201,5 +201,36 @@ test "parts from before a restore aren't joined to a new letter's" {
     restore(backup)
     expect mail_in_inbox().is_empty()
     expect_delivery("B".repeat(900), 50_000)
+  })
+}
+
+// ## Session numbers
+
+// Restarts the server, and returns the number in its first line.
+fn last_session() -> Int {
+  scenarios.send_sigterm()
+  since = scenarios.checkpoint()
+  scenarios.start([])
+  [first, second] = since.output().lines() else panic("the server prints two lines")
+  expect second.starts_with("listening")
+  first.strip_prefix("last session ")?.to_int() else panic("there's no last session")
+}
+
+test "a cabin that's behind the server's last session is told of --session, which lets it in" {
+  with_server(() => {
+    expect last_session() == 0
+    expect run_cabin(500, inbox: "lost", options: "--session 4000000000").exit_code == 0
+    expect last_session() == 4_000_000_000
+    id = store("hello")
+
+    seconds = scenarios.checkpoint().at / 1_000
+    shut_out = run_cabin(500)
+    expect shut_out.exit_code == 1
+    expect shut_out.stderr.contains("session {seconds}") and shut_out.stderr.contains("--session")
+
+    expect run_cabin(500, options: "--session 4000000001").stdout
+      == "{id}-mum.full\n0 messages still waiting\n"
+    expect run_cabin(500).exit_code == 0 and last_session() == 4_000_000_002
+    expect run_cabin(500, options: "--session 5").exit_code == 0 and last_session() == 4_000_000_003
   })
 }

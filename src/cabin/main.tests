@@ -19,10 +19,11 @@ fn next_poll() -> Poll {
   Poll.open(key(), write_bytes("mailbox", [], 10s).bytes()) else panic("there's no poll")
 }
 
+const command = "CABIN_KEY=key-of-the-cabin --server 127.0.0.1:7400 --inbox inbox --budget 9000"
+
 // Starts a call, and returns it with its first poll.
-fn start_call() -> (HostProcess, Poll) {
-  cabin =
-    start_command("CABIN_KEY=key-of-the-cabin --server 127.0.0.1:7400 --inbox inbox --budget 9000")
+fn start_call(options: Str = "") -> (HostProcess, Poll) {
+  cabin = start_command("{command} {options}")
   (cabin, next_poll())
 }
 
@@ -68,5 +69,26 @@ test "a letter in the inbox isn't replaced by another that a restored mailbox ga
     names = texts.map(text => collect(7, text))
     for i, name in names { expect scenarios.read_file("inbox/{name}") == texts[i] }
     expect names == ["7-mum.full", "7-mum.2.full", "7-mum.3.full", "7-mum.2.full"]
+  })
+}
+
+test "a session number that's out of range is a bad option, and nothing is sent or saved" {
+  with_cabin(() => {
+    number = each("0", "4200000001", "4294967296", "-1", "1.5", "soon")
+    call = scenarios.run_command("{command} --session {number}")
+    expect call.exit_code == 2 and call.stderr.contains("--session")
+    expect Udp.write never called
+    expect scenarios.main_host().edit_disk(disk => not disk.is_folder("inbox"))
+  })
+}
+
+test "a call that has had a reply doesn't blame its session's number" {
+  with_cabin(() => {
+    (cabin, poll) = start_call()
+    item = Item { id: 1, version: :full }
+    send_part(poll, Part { item, index: 1, count: 2, bytes: copy "the end".bytes })
+    expect cabin.wait_for_exit(1m) == 1
+    expect cabin.stderr()
+      == "error: no answer: the link is down, the budget is spent or the key is wrong\n"
   })
 }
