@@ -234,3 +234,27 @@ test "a cabin that's behind the server's last session is told of --session, whic
     expect run_cabin(500, options: "--session 5").exit_code == 0 and last_session() == 4_000_000_003
   })
 }
+
+type DaysAhead = Int where -20_000 <= it <= 27_000  // from 1972 to 2101
+data EarlierCall { days_ahead: DaysAhead, loses_record: Bool }
+type EarlierCalls = List<EarlierCall> where it.size <= 3
+
+test "whatever became of its clock and its record, one more than the last session lets a cabin in" (
+  calls: EarlierCalls,
+) {
+  with_server(() => {
+    for call in calls {
+      host("cabin").move_clock(24h * call.days_ahead)
+      _ = run_cabin(500, options: "--wait 100ms")
+      host("cabin").move_clock(-24h * call.days_ahead)
+      if call.loses_record {
+        host("cabin").edit_disk(disk => { _ = disk.files.swap_remove("inbox/.collector.json") })
+      }
+    }
+
+    for options in ["--session {last_session() + 1}", ""] {
+      id = store("hello")
+      expect run_cabin(500, options: options).stdout == "{id}-mum.full\n0 messages still waiting\n"
+    }
+  })
+}

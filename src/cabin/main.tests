@@ -92,3 +92,21 @@ test "a call that has had a reply doesn't blame its session's number" {
       == "error: no answer: the link is down, the budget is spent or the key is wrong\n"
   })
 }
+
+type Number = Int where 1 <= it <= 4_200_000_000
+type Numbers = List<Number?> where it.size <= 3
+
+test "a call takes the number that it's given or its own, whichever is higher" (given: Numbers) {
+  with_cabin(() => {
+    var last = 0
+    for number in given {
+      own = max(last + 1, scenarios.checkpoint().at / 1_000)
+      last = max(number else own, own)
+      (cabin, poll) = start_call(if number is some(n) { "--session {n}" } else { "" })
+      expect poll.session == last
+      for _ in 1..5 { expect next_poll().session == last }
+      expect cabin.wait_for_exit(1m) == 1
+      expect cabin.stderr().contains("session {last}") and cabin.stderr().contains("--session")
+    }
+  })
+}
