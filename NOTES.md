@@ -4,7 +4,6 @@
 - **Does rule 6 cover someone who can see the link?** Not fully. They can't make a poll, but if their copy of one arrives first, its burst goes to them and is charged to the cabin. Tying a session to an address would narrow that, and would end a session whose address changes.
 - **Should a message that's larger than every budget come a piece at a time?** We say no, since a piece is worth nothing alone. So 16,000 bytes never arrive by calls of 10,000. The message waits until it expires, and only its short version can go.
 - **Should a newer forecast that's refused still supersede the older one?** We say no. So if it has already expired when it arrives, the older one is still sent.
-- **Should the owner be able to reset the session number?** There's no way now. If the cabin's clock was once far ahead and its `.collector.json` is then lost, it isn't heard until the clock gets there, or the mailbox is wiped.
 - **Which headers count?** The link's own framing can't be seen from here. We count the mailbox's header, UDP's and IP's. The cabin's own datagrams aren't counted, since the spec limits "the server's bytes".
 - **What is a short version worth?** We say half of the message. Once the cabin has it, the full message is worth the other half.
 - **Does the most important message always go?** No. The spec asks for a knapsack, so several small messages beat a large one if their importances add up to more.
@@ -29,5 +28,5 @@
 - The cabin confirms an item only once its file is on disk. It keeps unanswered confirmations and partly received items for its next session, even if it's stopped or loses power while it waits, and drops a partial item after a whole session in which it didn't grow.
 - The cabin never saves a message over a file that says something else. It adds a number to the name instead, as in `ID-mum.2.full`.
 - The cabin gives up, with exit code 1, after five unanswered polls in a row. That also happens when losses have used the last of the budget.
-- The cabin numbers a session by its clock in seconds, or one more than its last if that's higher. A new inbox may repeat the last session's number, and then that one call gets no more than is left of that session's budget, or no answer if its own is smaller.
+- The cabin numbers a session by its clock in seconds, or one more than its last if that's higher, or `--session` if that's higher still. The number is used up even if the call gets no answer. A new inbox may repeat the last session's number, and then that one call gets no more than is left of that session's budget, or no answer if its own is smaller.
 - `leave` sends a post as one datagram, which IP may fragment, and gives up after five tries.

@@ -20,6 +20,17 @@ SENDER_KEYS has a `name:key` for each sender, with commas between. A message may
 
 PROTOCOL.md describes the datagrams, and NOTES.md the choices that the spec left open.
 
+## If the cabin is shut out
+The server ignores a call whose session number is lower than its last. The cabin takes its numbers from its clock and from `.collector.json` in the inbox, so it falls behind if it once called with its clock ahead, and then loses that file. Every call then gets no reply at all, and the error gives its session's number. No mail is lost by that, though it still expires.
+
+1. Check the link and the key, since those faults look the same.
+2. Have someone restart the server. It prints `last session N` as it starts, and an earlier start's line may be out of date.
+3. Call once with `--session` and N + 1. Later calls go on from there, without the option.
+
+**If nobody can read that line for you,** search upward. Add 32,000,000, which is about a year, to the number in the error, and call with that. While there's no reply, double the step and call again, up to the highest number allowed, which is 4,200,000,000. That takes at most eight calls, and the server sends nothing for one that it ignores. Write down the number that works.
+
+Don't start at the highest number, since the server's never comes down. Once its last session is 4,200,000,000 or more, a cabin that loses its record again has to call with the highest, and then keep calling, as each call counts one higher. If that's too far to go, only a restore or a wipe is left.
+
 ## Restoring or wiping the mailbox
 Stop the server, replace or remove its data folder, and start it again. You needn't wait, or touch the inbox: a new message gets an id that no earlier one had, so the cabin's confirmations and parts aren't taken for its. These limits are left:
 
@@ -48,10 +59,11 @@ These take the word of Stet's store, whose rows they're about, and of `io.save`.
 ## What's only tested
 - That the budget and the mail outlast crashes, power cuts and simultaneous requests.
 - That those ids do keep new mail safe and whole through restores and wipes, from the post to the file, and that the earlier programs' folders open.
+- That the server prints its last session, and that a cabin which is given the next number gets in.
 - That the server gives the proved code the right keys and the right time, tells IPv4 from IPv6, and does send each answer.
 - How long a burst is, that no part is in it twice, and how ties are broken.
 - That mail does arrive, and only once, over a link that loses, repeats and delays datagrams.
 - How a post and its outcome are written and read, that a post is remembered until it expires so that a copy isn't stored again, and that a post over a quota or from the future is refused.
-- `leave`, and the rest of the cabin's client: which replies it takes, how it lists the parts that it holds, how it names its files, and that it writes and reads back all of its record of what has arrived.
+- `leave`, and the rest of the cabin's client: how it numbers its sessions, which replies it takes, how it lists the parts that it holds, how it names its files, and that it writes and reads back all of its record of what has arrived.
 
 With a full mailbox of the largest messages, a poll took 0.04 s for a budget of 1 MB. With no real limit on the budget it took 0.4 s, and the server used 220 MB.

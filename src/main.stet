@@ -26,6 +26,7 @@ data Options is cli.Cli {
 fn serve_until_stopped(address: net.Address, keys: Keyring) {
   _serving = serving.begin()
   socket = net.listen_udp(address.host, address.port)
+  Console.line("last session {database.state().session.number}")
   Console.line("listening on {address}")
   tasks.cancel_when(
     () => {

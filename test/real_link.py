@@ -24,6 +24,7 @@ def server(data, host="127.0.0.1"):
     command = [os.environ["PROGRAM"], "--listen", f"{host}:{PORT}", "--data", data]
     process = subprocess.Popen(command, env=ENV, stdout=subprocess.PIPE)
     try:
+        assert process.stdout.readline().startswith(b"last session ")
         assert process.stdout.readline().startswith(b"listening")
         yield process
         process.terminate()

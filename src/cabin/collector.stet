@@ -53,9 +53,9 @@ pub fn Collector.new() -> Collector {
 }
 
 // The count keeps the numbers rising if the cabin's clock is reset, and the clock does if the
-// count is lost.
-pub fn Collector.begin_session(edit self, now: Moment) {
-  @session = u32.of(max(Int(@session) + 1, now.seconds()))
+// count is lost. If both fall short of the server's last session, the owner gives `at_least`.
+pub fn Collector.begin_session(edit self, now: Moment, at_least: u32 = 0) {
+  @session = u32.of(max(max(Int(@session) + 1, now.seconds()), at_least))
     else fail error.other("the session numbers have run out. Is the clock right?")
   @next_round = 0
   @finished = @owed.map(owed => owed.item)

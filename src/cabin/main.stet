@@ -45,12 +45,16 @@ const max_unanswered_polls = 5
 type Budget = u32 where it >= 62, "must be at least 62, which is what an empty answer can cost"
 type Wait = Duration where it > 0s, "must be more than 0s"
 
+// This leaves numbers for the calls that follow.
+type SessionNumber = u32 where 1 <= it <= 4_200_000_000
+
 // Calls the mailbox, and saves the messages that fit the budget. The key is read from CABIN_KEY.
 data Options is cli.Cli {
-  server: settings.Peer,  // the mailbox
-  budget: Budget,         // the most bytes that the server may send, with headers and repeats
-  inbox: cli.File,        // the folder for the messages
-  wait: Wait = 5s,        // how long the link may be quiet before a datagram counts as lost
+  server: settings.Peer,    // the mailbox
+  budget: Budget,           // the most bytes that the server may send, with headers and repeats
+  inbox: cli.File,          // the folder for the messages
+  wait: Wait = 5s,          // how long the link may be quiet before a datagram counts as lost
+  session: SessionNumber?,  // the lowest number that this call's session may have
 }
 
 type Call { socket: net.Socket, key: Key, folder: Path, wait: Duration, collector: Collector }
@@ -85,20 +89,29 @@ fn Call.run_round(edit self, poll: Poll) -> RoundEnd {
 }
 
 // Returns how many messages are left in the mailbox.
-fn Call.run(edit self, budget: u32) -> u16 {
-  @collector.begin_session(Clock.now())
+fn Call.run(edit self, budget: u32, lowest_session: u32) -> u16 {
+  @collector.begin_session(Clock.now(), at_least: lowest_session)
   inbox.save_collector(@folder, @collector)  // The server would ignore a number that's used again.
 
-  var unanswered = 0
+  var unanswered = 0, has_had_reply = false
   while unanswered < max_unanswered_polls {
     match @run_round(@collector.next_poll(budget)) {
       :unanswered => unanswered += 1
-      :answered => unanswered = 0
+      :answered => {
+        unanswered = 0
+        has_had_reply = true
+      }
       :done(waiting) => return waiting
     }
   }
 
-  fail error.other("no answer: the link is down, the budget is spent or the key is wrong")
+  var reason: LogLine = "no answer: the link is down, the budget is spent or the key is wrong"
+  if not has_had_reply {
+    reason.add(". Or the server is past session {@collector.session}, which was this call's")
+    reason.add(", and you need to give --session a higher number than the server's last")
+  }
+
+  fail error.other(reason)
 }
 
 fn main() {
@@ -115,5 +128,6 @@ fn main() {
     collector: inbox.load_collector(folder),
   }
 
-  Console.print("{Int(call.run(options.budget)).with_noun("message", "messages")} still waiting")
+  waiting = call.run(options.budget, options.session else 0)
+  Console.print("{Int(waiting).with_noun("message", "messages")} still waiting")
 }
