@@ -258,3 +258,36 @@ test "whatever became of its clock and its record, one more than the last sessio
     }
   })
 }
+
+// ## A damaged record
+
+const record_path = "inbox/.collector.json"
+
+// Damages the record of a cabin that has a letter and some parts, and then removes it.
+fn expect_recovery(damage: fn([u8]) -> List<u8>) {
+  _ = store("hello", "--importance 100")
+  text = "Snow. ".repeat(1_000)
+  waiting = store(text)
+  make_cut_call(50_000, _ => true)
+  damaged = damage(host("cabin").read_file_bytes(record_path) else panic("there's no record"))
+  host("cabin").write_file(record_path, damaged)
+
+  files = files_in(host("cabin"), "inbox")
+  sent = Udp.write.calls.size
+  call = run_cabin(50_000)
+  expect call.exit_code == 1 and call.stderr.contains(record_path)
+  expect call.stderr.contains("Removing it loses no mail, though some may be paid for again")
+  expect Udp.write.calls.size == sent and files_in(host("cabin"), "inbox") == files
+
+  var expected = mail_in_inbox()
+  expect expected.size == 1
+  expected["{waiting}-mum.full"] = copy text.bytes
+  host("cabin").edit_disk(disk => { _ = disk.files.swap_remove(record_path) })
+  scenarios.wait(1s)  // The cabin now has only its clock to number a session by.
+  expect run_cabin(50_000).stdout.ends_with("0 messages still waiting\n")
+  expect mail_in_inbox() == expected
+}
+
+test "a record that's cut short is named and left alone, and removing it loses no mail" {
+  with_server(() => expect_recovery(_ => copy `{"ses`.bytes))
+}
