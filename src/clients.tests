@@ -291,3 +291,17 @@ fn expect_recovery(damage: fn([u8]) -> List<u8>) {
 test "a record that's cut short is named and left alone, and removing it loses no mail" {
   with_server(() => expect_recovery(_ => copy `{"ses`.bytes))
 }
+
+type Field = session | next_round | arrivals | id | version | count | parts | owed | finished
+type Damage = cut(at: u16) | zeroed(at: u16) | mistyped(Field)
+
+test "a record is named however it's damaged" (damage: Damage) {
+  with_server(() => expect_recovery(record => match damage {
+    :cut(at) => copy record[..Int(at) % record.size]
+    :zeroed(at) => {
+      position = Int(at) % record.size
+      concat([record[..position], [0], record[position + 1..]])
+    }
+    :mistyped(field) => record.replace("\"{field.name}\":", "\"{field.name}\":true,\"was\":")
+  }))
+}
