@@ -5,11 +5,13 @@ import json
 import ./collector { Collector, Document }
 
 pub fn load_collector(inbox: Path) -> Collector {
-  saved = io.read("{inbox}/.collector.json") catch io.Error { reason: :missing, .. } {
-    return Collector()
+  path: Path = "{inbox}/.collector.json"
+  saved = io.read(path) catch io.Error { reason: :missing, .. } { return Collector() }
+  json.decode<Collector>(saved) catch e {
+    fail error.other(
+      "{path} is damaged: {e}. Removing it loses no mail, though some may be paid for again"
+    )
   }
-
-  json.decode<Collector>(saved)
 }
 
 pub fn save_collector(inbox: Path, collector: Collector) {
