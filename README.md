@@ -18,7 +18,7 @@ The first call saves the forecast and the letter's short version, prints their f
 
 SENDER_KEYS has a `name:key` for each sender, with commas between. A message may have 16,000 bytes, and one with a `--topic` is a forecast. On a very slow link, raise the cabin's `--wait`, or it will pay for repeats of parts that were only late. Datagrams are authenticated, but **not encrypted**.
 
-PROTOCOL.md describes the datagrams, and NOTES.md the choices that the spec left open.
+PROTOCOL.md describes the datagrams, and NOTES.md the rules.
 
 ## If the cabin is shut out
 The server ignores a call whose session number is lower than its last. The cabin takes its numbers from its clock and from `.collector.json` in the inbox, so it falls behind if it once called with its clock ahead, and then loses that file. Every call then gets no reply at all, and the error gives its session's number. No mail is lost by that, though it still expires.
@@ -65,7 +65,7 @@ These take the word of Stet's store, whose rows they're about, and of `io.save`.
 - That the server gives the proved code the right keys and the right time, tells IPv4 from IPv6, and does send each answer.
 - How long a burst is, that no part is in it twice, and how ties are broken.
 - That mail does arrive, and only once, over a link that loses, repeats and delays datagrams.
-- How a post and its outcome are written and read, that a post is remembered until it expires so that a copy isn't stored again, and that a post over a quota or from the future is refused.
+- How a post and its outcome are written and read, that a post is remembered until it expires so that a copy isn't stored again, that a post over a quota or from the future is refused, and that one that's refused supersedes nothing.
 - `leave`, and the rest of the cabin's client: how it numbers its sessions, which replies it takes, how it lists the parts that it holds, how it names its files, that it stops at a record that it can't read, and that it writes and reads back all of its record of what has arrived.
 
 With a full mailbox of the largest messages, a poll took 0.04 s for a budget of 1 MB. With no real limit on the budget it took 0.4 s, and the server used 220 MB.

@@ -163,6 +163,29 @@ test "a forecast that's superseded during a session isn't repeated" {
   })
 }
 
+test "a newer forecast that's refused leaves the older one to be sent" {
+  with_server(() => {
+    _ = store(forecast("calm"))
+    expect leave(Post { ..forecast("gale"), expires: now() }) is some(:refused(:expired))
+    expect leave(Post { ..forecast("gale"), issued: now() + 1h }) is some(:refused(:future))
+    expect ask(1, 0) == ["met-wind\ncalm"]
+  })
+}
+
+test "a forecast that's refused for lack of room doesn't shut out an older one" {
+  with_server(() => {
+    older = forecast("calm")
+    for i in 0..250 {
+      _ = store(Post { ..letter("{i}"), sender: "met", expires: now() + 5m })
+    }
+
+    expect leave(forecast("gale")) is some(:refused(:full))
+    scenarios.move_clock(5m)
+    _ = store(older)
+    expect ask(1, 0) == ["met-wind\ncalm"]
+  })
+}
+
 test "a forecast that expires while the disk is slow isn't sent" {
   with_server(() => {
     _ = store(Post { ..forecast("calm"), expires: now() + 2s })
@@ -215,6 +238,15 @@ test "only the cabin's key opens a session or confirms a message" {
     poll = Poll { session: 9, round: 0, budget: 5_000, confirmed: [item] }
     expect send("thief", poll.seal(key_of("mum"))).is_empty()
     expect ask(1, 0) == ["mum\nhello"]
+  })
+}
+
+test "a session goes on from another socket" {
+  with_server(() => {
+    _ = store(letter("hello"))
+    expect ask(1, 0) == ["mum\nhello"]
+    moved = send_poll(Poll { session: 1, round: 1, budget: 5_000 }, "elsewhere")
+    expect moved.map(it => describe(1, it)) == ["mum\nhello"]
   })
 }
 
