@@ -45,16 +45,14 @@ An item is a message's 8-byte id, and then 0 for its full version or 1 for its s
 
 Each session needs a higher number than the last, starting from 1, and each of its polls a higher round, even a poll that's sent because the last got no answer. Any other poll is ignored. The budget is the one in the first poll that the server gets, and a later poll that names a smaller one is ignored too. The cabin lists its partial items in every poll, and an item that it confirms until that poll or a later one gets a reply.
 
-A reply is a **part** or a **done**. Its context is the session's 4-byte number.
+A reply begins with its kind (1) and the round that it answers (2). Its context is the session's 4-byte number. Only parts share a burst, and any other reply comes alone.
 
-| Bytes | In a part | In a done |
-|-|-|-|
-| 1 | 4 | 5 |
-| 2 | the round that it answers | the same |
-| 1 | how many replies the burst has | 1 |
-| | the item (9), the part's index (1), the item's number of parts (1), and up to 512 bytes | how many messages are still waiting (2) |
+| Reply | Kind | The rest | Its cost over IPv4 |
+|-|-|-|-|
+| **part** | 4 | how many replies the burst has (1), the item (9), the part's index (1), the item's number of parts (1), and up to 512 bytes | 51 and those bytes |
+| **done** | 5 | the highest importance that's still waiting, or 0 if nothing is (1), and how many messages are (2) | 42 |
 
-Over IPv4 a part takes 51 bytes from the budget on top of what it carries, and a done takes 42. Over IPv6 each takes 20 more.
+Over IPv6 each reply takes 20 more from the budget.
 
 An item's parts join up to a *document*. That's the line `SENDER` or `SENDER-TOPIC`, a newline, and then the message.
 

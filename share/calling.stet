@@ -2,7 +2,7 @@
 part calling_layout
 
 import cursor
-import ./posting { MessageId, Version }
+import ./posting { Importance, MessageId, Version }
 import ./seal { Key }
 
 pub const poll_kind: u8 = 3
@@ -47,11 +47,15 @@ pub spec fn Part.is_piece_of(self, document: [u8]) -> Bool {
   is_piece(document, @index, @count, @bytes)
 }
 
-// `done` says that nothing more fits, and how many messages are left for another session.
-pub type Content = part(Part) | done(waiting: u16)
+// How many messages are left for another session, and the highest importance among them.
+pub data Waiting { count: u16, highest: Importance? }
+
+// `done` says that nothing more fits.
+pub type Content = part(Part) | done(Waiting)
 
 // One of the `burst_size` datagrams that answer a poll.
 pub data Reply { round: u16, burst_size: u8, content: Content }
+  where content is :part(_) or burst_size == 1
 
 // What the link charges for each datagram beyond its payload, which is the IP and UDP headers.
 pub table Network | header_size: u8 {
@@ -217,15 +221,18 @@ pub fn Reply.seal(self, key: Key, session: u32) -> List<u8> {
 
   var out: List<u8> = [if @content is :part(_) { part_kind } else { done_kind }]
   out.put_be16(@round)
-  out.push(@burst_size)
   match @content {
     :part(part) => {
+      out.push(@burst_size)
       put_item(edit out, part.item)
       out.push(u8(part.index))
       out.push(u8(part.count))
       out.extend(part.bytes)
     }
-    :done(waiting) => out.put_be16(waiting)
+    :done(waiting) => {
+      out.push(u8(waiting.highest else 0))
+      out.put_be16(waiting.count)
+    }
   }
 
   key.seal(out, context: session.be_bytes())
@@ -256,16 +263,32 @@ fn read_reply(body: [u8]) -> Reply? {
   var input = cursor.new(body)
   kind = input.u8()
   round = input.be16()
-  burst_size = input.u8()
-  if kind == done_kind {
-    return Reply { round, burst_size, content: :done(input.be16()) }
+  match kind {
+    calling.part_kind => Reply {
+      round,
+      burst_size: input.u8(),
+      content: :part(try read_part(edit input)),
+    }
+    calling.done_kind => Reply {
+      round,
+      burst_size: 1,
+      content: :done(try read_waiting(edit input)),
+    }
+    else => none
   }
+}
 
-  if kind != part_kind { return none }
+fn read_part(edit input: cursor.Cursor) -> Part? {
   item = try read_item(edit input)
   index = try PartIndex.of(input.u8())
   count = try PartCount.of(input.u8())
   bytes = try PartBytes.of(copy input.rest)
   if index >= count { return none }
-  Reply { round, burst_size, content: :part(Part { item, index, count, bytes }) }
+  Part { item, index, count, bytes }
+}
+
+fn read_waiting(edit input: cursor.Cursor) -> Waiting? {
+  byte = input.u8()
+  highest: Importance? = if byte == 0 { none } else { try Importance.of(byte) }
+  Waiting { count: input.be16(), highest }
 }

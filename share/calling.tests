@@ -28,8 +28,8 @@ test "the datagrams are laid out as PROTOCOL.md says" {
   expect body_in_hex(part.seal(key(), 1))
     == "04 0002 03 11223344aabbccdd 01 04 05 06".replace(" ", "")
 
-  done = Reply { round: 2, burst_size: 1, content: :done(7) }
-  expect body_in_hex(done.seal(key(), 1)) == "05 0002 01 0007".replace(" ", "")
+  done = Reply { round: 2, burst_size: 1, content: :done(Waiting { count: 7, highest: 100 }) }
+  expect body_in_hex(done.seal(key(), 1)) == "05 0002 64 0007".replace(" ", "")
 }
 
 test "a poll reads back" (poll: Poll) { expect Poll.open(key(), poll.seal(key())) == poll }

@@ -25,10 +25,14 @@ spec fn poll_bytes(poll: Poll) -> List<u8> {
 }
 
 spec fn reply_bytes(reply: Reply) -> List<u8> {
-  burst = big_endian_bytes(Int(reply.round), 2) + [reply.burst_size]
+  round = big_endian_bytes(Int(reply.round), 2)
   match reply.content {
-    :part(part) =>
-      [u8(4)] + burst + item_bytes(part.item) + [u8(part.index), u8(part.count)] + part.bytes
-    :done(waiting) => [u8(5)] + burst + big_endian_bytes(Int(waiting), 2)
+    :part(part) => [u8(4)] + round + [reply.burst_size] + part_bytes(part)
+    :done(waiting) =>
+      [u8(5)] + round + [u8(waiting.highest else 0)] + big_endian_bytes(Int(waiting.count), 2)
   }
+}
+
+spec fn part_bytes(part: Part) -> List<u8> {
+  item_bytes(part.item) + [u8(part.index), u8(part.count)] + part.bytes
 }

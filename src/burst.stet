@@ -2,7 +2,7 @@
 // so a loss needs no handling of its own: a lost part is simply one that the cabin still lacks.
 part burst_rules, proofs/burst
 
-import /share/calling { Content, Item, Network, Part, Partial, part_bit, part_size }
+import /share/calling { Content, Item, Network, Part, Partial, Waiting, part_bit, part_size }
 import /share/posting { MessageId, Version }
 import ./knapsack { Candidate, Cost, Offer, Pick }
 import ./message { Message }
@@ -32,7 +32,7 @@ pub fn next_burst(mail: [Mail], cabin: Cabin, room: u32) -> List<Content> {
   }
 
   // Parts always leave room for this, so that the cabin hears that its last ones are confirmed.
-  done = Content.done(u16.of(mail.size) else panic("a mailbox has far fewer messages"))
+  done = Content.done(waiting_in(mail))
   capacity = Cost.of(room - done.cost(cabin.network)) else return []
   candidates = mail.map(one => candidate_of(one, cabin))
   picks = knapsack.choose(candidates, capacity)
@@ -52,6 +52,15 @@ pub fn next_burst(mail: [Mail], cabin: Cabin, room: u32) -> List<Content> {
 
   proof start_follows(mail, cabin, candidates, picks, plan, parts)
   parts
+}
+
+fn waiting_in(mail: [Mail]) -> Waiting {
+  claim sums_up(result, mail)
+
+  Waiting {
+    count: u16.of(mail.size) else panic("a mailbox has far fewer messages"),
+    highest: mail.map(one => one.1.importance).max(),
+  }
 }
 
 fn candidate_of(mail: Mail, cabin: Cabin) -> Candidate {

@@ -32,7 +32,7 @@ fn burst_of(
   mail = List.filled_by(messages.size, i => (MessageId(i + 1), copy messages[i]))
   next_burst(mail, Cabin { partial, network }, room).map(content => match content {
     :part(part) => "{part.item.id} {part.item.version.name} {part.index + 1}/{part.count}"
-    :done(waiting) => "done {waiting}"
+    :done(waiting) => "done {waiting.count}"
   })
 }
 

@@ -99,6 +99,16 @@ spec fn is_within_reach(mail: Mail, cabin: Cabin, capacity: Int) -> Bool {
   0 < cheapest <= capacity
 }
 
+// ## Ending a call
+
+spec fn sums_up(waiting: Waiting, mail: [Mail]) -> Bool {
+  waiting.count == mail.size and match waiting.highest {
+    none => mail.is_empty()
+    some(highest) => (any one in mail { one.1.importance == highest })
+      and every one in mail { one.1.importance <= highest }
+  }
+}
+
 // ## Rule 5
 
 // The picks fit, and no others that fit are worth more.
@@ -135,7 +145,7 @@ spec fn follows(mail: [Mail], cabin: Cabin, picks: [Pick], burst: [Content]) -> 
   opaque
 
   if burst.size == 1 and burst[0] is :done(waiting) {
-    return waiting == mail.size and total_price(mail, cabin, picks) == 0
+    return sums_up(waiting, mail) and total_price(mail, cabin, picks) == 0
   }
 
   1 <= burst.size <= 8 and every content in burst {

@@ -11,7 +11,7 @@ fn with_server(scene: fn()) {
     main.main,
     settings: [
       "--listen", "0.0.0.0:8090", "--data", "data", "CABIN_KEY=key-of-the-cabin",
-      "SENDER_KEYS=mum:key-of-the-sender,sis:key-of-the-sender",
+      "SENDER_KEYS=mum:key-of-the-sender,sis:key-of-the-sender,met:key-of-the-sender",
     ],
     other_programs: name => {
       if name == "cabin" { return cabin.main() }
@@ -51,8 +51,8 @@ test "leave says whether the message was stored" {
 }
 
 // Returns the message's id.
-fn store(text: Str, options: Str = "") -> Text {
-  run_leave(text, options).stdout.trim().trim_prefix("stored as ")
+fn store(text: Str, options: Str = "", from: Str = "mum") -> Text {
+  run_leave(text, options, from: from).stdout.trim().trim_prefix("stored as ")
 }
 
 fn run_cabin(budget: Int, inbox: Str = "inbox", options: Str = "") -> CommandResult {
@@ -68,10 +68,10 @@ test "the cabin gets what fits, and the rest another day" {
     letter = store(news, "--short 'All well'")
     gale = store("Gale from the north", "--topic wind --importance 80")
 
-    expect run_cabin(500).stdout
-      == "{gale}-mum-wind.full\n{letter}-mum.short\n1 message still waiting\n"
+    closing = "highest importance waiting: 10\n1 message still waiting\n"
+    expect run_cabin(500).stdout == "{gale}-mum-wind.full\n{letter}-mum.short\n{closing}"
     expect host("cabin").read_file("inbox/{letter}-mum.short") == "All well"
-    expect run_cabin(500).stdout == "1 message still waiting\n"
+    expect run_cabin(500).stdout == closing
     expect run_cabin(5_000).stdout == "{letter}-mum.full\n0 messages still waiting\n"
     expect host("cabin").read_file("inbox/{letter}-mum.full") == news
   })
@@ -113,6 +113,24 @@ test "whatever fails at either end, the message ends up in the inbox" {
     host("cabin").start()
     expect run_cabin(1_000).stdout.ends_with("0 messages still waiting\n")
     expect host("cabin").read_file("inbox/{id}-mum.full") == text
+  })
+}
+
+// ## Choosing what to fetch
+
+// Returns the ids of a warning, and of twelve greetings that are worth more together.
+fn leave_warning_and_greetings() -> (Text, List<Text>) {
+  warning = store("W".repeat(800), "--topic storm --importance 100", from: "met")
+  (warning, List.filled_by(12, i => store("hi{i.zero_pad(2)}", from: "sis")))
+}
+
+test "a call says how important the mail that it left is" {
+  with_server(() => {
+    (warning, greetings) = leave_warning_and_greetings()
+    saved = greetings.map(id => "{id}-sis.full\n").join("")
+    expect run_cabin(1_000).stdout
+      == "{saved}highest importance waiting: 100\n1 message still waiting\n"
+    expect run_cabin(1_000).stdout == "{warning}-met-storm.full\n0 messages still waiting\n"
   })
 }
 

@@ -56,7 +56,8 @@ def poll(link, session, budget):
     """Returns the burst that answers a session's first poll."""
     link.send(seal("cabin", struct.pack(">BIHIH", 3, session, 0, budget, 0)))
     burst = [link.recv(1000)]
-    return burst + [link.recv(1000) for _ in range(burst[0][3] - 1)]
+    size = burst[0][3] if burst[0][0] == 4 else 1
+    return burst + [link.recv(1000) for _ in range(size - 1)]
 
 
 def call_over_bad_link(budget, chance):

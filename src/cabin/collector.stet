@@ -112,7 +112,7 @@ pub fn Collector.receive(edit self, reply: Reply) -> Document? {
     :done(waiting) => {
       // The cabin isn't told when a message expires, and each poll pays for listing an arrival. So
       // one is dropped after a whole session in which it didn't grow.
-      @arrivals.retain(arrival => waiting > 0 and arrival.session == @session)
+      @arrivals.retain(arrival => waiting.count > 0 and arrival.session == @session)
       none
     }
   }

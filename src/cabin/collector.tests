@@ -9,7 +9,7 @@ fn part(index: PartIndex, text: Str, round: u16 = 0) -> Reply {
 }
 
 fn done(round: u16, waiting: u16) -> Reply {
-  Reply { round, burst_size: 1, content: :done(waiting) }
+  Reply { round, burst_size: 1, content: :done(calling.Waiting { count: waiting, highest: none }) }
 }
 
 fn after_first_poll() -> Collector {

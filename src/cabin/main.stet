@@ -4,7 +4,7 @@ import error
 import io
 import net
 import settings
-import /share/calling { Content, Poll, Reply }
+import /share/calling { Content, Poll, Reply, Waiting }
 import /share/link
 import /share/seal { Key }
 import ./collector { Collector }
@@ -59,7 +59,7 @@ data Options is cli.Cli {
 
 type Call { socket: net.Socket, key: Key, folder: Path, wait: Duration, collector: Collector }
 
-type RoundEnd = unanswered | answered | done(waiting: u16)
+type RoundEnd = unanswered | answered | done(Waiting)
 
 // Saves what a reply brings. If that completes a message, returns the name of its file.
 fn Call.keep(edit self, reply: Reply) -> Text? {
@@ -88,8 +88,8 @@ fn Call.run_round(edit self, poll: Poll) -> RoundEnd {
   }
 }
 
-// Returns how many messages are left in the mailbox.
-fn Call.run(edit self, budget: u32, lowest_session: u32) -> u16 {
+// Returns what's left in the mailbox.
+fn Call.run(edit self, budget: u32, lowest_session: u32) -> Waiting {
   @collector.begin_session(Clock.now(), at_least: lowest_session)
   inbox.save_collector(@folder, @collector)  // The server would ignore a number that's used again.
 
@@ -129,5 +129,6 @@ fn main() {
   }
 
   waiting = call.run(options.budget, options.session else 0)
-  Console.print("{Int(waiting).with_noun("message", "messages")} still waiting")
+  if waiting.highest is some(highest) { Console.print("highest importance waiting: {highest}") }
+  Console.print("{Int(waiting.count).with_noun("message", "messages")} still waiting")
 }

@@ -57,7 +57,12 @@ fn collect(id: u32, text: Str) -> Text {
   send_part(poll, Part { item, index: 0, count: 1, bytes: copy "mum\n{text}".bytes })
   next = next_poll()
   expect next.confirmed == [item]
-  done = Reply { round: next.round, burst_size: 1, content: :done(0) }
+  done = Reply {
+    round: next.round,
+    burst_size: 1,
+    content: :done(Waiting { count: 0, highest: none }),
+  }
+
   _ = write_bytes("mailbox", done.seal(key(), poll.session), 200ms)
   expect cabin.wait_for_exit(1s) == 0
   cabin.stdout().lines()[0]
