@@ -50,6 +50,7 @@ A reply begins with its kind (1) and the round that it answers (2). Its context 
 | Reply | Kind | The rest | Its cost over IPv4 |
 |-|-|-|-|
 | **part** | 4 | how many replies the burst has (1), the item (9), the part's index (1), the item's number of parts (1), and up to 512 bytes | 51 and those bytes |
+| **gone** | 6 | the ids of up to 64 messages that aren't in the mailbox (8 each) | 39 and those bytes |
 | **done** | 5 | the highest importance that's still waiting, or 0 if nothing is (1), and how many messages are (2) | 42 |
 
 Over IPv6 each reply takes 20 more from the budget.
@@ -57,4 +58,6 @@ Over IPv6 each reply takes 20 more from the budget.
 An item's parts join up to a *document*. That's the line `SENDER` or `SENDER-TOPIC`, a newline, and then the message.
 
 ### What a burst holds
-For each poll the server solves the knapsack again, for what's left of the budget less one done. A message is worth its importance, and a short version half of that. An item costs its missing parts. The burst is the start of that plan, with the most valuable item first. It has at most eight parts, and more than one only if they take at most half of those bytes, so that an important part that's lost can still be repeated. If nothing fits, the burst is a done. If even that doesn't fit, there's no answer.
+For each poll the server solves the knapsack again, for what's left of the budget less one done. A message is worth its importance, and a short version half of that. An item costs its missing parts. The burst is the start of that plan, with the most valuable item first. It has at most eight parts, and more than one only if they take at most half of those bytes, so that an important part that's lost can still be repeated.
+
+If no part fits, and the poll lists partial items whose messages have left, the burst is a gone with as many of their ids as fit with a done still left. The cabin then drops those parts. Otherwise the burst is a done. If even that doesn't fit, there's no answer.

@@ -8,9 +8,11 @@ import ./seal { Key }
 pub const poll_kind: u8 = 3
 const part_kind: u8 = 4
 const done_kind: u8 = 5
+const gone_kind: u8 = 6
 
 pub const part_size = 512
 pub const max_parts = 32
+pub const id_size = 8
 
 pub type PartIndex = Int where 0 <= it < max_parts
 pub type PartCount = Int where 1 <= it <= max_parts
@@ -50,8 +52,10 @@ pub spec fn Part.is_piece_of(self, document: [u8]) -> Bool {
 // How many messages are left for another session, and the highest importance among them.
 pub data Waiting { count: u16, highest: Importance? }
 
-// `done` says that nothing more fits.
-pub type Content = part(Part) | done(Waiting)
+pub type Content =
+  | part(Part)
+  | gone(List<MessageId>)  // These messages aren't in the mailbox.
+  | done(Waiting)          // Nothing more fits.
 
 // One of the `burst_size` datagrams that answer a poll.
 pub data Reply { round: u16, burst_size: u8, content: Content }
@@ -67,10 +71,19 @@ pub table Network | header_size: u8 {
 pub fn Content.cost(self, network: Network) -> Size {
   body_size = match self {
     :part(part) => 15 + part.bytes.size
+    :gone(ids) => 3 + id_size * ids.size
     :done(_) => 6
   }
 
   body_size + seal.tag_size + network.header_size
+}
+
+fn Content.kind(self) -> u8 {
+  match self {
+    :part(_) => part_kind
+    :gone(_) => gone_kind
+    :done(_) => done_kind
+  }
 }
 
 fn put_item(edit out: List<u8>, item: Item) {
@@ -93,6 +106,33 @@ fn read_item(edit input: cursor.Cursor) -> Item? {
     1 => Item { id, version: :short }
     else => none
   }
+}
+
+fn put_ids(edit out: List<u8>, ids: [MessageId]) {
+  claim out == old out + ids.flat_map(id_bytes)
+
+  for id in ids { out.put_be64(id) }
+}
+
+fn read_ids(bytes: [u8]) -> List<MessageId> {
+  claim every ids: List<MessageId> {
+    if bytes == ids.flat_map(id_bytes) { succeeds and result == ids }
+  }
+
+  var input = cursor.new(bytes), found = List<MessageId>()
+  while not input.is_at_end() {
+    invariant every ids: List<MessageId> {
+      if bytes == ids.flat_map(id_bytes) {
+        found.size <= ids.size
+          and found == ids[..found.size]
+          and input.rest == ids[found.size..].flat_map(id_bytes)
+      }
+    }
+
+    found.push(input.be64())
+  }
+
+  found
 }
 
 pub fn Poll.seal(self, key: Key) -> List<u8> {
@@ -219,7 +259,7 @@ pub fn Reply.seal(self, key: Key, session: u32) -> List<u8> {
   // A reply is charged for every byte that the link carries.
   claim @content.cost(:ipv4) == result.size + 28 and @content.cost(:ipv6) == result.size + 48
 
-  var out: List<u8> = [if @content is :part(_) { part_kind } else { done_kind }]
+  var out: List<u8> = [@content.kind()]
   out.put_be16(@round)
   match @content {
     :part(part) => {
@@ -229,6 +269,7 @@ pub fn Reply.seal(self, key: Key, session: u32) -> List<u8> {
       out.push(u8(part.count))
       out.extend(part.bytes)
     }
+    :gone(ids) => put_ids(edit out, ids)
     :done(waiting) => {
       out.push(u8(waiting.highest else 0))
       out.put_be16(waiting.count)
@@ -269,6 +310,7 @@ fn read_reply(body: [u8]) -> Reply? {
       burst_size: input.u8(),
       content: :part(try read_part(edit input)),
     }
+    calling.gone_kind => Reply { round, burst_size: 1, content: :gone(read_ids(input.rest)) }
     calling.done_kind => Reply {
       round,
       burst_size: 1,

@@ -30,6 +30,10 @@ test "the datagrams are laid out as PROTOCOL.md says" {
 
   done = Reply { round: 2, burst_size: 1, content: :done(Waiting { count: 7, highest: 100 }) }
   expect body_in_hex(done.seal(key(), 1)) == "05 0002 64 0007".replace(" ", "")
+
+  gone = Reply { round: 2, burst_size: 1, content: :gone([item.id, 9]) }
+  expect body_in_hex(gone.seal(key(), 1))
+    == "06 0002 11223344aabbccdd 0000000000000009".replace(" ", "")
 }
 
 test "a poll reads back" (poll: Poll) { expect Poll.open(key(), poll.seal(key())) == poll }

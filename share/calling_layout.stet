@@ -2,6 +2,8 @@
 // read them back.
 part of calling
 
+spec fn id_bytes(id: MessageId) -> List<u8> { big_endian_bytes(id, 8) }
+
 spec fn item_bytes(item: Item) -> List<u8> {
   version: u8 = if item.version is :full { 0 } else { 1 }
   big_endian_bytes(item.id, 8) + [version]
@@ -28,6 +30,7 @@ spec fn reply_bytes(reply: Reply) -> List<u8> {
   round = big_endian_bytes(Int(reply.round), 2)
   match reply.content {
     :part(part) => [u8(4)] + round + [reply.burst_size] + part_bytes(part)
+    :gone(ids) => [u8(6)] + round + ids.flat_map(id_bytes)
     :done(waiting) =>
       [u8(5)] + round + [u8(waiting.highest else 0)] + big_endian_bytes(Int(waiting.count), 2)
   }

@@ -34,6 +34,28 @@ pub fn next_burst(mail: [Mail], cabin: Cabin, room: u32) -> List<Content> {
   // Parts always leave room for this, so that the cabin hears that its last ones are confirmed.
   done = Content.done(waiting_in(mail))
   capacity = Cost.of(room - done.cost(cabin.network)) else return []
+  parts = best_parts(mail, cabin, capacity)
+  if not parts.is_empty() { return parts }
+
+  // Bytes that no mail can use go to telling the cabin which of its parts it can drop.
+  held = cabin.partial.map(partial => partial.item.id)
+  [gone_notice(mail, held, cabin.network, capacity) else done]
+}
+
+// Says which of these messages aren't in the mailbox, or as many of them as fit.
+fn gone_notice(mail: [Mail], ids: [MessageId], network: Network, capacity: Cost) -> Content? {
+  space = min(capacity - Content.gone([]).cost(network), part_size)
+  var gone = List<MessageId>()
+  for id in ids {
+    if (gone.size + 1) * calling.id_size > space { break }
+    if not mail.any(one => one.0 == id) { gone.push_unique(id) }
+  }
+
+  if gone.is_empty() { none } else { :gone(gone) }
+}
+
+// Returns the start of the most valuable plan that fits.
+fn best_parts(mail: [Mail], cabin: Cabin, capacity: Cost) -> List<Content> {
   candidates = mail.map(one => candidate_of(one, cabin))
   picks = knapsack.choose(candidates, capacity)
   proof solved_is_best(mail, cabin, candidates, picks, capacity)
@@ -47,7 +69,7 @@ pub fn next_burst(mail: [Mail], cabin: Cabin, room: u32) -> List<Content> {
       none_is_within_reach(mail, cabin, picks, capacity, at)
     }
 
-    return [done]
+    return []
   }
 
   proof start_follows(mail, cabin, candidates, picks, plan, parts)

@@ -32,6 +32,7 @@ fn burst_of(
   mail = List.filled_by(messages.size, i => (MessageId(i + 1), copy messages[i]))
   next_burst(mail, Cabin { partial, network }, room).map(content => match content {
     :part(part) => "{part.item.id} {part.item.version.name} {part.index + 1}/{part.count}"
+    :gone(ids) => "gone {ids}"
     :done(waiting) => "done {waiting.count}"
   })
 }
@@ -73,6 +74,22 @@ test "a message that has nearly arrived is finished, but one that can't be is gi
   mail = [long_message(50, parts: 4), message(10, 300)]
   expect burst_of(mail, 563 + done_cost, holding(1, 0b1011)) == ["1 full 3/4"]
   expect burst_of(mail, 563 + done_cost, holding(1, 0b0011)) == ["2 full 1/1"]
+}
+
+test "the cabin is told which of its parts to drop, with bytes that no mail can use" {
+  mail = [message(10, 200)]
+  partial = holding(7, 1) + holding(1, 0) + holding(8, 1)
+  expect burst_of(mail, 200 + done_cost, partial) == ["1 full 1/1"]
+  expect burst_of(mail, 199 + done_cost, partial) == ["gone [7, 8]"]
+  expect burst_of(mail, 55 + done_cost, partial) == ["gone [7, 8]"]
+  expect burst_of(mail, 54 + done_cost, partial) == ["gone [7]"]
+  expect burst_of(mail, 46 + done_cost, partial) == ["done 1"]
+}
+
+test "no more ids are in a gone than bytes are in a part" {
+  ids = List.filled_by(64, i => MessageId(i))
+  partial = (ids + [64]).flat_map(id => holding(id, 1))
+  expect burst_of([], 100_000, partial) == ["gone {ids}"]
 }
 
 test "the parts of the largest message join up to its heading and its body" {

@@ -1,5 +1,7 @@
 // These tests run the server and its clients together, on simulated machines.
 import server/scenarios { CommandResult, host, stored_rows, write_bytes }
+import /share/calling { Poll }
+import /share/seal { Key }
 import ./cabin/main as cabin
 import ./leave/main as leave
 import ./main
@@ -134,6 +136,36 @@ test "a call says how important the mail that it left is" {
   })
 }
 
+test "a small call doesn't throw away parts that were paid for" {
+  with_server(() => {
+    text = "0123456789".repeat(1_000)
+    id = store(text)
+    make_cut_call(20_000, _ => true, count: 16)
+    expect run_cabin(300).stdout == "highest importance waiting: 10\n1 message still waiting\n"
+    expect run_cabin(2_100).stdout == "{id}-mum.full\n0 messages still waiting\n"
+    expect host("cabin").read_file("inbox/{id}-mum.full") == text
+  })
+}
+
+// Makes a call that's too small to change anything, and returns its poll.
+fn next_poll() -> Poll {
+  earlier = Udp.write.calls.size
+  expect run_cabin(62).exit_code == 0
+  key = Key.from_text("key-of-the-cabin") else panic("it's long enough")
+  Poll.open(key, Udp.write.calls[earlier].args.bytes) else panic("there's no poll")
+}
+
+test "the parts of a letter that has expired are dropped by the next call with bytes to spare" {
+  with_server(() => {
+    _ = store("Snow. ".repeat(1_000))
+    make_cut_call(20_000, _ => true)
+    scenarios.move_clock(48h)
+    for _ in 0..2 { expect next_poll().partial.size == 1 }
+    expect run_cabin(47 + 42).stdout == "0 messages still waiting\n"
+    expect next_poll().partial.is_empty()
+  })
+}
+
 // ## Restores
 
 type Files = Map<Text, List<u8>>
@@ -167,8 +199,9 @@ fn leave_a_rush(text: fn(Int) -> Text) {
   for i in 0..30 { expect run_leave(text(i), from: "sis").exit_code == 0 }
 }
 
-// Makes a call of which only the first poll gets through, and only the parts that `arrives` picks.
-fn make_cut_call(budget: Int, arrives: fn(Int) -> Bool) {
+// Makes a call of which only the first `count` parts are sent, in bursts of eight, and only those
+// that `arrives` picks get through.
+fn make_cut_call(budget: Int, arrives: fn(Int) -> Bool, count: Int = 8) {
   scenarios.udp_listen_at("near", 7400)
   scenarios.udp_connect_to("far", 8090)
   call = host("cabin").start_command(
@@ -177,10 +210,10 @@ fn make_cut_call(budget: Int, arrives: fn(Int) -> Bool) {
   )
 
   var request = write_bytes("near", [], 1s).bytes()
-  for i in 0..8 {
+  for i in 0..count {
     part = write_bytes("far", replace(edit request, []), 1s).bytes()
     expect not part.is_empty()
-    if arrives(i) { _ = write_bytes("near", part, 10ms) }
+    if arrives(i) { request = write_bytes("near", part, 10ms).bytes() }
   }
 
   call.signal(:int)

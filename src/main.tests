@@ -71,6 +71,7 @@ fn send_poll(poll: Poll, client: Str = "cabin") -> List<List<u8>> {
 fn describe(session: u32, datagram: [u8]) -> Text {
   match (Reply.open(key_of("cabin"), session, datagram) else panic("a bad reply")).content {
     :part(part) => part.bytes.utf8_lossy()
+    :gone(ids) => "gone {ids}"
     :done(waiting) => "done {waiting.count}"
   }
 }

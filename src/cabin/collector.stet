@@ -3,8 +3,8 @@ import error
 import json { Json }
 import /share/calling { Item, Part, PartCount, PartIndex, Partial, Poll, Reply, part_bit }
 
-// An item that has begun to arrive, and the session in which it last grew.
-data Arrival { item: Item, count: PartCount, parts: Map<PartIndex, List<u8>>, session: u32 }
+// An item that has begun to arrive. It's kept until it's whole, or its message has left.
+data Arrival { item: Item, count: PartCount, parts: Map<PartIndex, List<u8>> }
 
 // A confirmation that the server may not have had yet. Polls carry it from this round on.
 data Owed { item: Item, round: Int }
@@ -28,6 +28,7 @@ pub type Collector {
   claim every method except [receive, add_part] { identical(@arrivals, old @arrivals) }
 
 pub Collector is Json { is_saved = true }
+Arrival is Json { removed = ["session"] }
 
 pub spec fn Collector.owes(self, item: Item) -> Bool {
   any owed in @owed { owed.item == item }
@@ -108,14 +109,12 @@ pub fn Collector.receive(edit self, reply: Reply) -> Document? {
 
   @owed.retain(owed => owed.round > reply.round)
   match reply.content {
-    :part(part) => @add_part(part)
-    :done(waiting) => {
-      // The cabin isn't told when a message expires, and each poll pays for listing an arrival. So
-      // one is dropped after a whole session in which it didn't grow.
-      @arrivals.retain(arrival => waiting.count > 0 and arrival.session == @session)
-      none
-    }
+    :part(part) => return @add_part(part)
+    :gone(ids) => @arrivals.retain(arrival => not ids.has(arrival.item.id))
+    :done(_) => {}
   }
+
+  none
 }
 
 fn Collector.add_part(edit self, part: Part) -> Document? {
@@ -131,7 +130,7 @@ fn Collector.add_part(edit self, part: Part) -> Document? {
   }
 
   if @finished.has(part.item) { return none }
-  var arrival = Arrival { item: part.item, count: part.count, parts: Map(), session: @session }
+  var arrival = Arrival { item: part.item, count: part.count, parts: Map() }
   if @arrivals.find_where(it => it.item == part.item) is some(at) {
     earlier = @arrivals.remove(at)
     if earlier.count == part.count { arrival.parts = earlier.parts }

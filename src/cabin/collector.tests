@@ -32,7 +32,7 @@ test "parts are joined in order, and copies are ignored" {
 test "a stray part in a damaged file doesn't stand in for one that's missing" {
   var collector = after_first_poll()
   parts = Map.of_pairs([(PartIndex(5), copy "stray".bytes)])
-  collector.arrivals.push(Arrival { item, count: 2, parts, session: 1 })
+  collector.arrivals.push(Arrival { item, count: 2, parts })
   expect collector.receive(part(0, "snow")) is none
   expect collector.receive(part(1, "fall"))?.bytes == "snowfall".bytes
 }
@@ -56,14 +56,33 @@ test "a confirmation is repeated, into the next session, until a poll that had i
   expect collector.next_poll(1_000).confirmed.is_empty()
 }
 
-test "parts are kept for the next session, and dropped if none are added in it" {
+test "parts are kept through any number of sessions, until their message is gone" {
   var collector = after_first_poll()
   _ = collector.receive(part(0, "snow"))
-  for expected in [1, 0] {
+  for _ in 0..5 {
+    _ = collector.receive(Reply { round: 0, burst_size: 1, content: :gone([item.id + 1]) })
     _ = collector.receive(done(round: 0, waiting: 1))
     collector.begin_session(Moment.epoch())
-    expect collector.next_poll(1_000).partial.size == expected
+    expect collector.next_poll(1_000).partial == [Partial { item, parts: 0b01 }]
   }
+
+  _ = collector.receive(Reply { round: 0, burst_size: 1, content: :gone([item.id]) })
+  expect collector.next_poll(1_000).partial.is_empty()
+}
+
+test "a late done from an empty mailbox doesn't drop the parts of a message that was left since" {
+  var collector = after_first_poll()
+  _ = collector.next_poll(1_000)
+  _ = collector.receive(part(0, "snow", round: 1))
+  _ = collector.receive(done(round: 0, waiting: 0))
+  expect collector.next_poll(1_000).partial == [Partial { item, parts: 0b01 }]
+}
+
+test "a record from when each arrival had a session opens with its parts" {
+  arrival = `{"item":{"id":7,"version":"full"},"count":2,"parts":[[0,"c25vdw=="]],"session":5}`
+  record = `{"session":5,"next_round":1,"owed":[],"finished":[],"arrivals":[` + arrival + "]}"
+  var collector = json.decode<Collector>(record)
+  expect collector.receive(part(1, "fall"))?.bytes == "snowfall".bytes
 }
 
 test "session numbers rise even if the clock is reset" {
