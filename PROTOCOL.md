@@ -34,7 +34,7 @@ The cabin sends a **poll**, and the server answers with a *burst* of replies. It
 
 | Bytes | Field |
 |-|-|
-| 1 | 3 |
+| 1 or more | the *request* |
 | 4 | the session's number |
 | 2 | the round |
 | 4 | the budget, in bytes |
@@ -42,6 +42,13 @@ The cabin sends a **poll**, and the server answers with a *burst* of replies. It
 | 13 each, to the end | an item that it has only partly, and 4 bytes in which bit i is set if it has part i |
 
 An item is a message's 8-byte id, and then 0 for its full version or 1 for its short one.
+
+| Request | Its bytes |
+|-|-|
+| The best mail that fits | 3 |
+| Named messages first | 7, a count of up to 10 (1), and that many different ids (8 each) |
+
+The server doesn't remember a request. The cabin names a message in each poll, until it has saved the full version or been told that it's gone.
 
 Each session needs a higher number than the last, starting from 1, and each of its polls a higher round, even a poll that's sent because the last got no answer. Any other poll is ignored. The budget is the one in the first poll that the server gets, and a later poll that names a smaller one is ignored too. The cabin lists its partial items in every poll, and an item that it confirms until that poll or a later one gets a reply.
 
@@ -60,4 +67,9 @@ An item's parts join up to a *document*. That's the line `SENDER` or `SENDER-TOP
 ### What a burst holds
 For each poll the server solves the knapsack again, for what's left of the budget less one done. A message is worth its importance, and a short version half of that. An item costs its missing parts. The burst is the start of that plan, with the most valuable item first. It has at most eight parts, and more than one only if they take at most half of those bytes, so that an important part that's lost can still be repeated.
 
-If no part fits, and the poll lists partial items whose messages have left, the burst is a gone with as many of their ids as fit with a done still left. The cabin then drops those parts. Otherwise the burst is a done. If even that doesn't fit, there's no answer.
+If the poll names messages, the burst is the first of these that isn't empty.
+1. The missing parts of their full versions, in the poll's order and then by index, leaving out each that doesn't fit with a done still left. The limits of eight and of half apply.
+2. A gone, with the named ids that aren't in the mailbox, or as many as fit with a done still left.
+3. The start of the knapsack's plan.
+
+If all that leaves nothing to send, and the poll lists partial items whose messages have left, the burst is a gone with as many of their ids as fit with a done still left. The cabin then drops those parts. Otherwise the burst is a done. If even that doesn't fit, there's no answer.

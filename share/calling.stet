@@ -5,14 +5,18 @@ import cursor
 import ./posting { Importance, MessageId, Version }
 import ./seal { Key }
 
-pub const poll_kind: u8 = 3
+const best_kind: u8 = 3
 const part_kind: u8 = 4
 const done_kind: u8 = 5
 const gone_kind: u8 = 6
+const named_kind: u8 = 7
+
+pub const poll_kinds = [best_kind, named_kind]
 
 pub const part_size = 512
 pub const max_parts = 32
 pub const id_size = 8
+pub const max_named = 10
 
 pub type PartIndex = Int where 0 <= it < max_parts
 pub type PartCount = Int where 1 <= it <= max_parts
@@ -26,11 +30,22 @@ pub data Partial { item: Item, parts: u32 }
 
 pub fn part_bit(index: PartIndex) -> u32 { u32(1) << index }
 
+pub type Named = List<MessageId> where it.size <= max_named
+
+pub type Request =
+  | best          // the most valuable mail that fits
+  | named(Named)  // these messages, in this order, and then the best of the rest
+
+pub fn Request.named_ids(self) -> [MessageId] {
+  if self is :named(ids) { ids } else { [] }
+}
+
 // The cabin says what it has, and asks for more.
 pub data Poll {
   session: u32,
   round: u16,
   budget: u32,
+  request: Request = :best,
   confirmed: List<Item> = [],
   partial: List<Partial> = [],
 }
@@ -138,13 +153,27 @@ fn read_ids(bytes: [u8]) -> List<MessageId> {
 pub fn Poll.seal(self, key: Key) -> List<u8> {
   claim result == key.sealed(poll_bytes(self), [])
 
-  var out: List<u8> = [poll_kind]
+  var out = List<u8>()
+  put_request(edit out, @request)
   out.put_be32(@session)
   out.put_be16(@round)
   out.put_be32(@budget)
   put_confirmed(edit out, @confirmed)
   put_partials(edit out, @partial)
   key.seal(out)
+}
+
+fn put_request(edit out: List<u8>, request: Request) {
+  claim out == old out + request_bytes(request)
+
+  match request {
+    :best => out.push(best_kind)
+    :named(ids) => {
+      out.push(named_kind)
+      out.push(u8(ids.size))
+      put_ids(edit out, ids)
+    }
+  }
 }
 
 fn put_confirmed(edit out: List<u8>, items: [Item]) {
@@ -186,13 +215,27 @@ fn read_poll(body: [u8]) -> Poll? {
   }
 
   var input = cursor.new(body)
-  if input.u8() != poll_kind { return none }
   Poll {
+    request: try read_request(edit input),
     session: input.be32(),
     round: input.be16(),
     budget: input.be32(),
     confirmed: try read_confirmed(edit input),
     partial: try read_partials(edit input),
+  }
+}
+
+fn read_request(edit input: cursor.Cursor) -> Request? {
+  claim every request: Request {
+    if (old input.rest).starts_with(request_bytes(request)) {
+      succeeds and result == some(request) and old input.rest == request_bytes(request) + input.rest
+    }
+  }
+
+  match input.u8() {
+    calling.best_kind => :best
+    calling.named_kind => :named(try Named.of(read_ids(input.bytes(id_size * Int(input.u8())))))
+    else => none
   }
 }
 

@@ -19,6 +19,10 @@ test "the datagrams are laid out as PROTOCOL.md says" {
   fields = "03 00000001 0002 00000003 0001 11223344aabbccdd 01 11223344aabbccdd 01 00000005"
   expect body_in_hex(poll.seal(key())) == fields.replace(" ", "")
 
+  named = Poll { session: 1, round: 2, budget: 3, request: :named([item.id, 9]) }
+  expect body_in_hex(named.seal(key()))
+    == "07 02 11223344aabbccdd 0000000000000009 00000001 0002 00000003 0000".replace(" ", "")
+
   part = Reply {
     round: 2,
     burst_size: 3,

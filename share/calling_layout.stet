@@ -17,8 +17,15 @@ spec fn partial_bytes(partial: Partial) -> List<u8> {
   item_bytes(partial.item) + big_endian_bytes(Int(partial.parts), 4)
 }
 
+spec fn request_bytes(request: Request) -> List<u8> {
+  match request {
+    :best => [u8(3)]
+    :named(ids) => [u8(7), u8(ids.size)] + ids.flat_map(id_bytes)
+  }
+}
+
 spec fn poll_bytes(poll: Poll) -> List<u8> {
-  [u8(3)]
+  request_bytes(poll.request)
     + big_endian_bytes(Int(poll.session), 4)
     + big_endian_bytes(Int(poll.round), 2)
     + big_endian_bytes(Int(poll.budget), 4)

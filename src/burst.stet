@@ -2,7 +2,9 @@
 // so a loss needs no handling of its own: a lost part is simply one that the cabin still lacks.
 part burst_rules, proofs/burst
 
-import /share/calling { Content, Item, Network, Part, Partial, Waiting, part_bit, part_size }
+import /share/calling {
+  Content, Item, Network, Part, Partial, Request, Waiting, part_bit, part_size,
+}
 import /share/posting { MessageId, Version }
 import ./knapsack { Candidate, Cost, Offer, Pick }
 import ./message { Message }
@@ -11,8 +13,8 @@ const max_burst_size = 8  // A slow link's modem has to queue all of these.
 
 pub type Mail = (MessageId, Message)
 
-// What the cabin has said that it holds, and how it's connected.
-pub data Cabin { partial: List<Partial>, network: Network }
+// What the cabin has asked for, what it has said that it holds, and how it's connected.
+pub data Cabin { request: Request, partial: List<Partial>, network: Network }
 
 // A version that the plan includes. `at` is its message's position in the mail.
 data Planned { at: Size, version: Version, offer: Offer }
@@ -34,12 +36,48 @@ pub fn next_burst(mail: [Mail], cabin: Cabin, room: u32) -> List<Content> {
   // Parts always leave room for this, so that the cabin hears that its last ones are confirmed.
   done = Content.done(waiting_in(mail))
   capacity = Cost.of(room - done.cost(cabin.network)) else return []
-  parts = best_parts(mail, cabin, capacity)
-  if not parts.is_empty() { return parts }
+  requested = match cabin.request {
+    :best => best_parts(mail, cabin, capacity)
+    :named(ids) => named_first(mail, cabin, ids, capacity)
+  }
+
+  if not requested.is_empty() { return requested }
 
   // Bytes that no mail can use go to telling the cabin which of its parts it can drop.
   held = cabin.partial.map(partial => partial.item.id)
   [gone_notice(mail, held, cabin.network, capacity) else done]
+}
+
+// Other mail never shares a burst with a named message, so that it can't take the bytes which the
+// repeat of a lost part would need.
+fn named_first(mail: [Mail], cabin: Cabin, ids: [MessageId], capacity: Cost) -> List<Content> {
+  parts = named_parts(mail, cabin, ids, capacity)
+  if not parts.is_empty() { return parts }
+  if gone_notice(mail, ids, cabin.network, capacity) is some(notice) { return [notice] }
+  best_parts(mail, cabin, capacity)
+}
+
+// Returns the first of the missing parts that fit, even of a message that can't be finished.
+fn named_parts(mail: [Mail], cabin: Cabin, ids: [MessageId], capacity: Cost) -> List<Content> {
+  var burst = List<Content>(), cost = 0
+  for id in ids {
+    named = mail.first_where(one => one.0 == id) else continue
+    for part in missing_parts(named, :full, cabin) {
+      if part.cost(cabin.network) > capacity { continue }
+      cost += part.cost(cabin.network)
+      if not can_grow(burst, cost, capacity) { return burst }
+      burst.push(part)
+    }
+  }
+
+  burst
+}
+
+// Whether a burst may have one more part, which would bring its cost to `cost`. Keeping half back
+// leaves the means to repeat a valuable part, in place of a lesser one.
+fn can_grow(burst: [Content], cost: Int, capacity: Cost) -> Bool {
+  limit = if burst.is_empty() { capacity } else { capacity / 2 }
+  cost <= limit and burst.size < max_burst_size
 }
 
 // Says which of these messages aren't in the mailbox, or as many of them as fit.
@@ -148,10 +186,7 @@ fn first_parts(mail: [Mail], cabin: Cabin, plan: [Planned], capacity: Cost) -> L
       invariant has_reached(mail, cabin, plan, burst, turn)
 
       cost += part.cost(cabin.network)
-
-      // Keeping half back leaves the means to repeat a valuable part, in place of a lesser one.
-      limit = if burst.is_empty() { capacity } else { capacity / 2 }
-      if cost > limit or burst.size == max_burst_size { return burst }
+      if not can_grow(burst, cost, capacity) { return burst }
       burst.push(part)
     }
   }

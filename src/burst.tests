@@ -28,9 +28,10 @@ fn burst_of(
   room: u32,
   partial: List<Partial> = [],
   network: Network = :ipv4,
+  request: Request = :best,
 ) -> List<Text> {
   mail = List.filled_by(messages.size, i => (MessageId(i + 1), copy messages[i]))
-  next_burst(mail, Cabin { partial, network }, room).map(content => match content {
+  next_burst(mail, Cabin { request, partial, network }, room).map(content => match content {
     :part(part) => "{part.item.id} {part.item.version.name} {part.index + 1}/{part.count}"
     :gone(ids) => "gone {ids}"
     :done(waiting) => "done {waiting.count}"
@@ -102,11 +103,34 @@ test "the parts of the largest message join up to its heading and its body" {
   }
 
   var joined = List<u8>()
-  for content in missing_parts((1, largest), :full, Cabin { partial: [], network: :ipv4 }) {
+  cabin = Cabin { request: :best, partial: [], network: :ipv4 }
+  for content in missing_parts((1, largest), :full, cabin) {
     if content is :part(part) { joined.extend(part.bytes) }
   }
 
   expect joined == concat(["{name}-{name}\n", largest.full])
+}
+
+// ## Named messages
+
+test "named messages go in the cabin's order, and share no burst with other mail" {
+  mail = [message(100, 100), message(50, 100), message(1, 100, short_cost: 60)]
+  expect burst_of(mail, 9_000, request: :named([3, 2])) == ["3 full 1/1", "2 full 1/1"]
+}
+
+test "a named message starts even if it can't finish, and a part that's too large is passed over" {
+  mail = [message(100, 60), message(1, 55 + 1_040)]  // Its parts cost 563, 563 and 71.
+  expect burst_of(mail, 563 + done_cost, request: :named([2])) == ["2 full 1/3"]
+  expect burst_of(mail, 562 + done_cost, request: :named([2])) == ["2 full 3/3"]
+  expect burst_of(mail, 70 + done_cost, request: :named([2])) == ["1 full 1/1"]
+}
+
+test "the cabin is told of a named message that's gone after the named parts, and before the rest" {
+  mail = [message(100, 60), message(1, 200)]
+  request = Request.named([7, 2])
+  expect burst_of(mail, 200 + done_cost, request: request) == ["2 full 1/1"]
+  expect burst_of(mail, 199 + done_cost, holding(8, 1), request: request) == ["gone [7]"]
+  expect burst_of(mail, 46 + done_cost, request: request) == ["done 2"]
 }
 
 // ## Against a plain version of PROTOCOL.md's "What a burst holds"
@@ -150,21 +174,29 @@ fn choices_of(drafts: [Draft], overhead: Int) -> List<Choice> {
   })
 }
 
-fn plain_burst(drafts: [Draft], room: Int, extra_header: Int) -> List<Text> {
+fn plain_burst(drafts: [Draft], named: [MessageId], room: Int, extra_header: Int) -> List<Text> {
   capacity = room - 42 - extra_header
   fitting = choices_of(drafts, 51 + extra_header)
     .filter(choice => choice.pieces.sum(piece => piece.cost) <= capacity)
   best = fitting.max_by(choice => choice.worth) else return []
-  var burst = copy best.pieces.first_items(8)
+  wanted = named
+    .filter(id => id <= drafts.size)
+    .flat_map(id => {
+      draft = drafts[Int(id) - 1]
+      pieces_of(Int(id), "full", draft.size, draft.held, 51 + extra_header)
+    })
+    .filter(piece => piece.cost <= capacity)
+  var gone = named.filter(id => id > drafts.size)
+  while not gone.is_empty() and 39 + extra_header + 8 * gone.size > capacity { _ = gone.pop() }
+  if wanted.is_empty() and not gone.is_empty() { return ["gone {gone}"] }
+
+  var burst = if wanted.is_empty() { copy best.pieces } else { wanted }
+  burst.truncate(8)
   while burst.size > 1 and 2 * burst.sum(piece => piece.cost) > capacity { _ = burst.pop() }
   if burst.is_empty() { ["done {drafts.size}"] } else { burst.map(piece => piece.text) }
 }
 
-test "a burst is just what trying every choice gives" (
-  drafts: Drafts,
-  room: Room,
-  network: Network,
-) {
+fn expect_plain_burst(drafts: [Draft], room: Room, network: Network, request: Request) {
   var messages = List<Message>(), partial = List<Partial>()
   for i, draft in drafts {
     var one =
@@ -174,6 +206,26 @@ test "a burst is just what trying every choice gives" (
     partial.append(holding(MessageId(i + 1), draft.held))
   }
 
-  expect burst_of(messages, u32(room), partial, network)
-    == plain_burst(drafts, room, if network is :ipv6 { 20 } else { 0 })
+  expect burst_of(messages, u32(room), partial, network, request)
+    == plain_burst(drafts, request.named_ids(), room, if network is :ipv6 { 20 } else { 0 })
+}
+
+test "a burst is just what trying every choice gives" (
+  drafts: Drafts,
+  room: Room,
+  network: Network,
+) {
+  expect_plain_burst(drafts, room, network, :best)
+}
+
+type SmallId = MessageId where 1 <= it <= 6
+
+test "a burst for named messages is just what the plain version gives" (
+  drafts: Drafts,
+  ids: List<SmallId>,
+  room: Room,
+  network: Network,
+) {
+  named = Set.of(ids.map(id => MessageId(id))).keys()
+  expect_plain_burst(drafts, room, network, :named(named))
 }

@@ -53,9 +53,9 @@ fn handle(socket: net.Socket, keys: Keyring, datagram: Datagram) {
 
   claim never uses Udp except [answer_post, answer_poll]
 
-  kind = datagram.bytes.first()
+  kind = datagram.bytes.first() else return
   if kind == posting.post_kind { answer_post(socket, keys, datagram) }
-  if kind == calling.poll_kind { answer_poll(socket, keys.cabin, datagram) }
+  if calling.poll_kinds.has(kind) { answer_poll(socket, keys.cabin, datagram) }
 }
 
 fn answer_post(socket: net.Socket, keys: Keyring, datagram: Datagram) {
