@@ -24,7 +24,7 @@ There are none.
 - A message that's larger than the budget doesn't start unless I name it. Until then only its short version can go.
 - A named message's missing parts go in order, and one that doesn't fit is passed over. So its last part, which is usually smaller, may come before the others, and so may a later named message. Once none fits, its short version can go like any other mail.
 - `ID: gone` is for any named id that isn't in the mailbox, even one that an earlier call saved, but not one that this call has saved. Telling me comes after the named parts and before other mail, and costs 39 bytes over IPv4, and 8 for each id.
-- `ID: 7 of 10 parts` counts the full version's parts. There's no such line for a message of which none is held, or one that's gone.
+- `ID: 7 of 10 parts` counts the full version's parts. There's no such line for a message of which none is held, or one that I've been told is gone.
 - A list and `highest importance waiting` go by the importance that the sender gave, even once the cabin has the short version.
 - A list stops at the first entry that doesn't fit, even if a later one would.
 - A forecast is superseded by one from the same sender, on the same topic, that was issued later.

@@ -70,10 +70,10 @@ test "the cabin gets what fits, and the rest another day" {
     letter = store(news, "--short 'All well'")
     gale = store("Gale from the north", "--topic wind --importance 80")
 
-    closing = "highest importance waiting: 10\n1 message still waiting\n"
-    expect run_cabin(500).stdout == "{gale}-mum-wind.full\n{letter}-mum.short\n{closing}"
+    ending = "highest importance waiting: 10\n1 message still waiting\n"
+    expect run_cabin(500).stdout == "{gale}-mum-wind.full\n{letter}-mum.short\n{ending}"
     expect host("cabin").read_file("inbox/{letter}-mum.short") == "All well"
-    expect run_cabin(500).stdout == closing
+    expect run_cabin(500).stdout == ending
     expect run_cabin(5_000).stdout == "{letter}-mum.full\n0 messages still waiting\n"
     expect host("cabin").read_file("inbox/{letter}-mum.full") == news
   })
@@ -163,6 +163,71 @@ test "the parts of a letter that has expired are dropped by the next call with b
     for _ in 0..2 { expect next_poll().partial.size == 1 }
     expect run_cabin(47 + 42).stdout == "0 messages still waiting\n"
     expect next_poll().partial.is_empty()
+  })
+}
+
+// Makes a call that has to succeed, and returns what it printed.
+fn lines_of(budget: Int, options: Str = "") -> List<Text> {
+  call = run_cabin(budget, options: options)
+  expect call.exit_code == 0
+  call.stdout.lines().map(line => Text(line))
+}
+
+fn closing(highest: Int, count: Int) -> List<Text> {
+  noun = if count == 1 { "message" } else { "messages" }
+  ["highest importance waiting: {highest}", "{count} {noun} still waiting"]
+}
+
+test "a named message comes first, and the best of the rest follows" {
+  with_server(() => {
+    (warning, greetings) = leave_warning_and_greetings()
+    saved = ["{warning}-met-storm.full", "{greetings[0]}-sis.full", "{greetings[1]}-sis.full"]
+    expect lines_of(1_100, "--get {warning}") == saved + closing(10, 10)
+  })
+}
+
+test "named messages go in the order given, whatever their importance" {
+  with_server(() => {
+    a = store("A".repeat(1_000), "--importance 1")
+    b = store("B".repeat(1_000), "--importance 100")
+    expect lines_of(1_800, "--get {a},{b},{a}")
+      == ["{a}-mum.full", "{b}: 1 of 2 parts"] + closing(100, 1)
+  })
+}
+
+test "the largest message arrives by calls of 700 bytes" {
+  with_server(() => {
+    text = "0123456789".repeat(1_600)
+    id = store(text)
+    for held in 1..32 {
+      expect lines_of(700, "--get {id}") == ["{id}: {held} of 32 parts"] + closing(10, 1)
+    }
+
+    expect lines_of(700, "--get {id}") == ["{id}-mum.full", "0 messages still waiting"]
+    expect host("cabin").read_file("inbox/{id}-mum.full") == text
+  })
+}
+
+test "a named forecast that has been superseded is gone, and its parts are dropped" {
+  with_server(() => {
+    _ = store("L".repeat(16_000))
+    older = store("F".repeat(3_000), "--topic wind", from: "met")
+    expect lines_of(1_200, "--get {older}") == ["{older}: 2 of 6 parts"] + closing(10, 2)
+
+    newer = store("N".repeat(100), "--topic wind", from: "met")
+    earlier = Udp.reply.calls.size
+    expect lines_of(1_000, "--get {older}")
+      == ["{older}: gone", "{newer}-met-wind.full"] + closing(10, 1)
+    expect Udp.reply.calls[earlier..].map(call => 28 + call.args.bytes.size) == [47, 160, 42]
+    expect next_poll().partial.is_empty()
+  })
+}
+
+test "a named forecast that has expired is gone" {
+  with_server(() => {
+    id = store("gale", "--topic wind")
+    scenarios.move_clock(48h)
+    expect lines_of(1_000, "--get {id}") == ["{id}: gone", "0 messages still waiting"]
   })
 }
 

@@ -1,7 +1,7 @@
 // The cabin's side of a session. It puts parts together, and works out what each poll should say.
 import error
 import json { Json }
-import /share/calling { Item, Part, PartCount, PartIndex, Partial, Poll, Reply, part_bit }
+import /share/calling { Item, Part, PartCount, PartIndex, Partial, Poll, Reply, Request, part_bit }
 
 // An item that has begun to arrive. It's kept until it's whole, or its message has left.
 data Arrival { item: Item, count: PartCount, parts: Map<PartIndex, List<u8>> }
@@ -63,8 +63,9 @@ pub fn Collector.begin_session(edit self, now: Moment, at_least: u32 = 0) {
   for edit owed in @owed { owed.round = 0 }
 }
 
-pub fn Collector.next_poll(edit self, budget: u32) -> Poll {
+pub fn Collector.next_poll(edit self, budget: u32, request: Request = :best) -> Poll {
   claim if succeeds { result.budget == budget and result.session == @session }
+  claim if succeeds { result.request == request }
   claim if succeeds {
     every item: Item { result.confirmed.has(item) == @owes(item) }
   }
@@ -75,6 +76,7 @@ pub fn Collector.next_poll(edit self, budget: u32) -> Poll {
     session: @session,
     round,
     budget,
+    request,
     confirmed: @owed.map(owed => owed.item),
     partial: @arrivals.map(arrival => arrival.summary()),
   }
@@ -85,6 +87,12 @@ fn Arrival.summary(self) -> Partial {
   for index, _ in @parts { parts |= part_bit(index) }
 
   Partial { item: @item, parts }
+}
+
+// Returns how many of an item's parts are held and how many it has, if it has begun to arrive.
+pub fn Collector.progress(self, item: Item) -> (Size, PartCount)? {
+  arrival = try @arrivals.first_where(it => it.item == item)
+  (arrival.parts.size, arrival.count)
 }
 
 pub data Document { item: Item, bytes: List<u8> }

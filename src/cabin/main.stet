@@ -4,10 +4,11 @@ import error
 import io
 import net
 import settings
-import /share/calling { Content, Poll, Reply, Waiting }
+import /share/calling { Content, Poll, Reply, Request, Waiting }
 import /share/link
 import /share/seal { Key }
 import ./collector { Collector }
+import ./errand { Errand, IdList }
 import ./inbox
 
 // An item is confirmed only once the collector has returned all of it, and that has been saved.
@@ -49,15 +50,29 @@ type Wait = Duration where it > 0s, "must be more than 0s"
 type SessionNumber = u32 where 1 <= it <= 4_200_000_000
 
 // Calls the mailbox, and saves the messages that fit the budget. The key is read from CABIN_KEY.
-data Options is cli.Cli {
+data Options {
   server: settings.Peer,    // the mailbox
   budget: Budget,           // the most bytes that the server may send, with headers and repeats
   inbox: cli.File,          // the folder for the messages
   wait: Wait = 5s,          // how long the link may be quiet before a datagram counts as lost
   session: SessionNumber?,  // the lowest number that this call's session may have
+  get: IdList?,             // up to ten messages to fetch first, even if they don't fit
 }
 
-type Call { socket: net.Socket, key: Key, folder: Path, wait: Duration, collector: Collector }
+Options is cli.Cli { get as "--get ID,ID" }
+
+fn Options.request(self) -> Request {
+  if @get is some(given) { :named(given.ids) } else { :best }
+}
+
+type Call {
+  socket: net.Socket,
+  key: Key,
+  folder: Path,
+  wait: Duration,
+  collector: Collector,
+  errand: Errand,
+}
 
 type RoundEnd = unanswered | answered | done(Waiting)
 
@@ -67,6 +82,7 @@ fn Call.keep(edit self, reply: Reply) -> Text? {
   if @collector.receive(reply) is some(document) {
     name = inbox.save_document(@folder, document)
     @collector.confirm(document.item)
+    @errand.note_saved(document.item)
   }
 
   inbox.save_collector(@folder, @collector)
@@ -82,6 +98,7 @@ fn Call.run_round(edit self, poll: Poll) -> RoundEnd {
       else return end
     end = :answered
     if @keep(reply) is some(name) { Console.print(name) }
+    for line in @errand.hear(reply.content) { Console.print(line) }
     if reply.content is :done(waiting) { return :done(waiting) }
     if reply.round == poll.round { burst.push_unique(reply.content) }
     if reply.round == poll.round and burst.size == reply.burst_size { return end }
@@ -95,7 +112,7 @@ fn Call.run(edit self, budget: u32, lowest_session: u32) -> Waiting {
 
   var unanswered = 0, has_had_reply = false
   while unanswered < max_unanswered_polls {
-    match @run_round(@collector.next_poll(budget)) {
+    match @run_round(@collector.next_poll(budget, @errand.request)) {
       :unanswered => unanswered += 1
       :answered => {
         unanswered = 0
@@ -114,6 +131,12 @@ fn Call.run(edit self, budget: u32, lowest_session: u32) -> Waiting {
   fail error.other(reason)
 }
 
+// This goes by the record on disk, which lacks the last reply if that couldn't be saved.
+fn Call.print_progress(self) {
+  if @errand.request.named_ids().is_empty() { return }
+  for line in @errand.progress(inbox.load_collector(@folder)) { Console.print(line) }
+}
+
 fn main() {
   options = cli.read<Options>("cabin")
   key = Key.from_setting("CABIN_KEY", settings.secret("CABIN_KEY"))
@@ -126,9 +149,15 @@ fn main() {
     folder,
     wait: options.wait,
     collector: inbox.load_collector(folder),
+    errand: Errand(options.request()),
   }
 
-  waiting = call.run(options.budget, options.session else 0)
+  waiting = call.run(options.budget, options.session else 0) catch e {
+    call.print_progress()
+    fail e
+  }
+
+  call.print_progress()
   if waiting.highest is some(highest) { Console.print("highest importance waiting: {highest}") }
   Console.print("{Int(waiting.count).with_noun("message", "messages")} still waiting")
 }

@@ -87,6 +87,63 @@ test "a session number that's out of range is a bad option, and nothing is sent 
   })
 }
 
+test "ids that can't be read, or too many of them, are a bad option, and nothing is sent" {
+  with_cabin(() => {
+    ids = each(
+      "x",
+      "''",
+      "1,",
+      "1,,2",
+      "1,x",
+      "-1",
+      "1.5",
+      "18446744073709551616",
+      "1,2,3,4,5,6,7,8,9,10,11",
+    )
+    call = scenarios.run_command("{command} --get {ids}")
+    expect call.exit_code == 2 and call.stderr.contains("--get")
+    expect Udp.write never called
+  })
+}
+
+test "a repeated id counts once, where it's first given" {
+  with_cabin(() => {
+    (_, poll) = start_call("--get 3,2,03,1,4,5,6,7,8,9,2,18446744073709551615")
+    expect poll.request.named_ids() == [3, 2, 1, 4, 5, 6, 7, 8, 9, 18_446_744_073_709_551_615]
+  })
+}
+
+fn send_alone(poll: Poll, content: Content) {
+  reply = Reply { round: poll.round, burst_size: 1, content }
+  _ = write_bytes("mailbox", reply.seal(key(), poll.session), 200ms)
+}
+
+test "a call that fails has said once what's gone, and says what's partly held" {
+  with_cabin(() => {
+    (cabin, poll) = start_call("--get 4,3,2,1")
+    for _ in 0..2 { send_alone(poll, :gone([2, 9])) }
+    for item in [Item { id: 1, version: :full }, Item { id: 3, version: :short }] {
+      send_part(poll, Part { item, index: 1, count: 3, bytes: copy "middle".bytes })
+    }
+
+    expect next_poll().request.named_ids() == [4, 3, 1]
+    expect cabin.wait_for_exit(1m) == 1
+    expect cabin.stdout() == "2: gone\n1: 1 of 3 parts\n"
+  })
+}
+
+test "a part that couldn't be saved isn't counted as held" {
+  with_cabin(() => {
+    (cabin, poll) = start_call("--get 1")
+    part = Part { item: Item { id: 1, version: :full }, index: 0, count: 3, bytes: ['!'] }
+    send_part(poll, part)
+    scenarios.set_disk_fault(:full)
+    send_part(poll, Part { ..part, index: 1 })
+    expect cabin.wait_for_exit(1s) == 1
+    expect cabin.stdout() == "1: 1 of 3 parts\n"
+  })
+}
+
 test "a call that has had a reply doesn't blame its session's number" {
   with_cabin(() => {
     (cabin, poll) = start_call()

@@ -1,0 +1,50 @@
+// What the owner has asked of this call, and how much of that is left. None of it is saved.
+import /share/calling { Content, Item, Named, Request }
+import ./collector { Collector }
+
+// The value of --get.
+pub data IdList { ids: Named }
+
+pub IdList is Shown {
+  fn text(self) -> Text { @ids.map(id => "{id}").join(",") }
+}
+
+pub IdList is FromText {
+  misfit = "must be 1 to 10 different ids, with commas between"
+
+  fn read(text: Str) -> IdList? {
+    var ids = List<u64>()
+    for word in text.split(',') { ids.push_unique(try word.to_u64()) }
+    IdList { ids: try Named.of(ids) }
+  }
+}
+
+// `request` is for the next poll.
+pub type Errand { pub readonly request: Request }
+
+pub fn Errand.new(request: Request) -> Errand { Errand { request } }
+
+// Returns the lines to print for a reply. A late reply, or a copy of one, repeats none.
+pub fn Errand.hear(edit self, content: Content) -> List<Text> {
+  :gone(gone) = content else return []
+  lines = @request.named_ids().filter(id => gone.has(id)).map(id => "{id}: gone")
+  @stop_naming(gone)
+  lines
+}
+
+// Otherwise the server would say that the message is gone, once it's confirmed.
+pub fn Errand.note_saved(edit self, item: Item) {
+  if item.version is :full { @stop_naming([item.id]) }
+}
+
+fn Errand.stop_naming(edit self, settled: [u64]) {
+  if @request is :named(ids) { @request = :named(ids.filter(id => not settled.has(id))) }
+}
+
+// Returns a line for each named message that's partly held.
+pub fn Errand.progress(self, collector: Collector) -> List<Text> {
+  @request.named_ids().filter_map(id => {
+    (held, count) = try collector.progress(Item { id, version: :full })
+    "{id}: {held} of {count} parts"
+  })
+}
