@@ -47,6 +47,7 @@ An item is a message's 8-byte id, and then 0 for its full version or 1 for its s
 |-|-|
 | The best mail that fits | 3 |
 | Named messages first | 7, a count of up to 10 (1), and that many different ids (8 each) |
+| A list, and no mail | 8, how many more entries are wanted (2), and the importance (1) and id (8) of the last that the cabin has, or 255 and 0 if it has none |
 
 The server doesn't remember a request. The cabin names a message in each poll, until it has saved the full version or been told that it's gone.
 
@@ -57,12 +58,21 @@ A reply begins with its kind (1) and the round that it answers (2). Its context 
 | Reply | Kind | The rest | Its cost over IPv4 |
 |-|-|-|-|
 | **part** | 4 | how many replies the burst has (1), the item (9), the part's index (1), the item's number of parts (1), and up to 512 bytes | 51 and those bytes |
+| **entries** | 9 | up to 512 bytes of entries | 39 and those bytes |
 | **gone** | 6 | the ids of up to 64 messages that aren't in the mailbox (8 each) | 39 and those bytes |
 | **done** | 5 | the highest importance that's still waiting, or 0 if nothing is (1), and how many messages are (2) | 42 |
 
 Over IPv6 each reply takes 20 more from the budget.
 
-An item's parts join up to a *document*. That's the line `SENDER` or `SENDER-TOPIC`, a newline, and then the message.
+An item's parts join up to a *document*. That's the *heading* `SENDER` or `SENDER-TOPIC`, a newline, and then the message.
+
+| Bytes | In an entry |
+|-|-|
+| 8 | the message's id |
+| 1 | its importance |
+| 2 | what it *needs*, which is the cost of its full version's missing parts and of one done |
+| 8 | when it expires, in whole seconds and not milliseconds, rounded down |
+| 1 + n | its heading, after its size |
 
 ### What a burst holds
 For each poll the server solves the knapsack again, for what's left of the budget less one done. A message is worth its importance, and a short version half of that. An item costs its missing parts. The burst is the start of that plan, with the most valuable item first. It has at most eight parts, and more than one only if they take at most half of those bytes, so that an important part that's lost can still be repeated.
@@ -71,5 +81,7 @@ If the poll names messages, the burst is the first of these that isn't empty.
 1. The missing parts of their full versions, in the poll's order and then by index, leaving out each that doesn't fit with a done still left. The limits of eight and of half apply.
 2. A gone, with the named ids that aren't in the mailbox, or as many as fit with a done still left.
 3. The start of the knapsack's plan.
+
+If the poll asks for a list, the burst is one reply, with the entries that follow the cabin's last. They go by falling importance and then by rising id, and stop at the number that's wanted, or at the first that doesn't fit with a done still left. The cabin takes only entries that follow its last, so a late reply repeats none.
 
 If all that leaves nothing to send, and the poll lists partial items whose messages have left, the burst is a gone with as many of their ids as fit with a done still left. The cabin then drops those parts. Otherwise the burst is a done. If even that doesn't fit, there's no answer.

@@ -10,8 +10,10 @@ const part_kind: u8 = 4
 const done_kind: u8 = 5
 const gone_kind: u8 = 6
 const named_kind: u8 = 7
+const list_kind: u8 = 8
+const entries_kind: u8 = 9
 
-pub const poll_kinds = [best_kind, named_kind]
+pub const poll_kinds = [best_kind, named_kind, list_kind]
 
 pub const part_size = 512
 pub const max_parts = 32
@@ -32,9 +34,22 @@ pub fn part_bit(index: PartIndex) -> u32 { u32(1) << index }
 
 pub type Named = List<MessageId> where it.size <= max_named
 
+// A message's place in a list, which has the most important first, and then the lower id.
+pub data Rank { importance: u8, id: MessageId }
+
+pub const start_of_list = Rank { importance: 255, id: 0 }
+
+pub fn Rank.is_before(self, other: Rank) -> Bool {
+  @importance > other.importance or (@importance == other.importance and @id < other.id)
+}
+
+// Up to `count` more entries of a list.
+pub data Page { count: u16, after: Rank }
+
 pub type Request =
   | best          // the most valuable mail that fits
   | named(Named)  // these messages, in this order, and then the best of the rest
+  | list(Page)    // no mail, but what's waiting
 
 pub fn Request.named_ids(self) -> [MessageId] {
   if self is :named(ids) { ids } else { [] }
@@ -64,11 +79,30 @@ pub spec fn Part.is_piece_of(self, document: [u8]) -> Bool {
   is_piece(document, @index, @count, @bytes)
 }
 
+pub type Heading = List<u8> where it.size <= 2 * posting.max_name_size + 1
+
+// Any Moment, in whole seconds since 1970.
+pub type UnixTime = Int where -576_460_752_304 <= it <= 576_460_752_303
+
+// A message in a list. `needs` is the smallest budget that would finish it, if it were named.
+pub data Entry {
+  id: MessageId,
+  importance: Importance,
+  needs: u16,
+  expires: UnixTime,
+  heading: Heading,
+}
+
+pub fn Entry.size(self) -> Size { 20 + @heading.size }
+
+pub fn Entry.rank(self) -> Rank { Rank { importance: u8(@importance), id: @id } }
+
 // How many messages are left for another session, and the highest importance among them.
 pub data Waiting { count: u16, highest: Importance? }
 
 pub type Content =
   | part(Part)
+  | entries(List<Entry>)
   | gone(List<MessageId>)  // These messages aren't in the mailbox.
   | done(Waiting)          // Nothing more fits.
 
@@ -86,6 +120,7 @@ pub table Network | header_size: u8 {
 pub fn Content.cost(self, network: Network) -> Size {
   body_size = match self {
     :part(part) => 15 + part.bytes.size
+    :entries(entries) => 3 + entries.sum(entry => entry.size())
     :gone(ids) => 3 + id_size * ids.size
     :done(_) => 6
   }
@@ -93,9 +128,19 @@ pub fn Content.cost(self, network: Network) -> Size {
   body_size + seal.tag_size + network.header_size
 }
 
+// The messages that a reply carries or lists.
+pub fn Content.message_ids(self) -> List<MessageId> {
+  match self {
+    :part(part) => [part.item.id]
+    :entries(entries) => entries.map(entry => entry.id)
+    :gone(_) | :done(_) => []
+  }
+}
+
 fn Content.kind(self) -> u8 {
   match self {
     :part(_) => part_kind
+    :entries(_) => entries_kind
     :gone(_) => gone_kind
     :done(_) => done_kind
   }
@@ -173,6 +218,12 @@ fn put_request(edit out: List<u8>, request: Request) {
       out.push(u8(ids.size))
       put_ids(edit out, ids)
     }
+    :list(page) => {
+      out.push(list_kind)
+      out.put_be16(page.count)
+      out.push(page.after.importance)
+      out.put_be64(page.after.id)
+    }
   }
 }
 
@@ -235,6 +286,8 @@ fn read_request(edit input: cursor.Cursor) -> Request? {
   match input.u8() {
     calling.best_kind => :best
     calling.named_kind => :named(try Named.of(read_ids(input.bytes(id_size * Int(input.u8())))))
+    calling.list_kind =>
+      :list(Page { count: input.be16(), after: Rank { importance: input.u8(), id: input.be64() } })
     else => none
   }
 }
@@ -312,6 +365,7 @@ pub fn Reply.seal(self, key: Key, session: u32) -> List<u8> {
       out.push(u8(part.count))
       out.extend(part.bytes)
     }
+    :entries(entries) => put_entries(edit out, entries)
     :gone(ids) => put_ids(edit out, ids)
     :done(waiting) => {
       out.push(u8(waiting.highest else 0))
@@ -320,6 +374,19 @@ pub fn Reply.seal(self, key: Key, session: u32) -> List<u8> {
   }
 
   key.seal(out, context: session.be_bytes())
+}
+
+fn put_entries(edit out: List<u8>, entries: [Entry]) {
+  claim out == old out + entries.flat_map(entry_bytes)
+
+  for entry in entries {
+    out.put_be64(entry.id)
+    out.push(u8(entry.importance))
+    out.put_be16(entry.needs)
+    out.put_be64(u64.wrap(entry.expires))
+    out.push(u8(entry.heading.size))
+    out.extend(entry.heading)
+  }
 }
 
 pub fn Reply.open(key: Key, session: u32, datagram: [u8]) -> Reply? {
@@ -353,6 +420,11 @@ fn read_reply(body: [u8]) -> Reply? {
       burst_size: input.u8(),
       content: :part(try read_part(edit input)),
     }
+    calling.entries_kind => Reply {
+      round,
+      burst_size: 1,
+      content: :entries(try read_entries(edit input)),
+    }
     calling.gone_kind => Reply { round, burst_size: 1, content: :gone(read_ids(input.rest)) }
     calling.done_kind => Reply {
       round,
@@ -370,6 +442,43 @@ fn read_part(edit input: cursor.Cursor) -> Part? {
   bytes = try PartBytes.of(copy input.rest)
   if index >= count { return none }
   Part { item, index, count, bytes }
+}
+
+fn read_entry(edit input: cursor.Cursor) -> Entry? {
+  claim every entry: Entry {
+    if (old input.rest).starts_with(entry_bytes(entry)) {
+      succeeds and result == some(entry) and old input.rest == entry_bytes(entry) + input.rest
+    }
+  }
+
+  Entry {
+    id: input.be64(),
+    importance: try Importance.of(input.u8()),
+    needs: input.be16(),
+    expires: try UnixTime.of(Int.wrap(input.be64())),
+    heading: try Heading.of(copy input.bytes(input.u8())),
+  }
+}
+
+fn read_entries(edit input: cursor.Cursor) -> List<Entry>? {
+  claim every entries: List<Entry> {
+    if old input.rest == entries.flat_map(entry_bytes) { succeeds and result == some(entries) }
+  }
+
+  var found = List<Entry>()
+  while not input.is_at_end() {
+    invariant every entries: List<Entry> {
+      if old input.rest == entries.flat_map(entry_bytes) {
+        found.size <= entries.size
+          and found == entries[..found.size]
+          and input.rest == entries[found.size..].flat_map(entry_bytes)
+      }
+    }
+
+    found.push(try read_entry(edit input))
+  }
+
+  found
 }
 
 fn read_waiting(edit input: cursor.Cursor) -> Waiting? {

@@ -40,6 +40,16 @@ test "the datagrams are laid out as PROTOCOL.md says" {
     == "06 0002 11223344aabbccdd 0000000000000009".replace(" ", "")
 }
 
+test "a list's datagrams are laid out as PROTOCOL.md says" {
+  page = Page { count: 1_000, after: Rank { importance: 10, id: 9 } }
+  expect body_in_hex(Poll { session: 1, round: 2, budget: 3, request: :list(page) }.seal(key()))
+    == "08 03e8 0a 0000000000000009 00000001 0002 00000003 0000".replace(" ", "")
+
+  entry = Entry { id: 9, importance: 10, needs: 256, expires: 5, heading: copy "a-b".bytes }
+  expect body_in_hex(Reply { round: 2, burst_size: 1, content: :entries([entry]) }.seal(key(), 1))
+    == "09 0002 0000000000000009 0a 0100 0000000000000005 03 612d62".replace(" ", "")
+}
+
 test "a poll reads back" (poll: Poll) { expect Poll.open(key(), poll.seal(key())) == poll }
 
 test "a reply reads back, but only in its own session" (reply: Reply) {

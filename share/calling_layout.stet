@@ -21,6 +21,10 @@ spec fn request_bytes(request: Request) -> List<u8> {
   match request {
     :best => [u8(3)]
     :named(ids) => [u8(7), u8(ids.size)] + ids.flat_map(id_bytes)
+    :list(page) => [u8(8)]
+      + big_endian_bytes(Int(page.count), 2)
+      + [page.after.importance]
+      + id_bytes(page.after.id)
   }
 }
 
@@ -37,6 +41,7 @@ spec fn reply_bytes(reply: Reply) -> List<u8> {
   round = big_endian_bytes(Int(reply.round), 2)
   match reply.content {
     :part(part) => [u8(4)] + round + [reply.burst_size] + part_bytes(part)
+    :entries(entries) => [u8(9)] + round + entries.flat_map(entry_bytes)
     :gone(ids) => [u8(6)] + round + ids.flat_map(id_bytes)
     :done(waiting) =>
       [u8(5)] + round + [u8(waiting.highest else 0)] + big_endian_bytes(Int(waiting.count), 2)
@@ -45,4 +50,13 @@ spec fn reply_bytes(reply: Reply) -> List<u8> {
 
 spec fn part_bytes(part: Part) -> List<u8> {
   item_bytes(part.item) + [u8(part.index), u8(part.count)] + part.bytes
+}
+
+spec fn entry_bytes(entry: Entry) -> List<u8> {
+  id_bytes(entry.id)
+    + [u8(entry.importance)]
+    + big_endian_bytes(Int(entry.needs), 2)
+    + big_endian_bytes(if entry.expires < 0 { entry.expires + (1 << 64) } else { entry.expires }, 8)
+    + [u8(entry.heading.size)]
+    + entry.heading
 }

@@ -1,9 +1,9 @@
 // Decides what to send next. Each burst is the start of a fresh plan for the bytes that are left,
 // so a loss needs no handling of its own: a lost part is simply one that the cabin still lacks.
-part burst_rules, proofs/burst
+part burst_rules, listing, proofs/burst
 
 import /share/calling {
-  Content, Item, Network, Part, Partial, Request, Waiting, part_bit, part_size,
+  Content, Entry, Item, Network, Page, Part, Partial, Rank, Request, Waiting, part_bit, part_size,
 }
 import /share/posting { MessageId, Version }
 import ./knapsack { Candidate, Cost, Offer, Pick }
@@ -39,11 +39,12 @@ pub fn next_burst(mail: [Mail], cabin: Cabin, room: u32) -> List<Content> {
   requested = match cabin.request {
     :best => best_parts(mail, cabin, capacity)
     :named(ids) => named_first(mail, cabin, ids, capacity)
+    :list(page) => next_entries(mail, cabin, page, capacity)
   }
 
   if not requested.is_empty() { return requested }
 
-  // Bytes that no mail can use go to telling the cabin which of its parts it can drop.
+  // The bytes that are spare go to telling the cabin which of its parts it can drop.
   held = cabin.partial.map(partial => partial.item.id)
   [gone_notice(mail, held, cabin.network, capacity) else done]
 }

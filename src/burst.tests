@@ -33,6 +33,7 @@ fn burst_of(
   mail = List.filled_by(messages.size, i => (MessageId(i + 1), copy messages[i]))
   next_burst(mail, Cabin { request, partial, network }, room).map(content => match content {
     :part(part) => "{part.item.id} {part.item.version.name} {part.index + 1}/{part.count}"
+    :entries(entries) => entries.map(entry => "{entry.id} needs {entry.needs}").join(", ")
     :gone(ids) => "gone {ids}"
     :done(waiting) => "done {waiting.count}"
   })
@@ -131,6 +132,38 @@ test "the cabin is told of a named message that's gone after the named parts, an
   expect burst_of(mail, 200 + done_cost, request: request) == ["2 full 1/1"]
   expect burst_of(mail, 199 + done_cost, holding(8, 1), request: request) == ["gone [7]"]
   expect burst_of(mail, 46 + done_cost, request: request) == ["done 2"]
+}
+
+// ## Lists
+
+fn list(count: u16, after: Rank = calling.start_of_list) -> Request { :list(Page { count, after }) }
+
+test "a list has the most important first, and then the lower id, from where it had got to" {
+  mail = [message(5, 100), Message { ..message(9, 200), short: :confirmed }, message(5, 300)]
+  expect burst_of(mail, 900, request: list(9)) == ["2 needs 242, 1 needs 142, 3 needs 342"]
+  expect burst_of(mail, 900, request: list(1)) == ["2 needs 242"]
+  expect burst_of(mail, 900, request: list(9, Rank { importance: 5, id: 1 })) == ["3 needs 342"]
+  expect burst_of(mail, 900, request: list(9, Rank { importance: 5, id: 3 })) == ["done 3"]
+  expect burst_of(mail, 900, request: list(0)) == ["done 3"]
+}
+
+test "a list stops at the first entry that doesn't fit" {
+  mail = [message(9, 100), Message { ..message(5, 100), topic: "wind" }, message(1, 100)]
+  expect burst_of(mail, 39 + 23 + 28 + done_cost, request: list(9)) == ["1 needs 142, 2 needs 147"]
+  expect burst_of(mail, 39 + 23 + 27 + done_cost, request: list(9)) == ["1 needs 142"]
+  expect burst_of(mail, 39 + 22 + done_cost, request: list(9)) == ["done 3"]
+}
+
+test "what a message needs allows for the parts that are held, and for the network" {
+  mail = [long_message(10, parts: 4)]
+  expect burst_of(mail, 900, holding(1, 0b1001), :ipv4, list(9)) == ["1 needs {2 * 563 + 42}"]
+  expect burst_of(mail, 900, holding(1, 0b1001), :ipv6, list(9)) == ["1 needs {2 * 583 + 62}"]
+}
+
+test "a list's spare bytes say which parts to drop" {
+  mail = [message(10, 100)]
+  expect burst_of(mail, 900, holding(7, 1), request: list(1)) == ["1 needs 142"]
+  expect burst_of(mail, 900, holding(7, 1), request: list(0)) == ["gone [7]"]
 }
 
 // ## Against a plain version of PROTOCOL.md's "What a burst holds"

@@ -2,7 +2,7 @@
 import server/scenarios {
   checkpoint, power_loss, send_sigterm, start, stored_rows, udp_connect_to, write_bytes,
 }
-import /share/calling { Item, Poll, Reply }
+import /share/calling { Item, Page, Poll, Reply, Request }
 import /share/posting { Name, Outcome, Post }
 import /share/seal { Key }
 
@@ -71,6 +71,7 @@ fn send_poll(poll: Poll, client: Str = "cabin") -> List<List<u8>> {
 fn describe(session: u32, datagram: [u8]) -> Text {
   match (Reply.open(key_of("cabin"), session, datagram) else panic("a bad reply")).content {
     :part(part) => part.bytes.utf8_lossy()
+    :entries(entries) => entries.map(entry => entry.heading.utf8_lossy()).join(" ")
     :gone(ids) => "gone {ids}"
     :done(waiting) => "done {waiting.count}"
   }
@@ -200,11 +201,12 @@ test "a forecast that expires while the disk is slow isn't sent" {
 
 // Sends a poll whose charge takes 3 s to sync, and a second later a newer forecast, whose own sync
 // takes `sync_time`. Returns what the server sends, in order.
-fn race_poll_with(newer: Post, sync_time: Duration) -> List<Text> {
+fn race_poll_with(newer: Post, sync_time: Duration, request: Request = :best) -> List<Text> {
   earlier = Udp.reply.calls.size
   for client in ["cabin", "met"] { udp_connect_to(client, server_port) }
   scenarios.set_disk_fault(:slow(3s))
-  _ = write_bytes("cabin", Poll { session: 1, round: 0, budget: 150 }.seal(key_of("cabin")), 1s)
+  poll = Poll { session: 1, round: 0, budget: 150, request }
+  _ = write_bytes("cabin", poll.seal(key_of("cabin")), 1s)
   scenarios.set_disk_fault(:slow(sync_time))
   _ = write_bytes("met", key_of("met").seal(newer.encode()), 0s)
   scenarios.wait(10s)
@@ -223,6 +225,30 @@ test "a forecast that's superseded while its charge is being saved isn't sent" {
     // The old one was chosen and charged for, so the new one no longer fits this session.
     expect ask(1, 1) == ["done 1"]
     expect ask(2, 0) == ["met-wind\ngale"]
+  })
+}
+
+const whole_list = Request.list(Page { count: 1_000, after: calling.start_of_list })
+
+test "nor is such a forecast sent because it's named, or listed" {
+  with_server(() => {
+    _ = store(letter("hello, ".repeat(20)))
+    id = store(forecast("calm"))
+    request = each(Request.named([id]), whole_list)
+    expect race_poll_with(forecast("gale"), sync_time: 1s, request: request) == ["outcome"]
+  })
+}
+
+test "a list leaves out what has expired, even while the disk is slow" {
+  with_server(() => {
+    _ = store(letter("hello"))
+    _ = store(Post { ..forecast("calm"), expires: now() + 2s })
+    poll = Poll { session: 1, round: 0, budget: 5_000, request: whole_list }
+    scenarios.set_disk_fault(:slow(3s))
+    expect send_poll(poll).is_empty()
+    expect write_bytes("cabin", [], 10s).bytes().is_empty()
+    scenarios.set_disk_fault(:ok)
+    expect send_poll(Poll { ..poll, round: 1 }).map(it => describe(1, it)) == ["mum"]
   })
 }
 

@@ -1,4 +1,5 @@
 // A message that's waiting for the cabin, and what each version of it is worth.
+import /share/calling { Heading }
 import /share/posting { Body, Importance, Name, Post, Version }
 import ./knapsack { Points }
 
@@ -34,11 +35,20 @@ pub spec fn Message.offers(self, version: Version) -> Bool {
   version is :full or @short is :waiting(_)
 }
 
-// A version's document, as PROTOCOL.md defines it.
+// Who it's from, and a version's document, as PROTOCOL.md defines them.
+pub spec fn Message.names(self) -> [u8] {
+  @sender.bytes + if @topic is some(name) { ['-'] + name.bytes } else { [] }
+}
+
 pub spec fn Message.text_of(self, version: Version) -> [u8] {
-  topic: [u8] = if @topic is some(name) { ['-'] + name.bytes } else { [] }
   body: [u8] = if version is :full { @full } else if @short is :waiting(short) { short } else { [] }
-  @sender.bytes + topic + ['\n'] + body
+  @names() + ['\n'] + body
+}
+
+pub fn Message.heading(self) -> Heading {
+  claim result == @names()
+
+  if @topic is some(topic) { concat([@sender, "-", topic]) } else { copy @sender.bytes }
 }
 
 // What the cabin is sent, which is a line that says who it's from and then the body. Returns none
@@ -47,10 +57,9 @@ pub fn Message.document(self, version: Version) -> List<u8>? {
   claim (result is not none) == @offers(version)
   claim if result is some(bytes) { bytes == @text_of(version) }
 
-  heading = if @topic is some(topic) { "{@sender}-{topic}\n" } else { "{@sender}\n" }
   match (version, @short) {
-    (:full, _) => concat([heading, @full])
-    (:short, :waiting(body)) => concat([heading, body])
+    (:full, _) => concat([@heading(), "\n", @full])
+    (:short, :waiting(body)) => concat([@heading(), "\n", body])
     (:short, :absent | :confirmed) => none
   }
 }

@@ -340,6 +340,10 @@ pub fn State.answer(edit self, poll: Poll, network: Network, now: Moment) -> Lis
   contents.map(content => Reply { round: poll.round, burst_size: u8(contents.size), content })
 }
 
+pub spec fn State.has_live(self, id: MessageId, now: Moment) -> Bool {
+  @messages.row(id) is some(message) and now < message.expires
+}
+
 pub fn State.is_current(self, id: MessageId, now: Moment) -> Bool {
   @messages.get(id) is some(message) and now < message.expires
 }

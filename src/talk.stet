@@ -4,7 +4,7 @@ import net
 import tasks
 import server/rules
 import server/saved_state
-import /share/calling { Network, Poll, Reply }
+import /share/calling { Content, Network, Poll, Reply }
 import /share/seal { Key }
 import /share/posting { MessageId, Outcome, Post, Refusal }
 import ./keyring { Keyring }
@@ -116,14 +116,14 @@ fn send_replies(socket: net.Socket, cabin: net.Peer, key: Key, session: u32, rep
   claim Udp.reply.calls.sum(call => call.args.bytes.size + 48)
     <= replies.sum(reply => reply.content.cost(:ipv6))
 
-  // Each datagram is one of these replies. If it's a part, its message has just been found in the
-  // saved mailbox, unexpired.
+  // Each datagram is one of these replies. Any message that it carries or lists has just been found
+  // in the saved mailbox, unexpired.
   claim before Udp.reply(_, to, sent) {
     to == cabin
       and last Reply.seal(sealed, _, _) returned made
       and made == sent
       and replies.has(sealed)
-      and if sealed.content is :part(part) { last is_still_current(part.item.id) returned true }
+      and last is_still_current(sealed.content) returned true
   }
 
   for done, reply in replies {
@@ -134,7 +134,7 @@ fn send_replies(socket: net.Socket, cabin: net.Peer, key: Key, session: u32, rep
 
     bytes = reply.seal(key, session)
 
-    if reply.content is :part(part) and not is_still_current(part.item.id) { continue }
+    if not is_still_current(reply.content) { continue }
 
     // One that fails is like one that's lost. It stays charged, since it may have gone out.
     _ = Udp.reply(socket, cabin, bytes)
@@ -142,12 +142,18 @@ fn send_replies(socket: net.Socket, cabin: net.Peer, key: Key, session: u32, rep
 }
 
 // A forecast may have expired or been superseded while its charge was being saved.
-fn is_still_current(id: MessageId) -> Bool {
+fn is_still_current(content: Content) -> Bool {
   claim last saved_state.Database<State>.state returned saved
     and last Clock.now returned now
-    and result == (saved.messages.row(id) is some(message) and now < message.expires)
+    and result == match content {
+      :part(part) => saved.has_live(part.item.id, now)
+      :entries(entries) => every entry in entries { saved.has_live(entry.id, now) }
+      :gone(_) | :done(_) => true
+    }
 
-  database.state().is_current(id, Clock.now())
+  latest = database.state()
+  time = Clock.now()
+  content.message_ids().all(id => latest.is_current(id, time))
 }
 
 fn network_of(peer: net.Peer) -> Network {

@@ -119,7 +119,7 @@ pub fn Collector.receive(edit self, reply: Reply) -> Document? {
   match reply.content {
     :part(part) => return @add_part(part)
     :gone(ids) => @arrivals.retain(arrival => not ids.has(arrival.item.id))
-    :done(_) => {}
+    :entries(_) | :done(_) => {}
   }
 
   none
