@@ -142,6 +142,7 @@ test "a small call doesn't throw away parts that were paid for" {
     id = store(text)
     make_cut_call(20_000, _ => true, count: 16)
     expect run_cabin(300).stdout == "highest importance waiting: 10\n1 message still waiting\n"
+    expect list(300, 1) == ["{id} mum importance=10 needs={2_016 + 42}"] + closing(10, 1)
     expect run_cabin(2_100).stdout == "{id}-mum.full\n0 messages still waiting\n"
     expect host("cabin").read_file("inbox/{id}-mum.full") == text
   })
@@ -210,7 +211,7 @@ test "the largest message arrives by calls of 700 bytes" {
 
 test "a named forecast that has been superseded is gone, and its parts are dropped" {
   with_server(() => {
-    _ = store("L".repeat(16_000))
+    letter = store("L".repeat(16_000))
     older = store("F".repeat(3_000), "--topic wind", from: "met")
     expect lines_of(1_200, "--get {older}") == ["{older}: 2 of 6 parts"] + closing(10, 2)
 
@@ -220,6 +221,7 @@ test "a named forecast that has been superseded is gone, and its parts are dropp
       == ["{older}: gone", "{newer}-met-wind.full"] + closing(10, 1)
     expect Udp.reply.calls[earlier..].map(call => 28 + call.args.bytes.size) == [47, 160, 42]
     expect next_poll().partial.is_empty()
+    expect list(300, 9) == ["{letter} mum importance=10 needs={17_636 + 42}"] + closing(10, 1)
   })
 }
 
@@ -228,6 +230,55 @@ test "a named forecast that has expired is gone" {
     id = store("gale", "--topic wind")
     scenarios.move_clock(48h)
     expect lines_of(1_000, "--get {id}") == ["{id}: gone", "0 messages still waiting"]
+  })
+}
+
+// Returns what a call with --list prints, without the expiries.
+fn list(budget: Int, count: Int) -> List<Text> {
+  lines_of(budget, "--list {count}").map(line => Text(line.cut_text(" expires=").0))
+}
+
+test "a list shows what's waiting, and brings none of it" {
+  with_server(() => {
+    (warning, greetings) = leave_warning_and_greetings()
+    first = "{warning} met-storm importance=100 needs={912 + 42}"
+    rest = greetings.map(id => "{id} sis importance=10 needs={59 + 42}")
+    expect list(600, 20) == [first] + rest + closing(100, 13)
+    expect list(600, 1) == [first] + closing(100, 13)
+    expect mail_in_inbox().is_empty()
+  })
+}
+
+test "a list confirms what the cabin owes, and gives each expiry to the second" {
+  with_server(() => {
+    for i in 0..8 { _ = store("Note {i}") }
+    make_cut_call(5_000, _ => true)
+
+    // It's 2027-03-02T09:00:00.6Z, and the letter is kept for two days.
+    host("town").move_clock(Duration.from_ms(1_803_978_000_600 - scenarios.checkpoint().at))
+    id = store("hello")
+    line = "{id} mum importance=10 needs=102 expires=2027-03-04T09:00:00Z"
+    expect lines_of(500, "--list 9") == [line] + closing(10, 1)
+  })
+}
+
+test "the budget that a list gives finishes a letter, and one byte less doesn't" {
+  with_server(() => {
+    text = "0123456789".repeat(500)
+    id = store(text)
+    expect list(300, 1) == ["{id} mum importance=10 needs={5_514 + 42}"] + closing(10, 1)
+    expect lines_of(4_000, "--get {id}") == ["{id}: 7 of 10 parts"] + closing(10, 1)
+    for _ in 0..2 { expect lines_of(300) == closing(10, 1) }
+    scenarios.send_sigterm()
+    scenarios.start([])
+    expect list(300, 1) == ["{id} mum importance=10 needs={1_573 + 42}"] + closing(10, 1)
+    expect mail_in_inbox().is_empty()
+    if each(true, false) {
+      expect lines_of(1_573 + 42, "--get {id}") == ["{id}-mum.full", "0 messages still waiting"]
+      expect host("cabin").read_file("inbox/{id}-mum.full") == text
+    } else {
+      expect lines_of(1_572 + 42, "--get {id}") == ["{id}: 9 of 10 parts"] + closing(10, 1)
+    }
   })
 }
 

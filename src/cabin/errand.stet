@@ -1,5 +1,5 @@
 // What the owner has asked of this call, and how much of that is left. None of it is saved.
-import /share/calling { Content, Item, Named, Request }
+import /share/calling { Content, Entry, Item, Named, Page, Request }
 import ./collector { Collector }
 
 // The value of --get.
@@ -26,10 +26,35 @@ pub fn Errand.new(request: Request) -> Errand { Errand { request } }
 
 // Returns the lines to print for a reply. A late reply, or a copy of one, repeats none.
 pub fn Errand.hear(edit self, content: Content) -> List<Text> {
-  :gone(gone) = content else return []
-  lines = @request.named_ids().filter(id => gone.has(id)).map(id => "{id}: gone")
-  @stop_naming(gone)
-  lines
+  match content {
+    :gone(gone) => {
+      lines = @request.named_ids().filter(id => gone.has(id)).map(id => "{id}: gone")
+      @stop_naming(gone)
+      lines
+    }
+    :entries(entries) => {
+      if edit @request is :list(page) { take_new(edit page, entries).map(line_of) } else { [] }
+    }
+    :part(_) | :done(_) => []
+  }
+}
+
+// Returns the entries that carry the list on, and moves the page past them.
+fn take_new(edit page: Page, entries: [Entry]) -> List<Entry> {
+  var taken = List<Entry>()
+  for entry in entries {
+    if page.count == 0 or not page.after.is_before(entry.rank()) { continue }
+    page = Page { count: page.count - 1, after: entry.rank() }
+    taken.push(entry)
+  }
+
+  taken
+}
+
+fn line_of(entry: Entry) -> Text {
+  heading = entry.heading.utf8_lossy()
+  expires = "{Moment.from_seconds(entry.expires)}".replace(".000Z", "Z")
+  "{entry.id} {heading} importance={entry.importance} needs={entry.needs} expires={expires}"
 }
 
 // Otherwise the server would say that the message is gone, once it's confirmed.

@@ -4,7 +4,7 @@ import error
 import io
 import net
 import settings
-import /share/calling { Content, Poll, Reply, Request, Waiting }
+import /share/calling { Content, Page, Poll, Reply, Request, Waiting }
 import /share/link
 import /share/seal { Key }
 import ./collector { Collector }
@@ -46,6 +46,8 @@ const max_unanswered_polls = 5
 type Budget = u32 where it >= 62, "must be at least 62, which is what an empty answer can cost"
 type Wait = Duration where it > 0s, "must be more than 0s"
 
+type ListSize = u16 where 1 <= it <= 1_000
+
 // This leaves numbers for the calls that follow.
 type SessionNumber = u32 where 1 <= it <= 4_200_000_000
 
@@ -57,11 +59,13 @@ data Options {
   wait: Wait = 5s,          // how long the link may be quiet before a datagram counts as lost
   session: SessionNumber?,  // the lowest number that this call's session may have
   get: IdList?,             // up to ten messages to fetch first, even if they don't fit
-}
+  list: ListSize?,          // fetch nothing, and print up to this many waiting messages
+} where get is none or list is none, "--list and --get can't be used together"
 
 Options is cli.Cli { get as "--get ID,ID" }
 
 fn Options.request(self) -> Request {
+  if @list is some(count) { return :list(Page { count, after: calling.start_of_list }) }
   if @get is some(given) { :named(given.ids) } else { :best }
 }
 

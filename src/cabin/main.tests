@@ -106,6 +106,15 @@ test "ids that can't be read, or too many of them, are a bad option, and nothing
   })
 }
 
+test "a list that's out of range, or goes with --get, is a bad option, and nothing is sent" {
+  with_cabin(() => {
+    call =
+      scenarios.run_command("{command} --list {each("0", "1001", "65536", "all", "5 --get 1")}")
+    expect call.exit_code == 2 and call.stderr.contains("--list")
+    expect Udp.write never called
+  })
+}
+
 test "a repeated id counts once, where it's first given" {
   with_cabin(() => {
     (_, poll) = start_call("--get 3,2,03,1,4,5,6,7,8,9,2,18446744073709551615")
