@@ -1,9 +1,10 @@
 // Runs the mailbox against the cabin's collector over a link that loses, repeats and delays
 // datagrams, and checks the rules in NOTES.md against a plain record of what happened.
-import /share/calling { Item, Poll, Reply }
+import /share/calling { Item, Page, Poll, Reply, Request }
 import /share/posting { Importance, MessageId, Name, Post }
 import /share/seal { Key }
 import ./cabin/collector { Collector }
+import ./cabin/errand { Errand }
 import ./state { State }
 
 type Topic = none_at_all | wind | sky
@@ -20,13 +21,28 @@ data Draft {
   has_short: Bool,
 }
 
+// Each is a message's place among those that were left, or else stands for an id that none has.
+type Place = Int where 0 <= it <= 5
+type ListSize = u16 where 1 <= it <= 6
+
 // Two bits of `fates` say what becomes of each datagram in a round.
-type Step = leave(Draft) | call(Budget) | round(fates: u32) | perfect_round | wait(Minutes)
+type Step =
+  | leave(Draft)
+  | call(Budget)
+  | get(Budget, List<Place>)
+  | list(Budget, ListSize)
+  | round(fates: u32)
+  | perfect_round
+  | wait(Minutes)
+
 type Fate = arrives | lost | repeated | delayed
 
 type World {
   state: State = State.new(),
   collector: Collector = Collector(),
+  errand: Errand = Errand(:best),
+  printed: List<Text> = [],
+  paid_for: Set<(Item, Int)> = Set(),
   now: Moment = Moment.from_seconds(1_800_000_000),
   posts: Map<MessageId, Post> = Map(),
   received: List<Item> = [],
@@ -66,14 +82,50 @@ fn World.leave(edit self, draft: Draft) {
   @posts[id] = post
 }
 
-fn World.call(edit self, budget: u32) {
+fn World.call(edit self, budget: u32, request: Request = :best) {
+  @errand = Errand(request)
+  @printed.clear()
   @collector.begin_session(@now)
   @budgets[@collector.session] = budget
 }
 
+fn World.ids_at(self, places: [Place]) -> List<MessageId> {
+  Set.of(places.map(place => @posts.keys().get(place) else MessageId(place))).keys()
+}
+
+fn holds(poll: Poll, item: Item, index: Int) -> Bool {
+  poll.partial.any(partial => partial.item == item and ((partial.parts >> index) & 1) == 1)
+}
+
+// The cost of each part of a message's full version that the poll lacks.
+fn World.missing_costs(self, poll: Poll, id: MessageId) -> List<Int> {
+  post = @posts.get(id) else panic("nobody left that message")
+  size = "met\n".size + (post.topic.map(topic => 1 + topic.size) else 0) + post.full.size
+  var costs = List<Int>()
+  for index in 0..size.ceil_div(512) {
+    if not holds(poll, Item { id, version: :full }, index) {
+      costs.push(51 + min(512, size - 512 * index))
+    }
+  }
+
+  costs
+}
+
+fn World.expect_named_first(self, poll: Poll, replies: [Reply]) {
+  named = poll.request.named_ids().filter(id => @state.messages.has(id))
+  room = poll.budget - (@billed.get(poll.session) else 0) - 42
+  if named.any(id => @missing_costs(poll, id).any(cost => cost <= room)) {
+    expect replies.all(reply => {
+      reply.content is :part(part) and part.item.version is :full and named.has(part.item.id)
+    })
+  }
+}
+
 fn World.reach_server(edit self, poll: Poll) -> List<List<u8>> {
   replies = @state.answer(poll, :ipv4, @now)
-  expect replies.all(reply => reply.content is not :part(part) or @is_current(part.item.id))
+  expect replies.all(reply => reply.content.message_ids().all(id => @is_current(id)))
+  expect poll.request is not :list(_) or replies.all(reply => reply.content is not :part(_))
+  @expect_named_first(poll, replies)
   datagrams = replies.map(reply => reply.seal(key(), poll.session))
   @billed.get_or_insert(poll.session, 0) += datagrams.sum(datagram => datagram.size + 28)
   expect @billed.get(poll.session) is some(bytes) and bytes <= poll.budget
@@ -82,6 +134,8 @@ fn World.reach_server(edit self, poll: Poll) -> List<List<u8>> {
 
 fn World.reach_cabin(edit self, datagram: [u8]) {
   reply = Reply.open(key(), @collector.session, datagram) else return
+  @printed.append(@errand.hear(reply.content))
+  if reply.content is :part(part) { @paid_for.add((part.item, part.index)) }
   document = @collector.receive(reply) else return
   post = @posts.get(document.item.id) else panic("nobody left that message")
   body = if document.item.version is :full {
@@ -94,6 +148,7 @@ fn World.reach_cabin(edit self, datagram: [u8]) {
   expect not @received.has(document.item)
   @received.push(document.item)
   @collector.confirm(document.item)
+  @errand.note_saved(document.item)
 }
 
 fn fate(fates: u32, position: Int) -> Fate { Fate.all[Int(fates >> (2 * (position % 16))) & 3] }
@@ -101,7 +156,7 @@ fn fate(fates: u32, position: Int) -> Fate { Fate.all[Int(fates >> (2 * (positio
 // What was delayed in the last round arrives at the end of this one.
 fn World.round(edit self, fates: u32) {
   budget = @budgets.get(@collector.session) else return
-  poll = @collector.next_poll(budget)
+  poll = @collector.next_poll(budget, @errand.request)
   var replies = List<List<u8>>()
   if fate(fates, 0) is :arrives | :repeated { replies = @reach_server(poll) }
   for late in replace(edit @late_polls, []) { replies.append(@reach_server(late)) }
@@ -118,25 +173,108 @@ fn World.round(edit self, fates: u32) {
 
 fn World.has_arrived(self, id: MessageId) -> Bool { @received.has(Item { id, version: :full }) }
 
-test "the rules hold over a bad link, and a good session then brings the rest" (steps: List<Step>) {
-  var world = World {}
-  world.call(3_000)
-  for step in steps {
-    match step {
-      :leave(draft) => world.leave(draft)
-      :call(budget) => world.call(u32(budget))
-      :round(fates) => world.round(fates)
-      :perfect_round => world.round(0)
-      :wait(minutes) => world.now += 1m * minutes
-    }
+// What the cabin would say next.
+fn World.peek(self) -> Poll {
+  var collector = copy @collector
+  collector.next_poll(0)
+}
 
-    expect world.posts.all((id, _) => {
-      world.state.messages.has(id) or world.has_arrived(id) or not world.is_current(id)
-    })
+fn World.take_step(edit self, step: Step) {
+  match step {
+    :leave(draft) => @leave(draft)
+    :call(budget) => @call(u32(budget))
+    :get(budget, places) => @call(u32(budget), :named(@ids_at(places)))
+    :list(budget, count) => @call(u32(budget), :list(Page { count, after: calling.start_of_list }))
+    :round(fates) => @round(fates)
+    :perfect_round => @round(0)
+    :wait(minutes) => @now += 1m * minutes
   }
 
+  expect @posts.all((id, _) => @state.messages.has(id) or @has_arrived(id) or not @is_current(id))
+
+  poll = @peek()
+  expect @paid_for.all(((item, index)) => {
+    holds(poll, item, index) or @received.has(item) or not @state.messages.has(item.id)
+  })
+}
+
+fn world_after(steps: [Step]) -> World {
+  var world = World {}
+  world.call(3_000)
+  for step in steps { world.take_step(step) }
+  world
+}
+
+test "the rules hold over a bad link, and a good session then brings the rest" (steps: List<Step>) {
+  var world = world_after(steps)
   world.call(1_000_000)
   for _ in 0..=world.posts.size { world.round(0) }
   expect world.posts.all((id, _) => world.has_arrived(id) or not world.is_current(id))
   expect world.state.messages.size() == 0
+
+  for _ in 0..2 { world.round(0) }
+  expect world.peek().partial.is_empty()
+}
+
+// The messages that a list has to show, in order.
+fn World.waiting(self) -> List<MessageId> {
+  @posts.entry_list()
+    .filter(post => @is_current(post.key) and not @has_arrived(post.key))
+    .sorted_by(post => (100 - post.value.importance, post.key))
+    .map(post => post.key)
+}
+
+test "whatever came before, the budget that a list gives is just enough for a message named first" (
+  steps: List<Step>,
+  place: Place,
+  others: List<Place>,
+) {
+  var world = world_after(steps)
+  if world.waiting().is_empty() { return }
+  id = world.waiting()[place % world.waiting().size]
+  world.call(1_000_000, :list(Page { count: 1_000, after: calling.start_of_list }))
+  for _ in 0..=world.posts.size { world.round(0) }
+  line = world.printed.first_where(it => it.starts_with("{id} ")) else panic("it isn't listed")
+  needs = line.words().list()[3].trim_prefix("needs=").to_int() else panic("a bad line")
+
+  request = Request.named([id] + world.ids_at(others).filter(other => other != id))
+  for budget in [needs - 1, needs] {
+    var tried = copy world
+    tried.call(u32(budget), request)
+    for _ in 0..5 { tried.round(0) }
+    expect tried.has_arrived(id) == (budget == needs)
+  }
+}
+
+type Count = u16 where 1 <= it <= 70
+
+test "over a bad link, the cabin prints the start of the list, without gaps or repeats" (
+  importances: List<Importance>,
+  count: Count,
+  budget: Budget,
+  rounds: List<u32>,
+) {
+  var world = World {}
+  for i in 0..60 {
+    importance = importances.get(i % 7) else 10
+    world.leave(Draft {
+      topic: :none_at_all,
+      age: 1,
+      life: 1,
+      importance,
+      size: 1,
+      has_short: true,
+    })
+  }
+
+  world.call(u32(budget), :list(Page { count, after: calling.start_of_list }))
+  for fates in rounds + [0, 0, 0] { world.round(fates) }
+  listed = world.printed.map(line => Text(line.cut(' ').0))
+  expected = world.waiting().first_items(count).map(id => "{id}")
+  expect listed == expected.first_items(listed.size)
+
+  // It's cut short only if the budget can't pay for another entry and a done.
+  billed = world.billed.get(world.collector.session) else 0
+  expect listed == expected or budget - billed < 39 + 23 + 42
+  expect world.received.is_empty() and world.state.messages.size() == 60
 }
