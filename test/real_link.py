@@ -1,10 +1,11 @@
 #!/usr/bin/env python3
 """Runs the built programs on real sockets. The datagrams here are written from PROTOCOL.md alone."""
-import contextlib, glob, hmac, os, random, select, shutil, socket, struct, subprocess, tarfile, time
+import contextlib, glob, hmac, itertools, os, random, select, shutil, socket, struct, subprocess
+import tarfile, tempfile, time
 
 PORT = int(os.environ["PORT"])
 BIN = os.environ["BIN"]
-SENDERS = ["mum", "dad", "met", "shop"]
+SENDERS = ["mum", "dad", "met", "sis"]
 
 
 def key_of(name):
@@ -44,12 +45,24 @@ def seal(name, body):
     return body + hmac.digest(key_of(name).encode(), body, "sha256")[:8]
 
 
-def post(link, sender, importance, full, short=b""):
-    """Returns the outcome's code."""
+def send_post(link, sender, importance, full, short=b""):
+    """Returns the outcome."""
     now = time.time_ns() // 1_000_000
     fields = struct.pack(">qqBBH", now, now + 3_600_000, importance, 0, len(short))
     link.send(seal(sender, bytes([1, len(sender)]) + sender.encode() + fields + short + full))
-    return link.recv(100)[1]
+    return link.recv(100)
+
+
+def post(*arguments):
+    """Returns the outcome's code."""
+    return send_post(*arguments)[1]
+
+
+def store(*arguments):
+    """Returns the message's id."""
+    _, code, id = struct.unpack(">BBQ8x", send_post(*arguments))
+    assert code == 0
+    return id
 
 
 def poll(link, session, budget):
@@ -60,24 +73,32 @@ def poll(link, session, budget):
     return burst + [link.recv(1000) for _ in range(size - 1)]
 
 
-def call_over_bad_link(budget, chance):
-    """Runs the cabin through a relay that drops a fifth of the datagrams, and returns the bill."""
+def call_through_relay(options, loses_poll=lambda: False, loses_reply=lambda: False):
+    """Runs the cabin, and returns its bill, its exit code and its lines of output and errors."""
     near, far, billed = socket.socket(socket.AF_INET, socket.SOCK_DGRAM), connect(), 0
     near.bind(("127.0.0.1", 0))
-    options = f"--server 127.0.0.1:{near.getsockname()[1]} --inbox inbox --budget {budget} --wait 200ms"
-    cabin = subprocess.Popen([f"{BIN}/cabin", *options.split()], env=ENV, stdout=subprocess.DEVNULL)
+    command = [f"{BIN}/cabin", "--server", f"127.0.0.1:{near.getsockname()[1]}", *options.split()]
+    output = tempfile.TemporaryFile("w+", dir=".")
+    cabin = subprocess.Popen(command, env=ENV, stdout=output, stderr=output)
     while cabin.poll() is None:
         for ready in select.select([near, far], [], [], 0.05)[0]:
             if ready is near:
                 datagram, address = near.recvfrom(65536)
-                if chance.random() > 0.2:
+                if not loses_poll():
                     far.send(datagram)
             else:
                 datagram = far.recv(65536)
                 billed += 20 + 8 + len(datagram)
-                if chance.random() > 0.2:
+                if not loses_reply():
                     near.sendto(datagram, address)
-    return billed
+    output.seek(0)
+    return billed, cabin.returncode, output.read().splitlines()
+
+
+def call_over_bad_link(budget, chance):
+    """Drops a fifth of the datagrams, and returns the bill."""
+    loses = lambda: chance.random() <= 0.2
+    return call_through_relay(f"--inbox inbox --budget {budget} --wait 200ms", loses, loses)[0]
 
 
 def test_all_mail_crosses_a_bad_link_within_each_budget():
@@ -124,6 +145,37 @@ def test_ipv6_headers_are_counted():
         assert [reply[0] for reply in poll(link, 2, needed)] == [4]
 
 
+def test_a_list_of_a_full_mailbox():
+    with server("list"):
+        link, chance, order = connect(), random.Random(2), []
+        for i in range(1000):
+            sender, importance = SENDERS[i % 4], chance.randint(1, 100)
+            order.append((-importance, store(link, sender, importance, b"%4d" % i), sender))
+        expected = [f"{id} {name} importance={-rank} needs=101" for rank, id, name in sorted(order)]
+        closing = ["highest importance waiting: 100", "1,000 messages still waiting"]
+
+        billed, code, lines = call_through_relay("--inbox listed --list 1000 --budget 500")
+        assert billed <= 500 and code == 0
+        assert [line.split(" expires=")[0] for line in lines] == expected[:18] + closing
+
+        every_third = itertools.cycle([False, False, True]).__next__
+        options = "--inbox listed --list 1000 --budget 200000 --wait 300ms"
+        billed, code, lines = call_through_relay(options, loses_reply=every_third)
+        assert billed <= 200_000 and code == 0
+        assert [line.split(" expires=")[0] for line in lines] == expected + closing
+        assert glob.glob("listed/*") == []
+
+
+def test_a_cut_call_says_what_it_holds_before_its_error():
+    with server("cut"):
+        id = store(connect(), "mum", 10, b"x" * 5_000)
+        replies = itertools.count()
+        options = f"--inbox held --get {id} --budget 50000 --wait 500ms"
+        _, code, lines = call_through_relay(options, loses_reply=lambda: next(replies) >= 3)
+        assert code == 1 and len(lines) == 2
+        assert lines[0] == f"{id}: 3 of 10 parts" and lines[1].startswith("error: no answer")
+
+
 def test_a_full_mailbox_of_the_largest_messages():
     with server("full") as process:
         link = connect()
@@ -135,9 +187,23 @@ def test_a_full_mailbox_of_the_largest_messages():
             assert len(poll(link, session, budget)) == 8
             print(f"a poll with a budget of {budget} took {time.monotonic() - began:.2f} s")
 
+        began = time.monotonic()
+        options = f"--inbox largest --budget {2**32 - 1}"
+        _, code, lines = call_through_relay(f"{options} --list 1000")
+        assert code == 0 and len(lines) == 1002
+        print(f"a list of 1,000 took {time.monotonic() - began:.2f} s")
+
+        ids = [line.split()[0] for line in lines[999:989:-1]]
+        budget = 10 * (len("mum\n") + 16_000 + 32 * 51) + 42
+        billed, code, lines = call_through_relay(f"--inbox largest --budget {budget} --get {','.join(ids)}")
+        assert billed == budget and code == 0
+        assert [line.split("-")[0] for line in lines[:-2]] == ids
+
 
 test_all_mail_crosses_a_bad_link_within_each_budget()
 test_folders_from_when_ids_had_four_bytes_still_open(10_000)
 test_folders_from_when_ids_had_four_bytes_still_open(1_980 + 4 * 51 + 42)  # just the missing parts
 test_ipv6_headers_are_counted()
+test_a_list_of_a_full_mailbox()
+test_a_cut_call_says_what_it_holds_before_its_error()
 test_a_full_mailbox_of_the_largest_messages()
