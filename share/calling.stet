@@ -170,22 +170,23 @@ fn read_item(edit input: cursor.Cursor) -> Item? {
 
 fn put_ids(edit out: List<u8>, ids: [MessageId]) {
   claim out == old out + ids.flat_map(id_bytes)
+  claim out.size == old out.size + 8 * ids.size
 
   for id in ids { out.put_be64(id) }
 }
 
-fn read_ids(bytes: [u8]) -> List<MessageId> {
+fn read_ids(edit input: cursor.Cursor, count: Size) -> List<MessageId> {
   claim every ids: List<MessageId> {
-    if bytes == ids.flat_map(id_bytes) { succeeds and result == ids }
+    if ids.size == count and (old input.rest).starts_with(ids.flat_map(id_bytes)) {
+      succeeds and result == ids and old input.rest == ids.flat_map(id_bytes) + input.rest
+    }
   }
 
-  var input = cursor.new(bytes), found = List<MessageId>()
-  while not input.is_at_end() {
+  var found = List<MessageId>()
+  for done in 0..count {
     invariant every ids: List<MessageId> {
-      if bytes == ids.flat_map(id_bytes) {
-        found.size <= ids.size
-          and found == ids[..found.size]
-          and input.rest == ids[found.size..].flat_map(id_bytes)
+      if ids.size == count and (old input.rest).starts_with(ids.flat_map(id_bytes)) {
+        found == ids[..done] and old input.rest == ids[..done].flat_map(id_bytes) + input.rest
       }
     }
 
@@ -285,7 +286,10 @@ fn read_request(edit input: cursor.Cursor) -> Request? {
 
   match input.u8() {
     calling.best_kind => :best
-    calling.named_kind => :named(try Named.of(read_ids(input.bytes(id_size * Int(input.u8())))))
+    calling.named_kind => {
+      count = input.u8()
+      :named(try Named.of(read_ids(edit input, count)))
+    }
     calling.list_kind =>
       :list(Page { count: input.be16(), after: Rank { importance: input.u8(), id: input.be64() } })
     else => none
@@ -378,15 +382,21 @@ pub fn Reply.seal(self, key: Key, session: u32) -> List<u8> {
 
 fn put_entries(edit out: List<u8>, entries: [Entry]) {
   claim out == old out + entries.flat_map(entry_bytes)
+  claim out.size == old out.size + entries.sum(entry => entry.size())
 
-  for entry in entries {
-    out.put_be64(entry.id)
-    out.push(u8(entry.importance))
-    out.put_be16(entry.needs)
-    out.put_be64(u64.wrap(entry.expires))
-    out.push(u8(entry.heading.size))
-    out.extend(entry.heading)
-  }
+  for entry in entries { put_entry(edit out, entry) }
+}
+
+fn put_entry(edit out: List<u8>, entry: Entry) {
+  claim out == old out + entry_bytes(entry)
+  claim out.size == old out.size + entry.size()
+
+  out.put_be64(entry.id)
+  out.push(u8(entry.importance))
+  out.put_be16(entry.needs)
+  out.put_be64(u64.wrap(entry.expires))
+  out.push(u8(entry.heading.size))
+  out.extend(entry.heading)
 }
 
 pub fn Reply.open(key: Key, session: u32, datagram: [u8]) -> Reply? {
@@ -425,7 +435,7 @@ fn read_reply(body: [u8]) -> Reply? {
       burst_size: 1,
       content: :entries(try read_entries(edit input)),
     }
-    calling.gone_kind => Reply { round, burst_size: 1, content: :gone(read_ids(input.rest)) }
+    calling.gone_kind => Reply { round, burst_size: 1, content: :gone(read_gone(edit input)) }
     calling.done_kind => Reply {
       round,
       burst_size: 1,
@@ -479,6 +489,17 @@ fn read_entries(edit input: cursor.Cursor) -> List<Entry>? {
   }
 
   found
+}
+
+fn read_gone(edit input: cursor.Cursor) -> List<MessageId> {
+  claim every ids: List<MessageId> {
+    if old input.rest == ids.flat_map(id_bytes) { succeeds and result == ids }
+  } by {
+    ids_take_eight_bytes(ids)
+  }
+
+  count = input.rest.size.ceil_div(id_size)
+  read_ids(edit input, count)
 }
 
 fn read_waiting(edit input: cursor.Cursor) -> Waiting? {

@@ -4,6 +4,12 @@ part of calling
 
 spec fn id_bytes(id: MessageId) -> List<u8> { big_endian_bytes(id, 8) }
 
+proof fn ids_take_eight_bytes(ids: [MessageId]) {
+  claim ids.flat_map(id_bytes).size == 8 * ids.size
+
+  if ids.size > 0 { ids_take_eight_bytes(ids[..ids.size - 1]) }
+}
+
 spec fn item_bytes(item: Item) -> List<u8> {
   version: u8 = if item.version is :full { 0 } else { 1 }
   big_endian_bytes(item.id, 8) + [version]

@@ -25,13 +25,26 @@ pub fn next_burst(mail: [Mail], cabin: Cabin, room: u32) -> List<Content> {
   claim every content in result { is_from(mail, content) }
   claim is_best_burst(mail, cabin, room, result)
 
-  // The cabin is never told "done" while it could pay for a version of some message, unless its
-  // poll lists every part of one of that message's versions as held.
+  // Unless it asked for a list, the cabin is never told "done" while it could pay for a version of
+  // some message, or else its poll lists every part of one of that message's versions as held.
   claim every at in 0..mail.size {
     if is_within_reach(mail[at], cabin, room - cabin.done_price()) {
-      result.first() is some(:part(_))
+      match cabin.request {
+        :best => result.first() is some(:part(_))
+        :named(_) => result.first() is some(:part(_) | :gone(_))
+        :list(_) => true
+      }
     }
   }
+
+  claim if cabin.request is :list(_) {
+    every content in result { content is not :part(_) }
+  }
+
+  // Only a done uses the bytes that are kept for one, and only parts share a burst.
+  claim result.first() is some(:done(_))
+    or result.sum(content => content.cost(cabin.network)) <= max(0, room - cabin.done_price())
+  claim result.size <= 1 or (result.size <= 8 and every content in result { content is :part(_) })
 
   // Parts always leave room for this, so that the cabin hears that its last ones are confirmed.
   done = Content.done(waiting_in(mail))
@@ -46,27 +59,55 @@ pub fn next_burst(mail: [Mail], cabin: Cabin, room: u32) -> List<Content> {
 
   // The bytes that are spare go to telling the cabin which of its parts it can drop.
   held = cabin.partial.map(partial => partial.item.id)
-  [gone_notice(mail, held, cabin.network, capacity) else done]
+  [gone_notice(mail, cabin, held, capacity) else done]
 }
 
 // Other mail never shares a burst with a named message, so that it can't take the bytes which the
 // repeat of a lost part would need.
 fn named_first(mail: [Mail], cabin: Cabin, ids: [MessageId], capacity: Cost) -> List<Content> {
+  claim is_sound(mail, cabin, capacity, result)
+  claim puts_named_first(mail, cabin, ids, capacity, result)
+  claim result.is_empty() or result[0] is :part(_) | :gone(_)
+  claim if result.is_empty() {
+    every one in mail { not is_within_reach(one, cabin, capacity) }
+  }
+
   parts = named_parts(mail, cabin, ids, capacity)
   if not parts.is_empty() { return parts }
-  if gone_notice(mail, ids, cabin.network, capacity) is some(notice) { return [notice] }
+  if gone_notice(mail, cabin, ids, capacity) is some(notice) { return [notice] }
   best_parts(mail, cabin, capacity)
 }
 
 // Returns the first of the missing parts that fit, even of a message that can't be finished.
 fn named_parts(mail: [Mail], cabin: Cabin, ids: [MessageId], capacity: Cost) -> List<Content> {
+  claim is_sound(mail, cabin, capacity, result)
+  claim are_in_turn(mail, cabin, ids, capacity, result)
+  claim result.is_empty() == not any_is_due(mail, cabin, ids, capacity)
+
   var burst = List<Content>(), cost = 0
-  for id in ids {
+  for turn, id in ids {
+    invariant cost == burst.sum(content => content.cost(cabin.network))
+    invariant are_in_turn(mail, cabin, ids, capacity, burst)
+    invariant every i in 0..turn { has_due_parts(mail, cabin, capacity, burst, ids[i], 32) }
+    invariant burst.is_empty() or any_is_due(mail, cabin, ids, capacity)
+
     named = mail.first_where(one => one.0 == id) else continue
-    for part in missing_parts(named, :full, cabin) {
+    parts = missing_parts(named, :full, cabin)
+    for done, part in parts {
+      invariant cost == burst.sum(content => content.cost(cabin.network))
+      invariant are_in_turn(mail, cabin, ids, capacity, burst)
+      invariant every i in 0..turn { has_due_parts(mail, cabin, capacity, burst, ids[i], 32) }
+      invariant burst.is_empty() or any_is_due(mail, cabin, ids, capacity)
+      invariant every i in 0..done {
+        if parts[i].cost(cabin.network) <= capacity { burst.has(parts[i]) }
+      }
+
       if part.cost(cabin.network) > capacity { continue }
       cost += part.cost(cabin.network)
       if not can_grow(burst, cost, capacity) { return burst }
+      prove part is :part(due) and is_due(named, cabin, capacity, due.index)
+      prove not has_due_parts(mail, cabin, capacity, [], id, 32)
+      proof next_is_in_turn(mail, cabin, ids, capacity, burst, turn, named, parts, done)
       burst.push(part)
     }
   }
@@ -82,8 +123,13 @@ fn can_grow(burst: [Content], cost: Int, capacity: Cost) -> Bool {
 }
 
 // Says which of these messages aren't in the mailbox, or as many of them as fit.
-fn gone_notice(mail: [Mail], ids: [MessageId], network: Network, capacity: Cost) -> Content? {
-  space = min(capacity - Content.gone([]).cost(network), part_size)
+fn gone_notice(mail: [Mail], cabin: Cabin, ids: [MessageId], capacity: Cost) -> Content? {
+  claim (result is not none) == can_tell(mail, cabin, ids, capacity)
+  claim if result is some(notice) {
+    tells(mail, cabin, ids, capacity, notice) and notice.cost(cabin.network) <= capacity
+  }
+
+  space = min(capacity - Content.gone([]).cost(cabin.network), part_size)
   var gone = List<MessageId>()
   for id in ids {
     if (gone.size + 1) * calling.id_size > space { break }
@@ -95,6 +141,13 @@ fn gone_notice(mail: [Mail], ids: [MessageId], network: Network, capacity: Cost)
 
 // Returns the start of the most valuable plan that fits.
 fn best_parts(mail: [Mail], cabin: Cabin, capacity: Cost) -> List<Content> {
+  claim is_sound(mail, cabin, capacity, result)
+  claim starts_best(mail, cabin, capacity, result)
+  claim every content in result { content is :part(_) }
+  claim if result.is_empty() {
+    every one in mail { not is_within_reach(one, cabin, capacity) }
+  }
+
   candidates = mail.map(one => candidate_of(one, cabin))
   picks = knapsack.choose(candidates, capacity)
   proof solved_is_best(mail, cabin, candidates, picks, capacity)
@@ -198,6 +251,7 @@ fn first_parts(mail: [Mail], cabin: Cabin, plan: [Planned], capacity: Cost) -> L
 fn missing_parts(mail: Mail, version: Version, cabin: Cabin) -> List<Content> {
   claim every content in result { is_missing(mail, version, cabin, content) }
   claim covers(result, mail, version, cabin)
+  claim is_by_index(result)
   claim result.sum(content => content.cost(cabin.network)) == price(mail, version, cabin)
 
   (id, message) = mail

@@ -9,10 +9,18 @@ pub spec fn carries(part: Part, message: Message) -> Bool {
   message.offers(part.item.version) and part.is_piece_of(message.text_of(part.item.version))
 }
 
+// Whether what a reply says of any one message is true of this mail.
 pub spec fn is_from(mail: [Mail], content: Content) -> Bool {
-  if content is :part(part) {
-    any one in mail { one.0 == part.item.id and carries(part, one.1) }
+  match content {
+    :part(part) => any one in mail { one.0 == part.item.id and carries(part, one.1) }
+    :entries(entries) => every entry in entries { not has_left(mail, entry.id) }
+    :gone(ids) => every id in ids { has_left(mail, id) }
+    :done(_) => true
   }
+}
+
+pub spec fn has_left(mail: [Mail], id: MessageId) -> Bool {
+  every one in mail { one.0 != id }
 }
 
 spec fn Cabin.lacks(self, item: Item, index: Int) -> Bool {
@@ -50,6 +58,11 @@ spec fn covers(burst: [Content], mail: Mail, version: Version, cabin: Cabin) -> 
 
 spec fn Cabin.done_price(self) -> Int {
   if @network is :ipv4 { 42 } else { 62 }
+}
+
+// The most bytes of ids or entries that a reply can have.
+spec fn Cabin.space(self, capacity: Int) -> Int {
+  min(512, capacity - if @network is :ipv4 { 39 } else { 59 })
 }
 
 spec fn Cabin.part_price(self, item: Item, document_size: Int, index: Int) -> Int {
@@ -99,6 +112,146 @@ spec fn is_within_reach(mail: Mail, cabin: Cabin, capacity: Int) -> Bool {
   0 < cheapest <= capacity
 }
 
+// ## Messages that have left
+
+spec fn can_tell(mail: [Mail], cabin: Cabin, ids: [MessageId], capacity: Int) -> Bool {
+  cabin.space(capacity) >= 8 and any id in ids { has_left(mail, id) }
+}
+
+// Whether this is a gone with just those of the ids that have left, or as many of them as fit.
+spec fn tells(
+  mail: [Mail],
+  cabin: Cabin,
+  ids: [MessageId],
+  capacity: Int,
+  content: Content,
+) -> Bool {
+  content is :gone(gone)
+    and (every id in gone { ids.has(id) and has_left(mail, id) })
+    and (8 * (gone.size + 1) > cabin.space(capacity) or every id in ids {
+      if has_left(mail, id) { gone.has(id) }
+    })
+}
+
+// ## Named messages (rule 9)
+
+// Whether the cabin lacks this part of the full version, and it fits.
+spec fn is_due(mail: Mail, cabin: Cabin, capacity: Int, index: Int) -> Bool {
+  item = Item { id: mail.0, version: :full }
+  0 <= index < part_count(mail, :full)
+    and cabin.lacks(item, index)
+    and cabin.part_price(item, mail.1.text_of(:full).size, index) <= capacity
+}
+
+// Whether the burst has each part of this message that's due, below the index `end`.
+spec fn has_due_parts(
+  mail: [Mail],
+  cabin: Cabin,
+  capacity: Int,
+  burst: [Content],
+  id: MessageId,
+  end: Int,
+) -> Bool {
+  if mail.first_where(one => one.0 == id) is some(named) {
+    every index in 0..end {
+      if is_due(named, cabin, capacity, index) {
+        has_part(burst, Item { id, version: :full }, index)
+      }
+    }
+  }
+}
+
+// Whether an empty burst would pass over a part that's due.
+spec fn any_is_due(mail: [Mail], cabin: Cabin, ids: [MessageId], capacity: Int) -> Bool {
+  any id in ids { not has_due_parts(mail, cabin, capacity, [], id, 32) }
+}
+
+// Whether this is a missing part of the message that's named at `turn`, and the burst has all
+// that's due before it.
+spec fn is_in_turn(
+  mail: [Mail],
+  cabin: Cabin,
+  ids: [MessageId],
+  capacity: Int,
+  burst: [Content],
+  content: Content,
+  turn: Int,
+) -> Bool {
+  0 <= turn < ids.size
+    and content is :part(part)
+    and mail.first_where(one => one.0 == ids[turn]) is some(named)
+    and is_missing(named, :full, cabin, content)
+    and has_due_parts(mail, cabin, capacity, burst, ids[turn], part.index)
+    and every i in 0..turn { has_due_parts(mail, cabin, capacity, burst, ids[i], 32) }
+}
+
+spec fn are_in_turn(
+  mail: [Mail],
+  cabin: Cabin,
+  ids: [MessageId],
+  capacity: Int,
+  burst: [Content],
+) -> Bool {
+  every content in burst {
+    any turn in 0..ids.size { is_in_turn(mail, cabin, ids, capacity, burst, content, turn) }
+  }
+}
+
+// ## Lists
+
+spec fn precedes(importance: Int, id: Int, other_importance: Int, other_id: Int) -> Bool {
+  if importance == other_importance { id < other_id } else { importance > other_importance }
+}
+
+spec fn is_after(mail: Mail, last: Rank) -> Bool {
+  precedes(last.importance, last.id, mail.1.importance, mail.0)
+}
+
+spec fn describes(entry: Entry, mail: Mail, cabin: Cabin) -> Bool {
+  entry.id == mail.0
+    and entry.importance == mail.1.importance
+    and entry.needs == price(mail, :full, cabin) + cabin.done_price()
+    and entry.expires == mail.1.expires.seconds()
+    and entry.heading == mail.1.names()
+}
+
+// The entries are the ones that follow the cabin's last, in order and without a gap. They stop only
+// at the end of the list, at the number that's wanted, or where another wouldn't fit.
+spec fn is_page(mail: [Mail], cabin: Cabin, page: Page, capacity: Int, entries: [Entry]) -> Bool {
+  left = cabin.space(capacity) - entries.sum(entry => 20 + entry.heading.size)
+  entries.size <= page.count
+    and (every entry in entries {
+      any one in mail { is_after(one, page.after) and describes(entry, one, cabin) }
+    })
+    and (every j in 0..entries.size {
+      every i in 0..j {
+        not precedes(entries[j].importance, entries[j].id, entries[i].importance, entries[i].id)
+      }
+    })
+    and every one in mail {
+      if is_after(one, page.after) and every entry in entries { entry.id != one.0 } {
+        (every entry in entries {
+          not precedes(one.1.importance, one.0, entry.importance, entry.id)
+        })
+          and (entries.size == page.count or any next in mail {
+            not precedes(one.1.importance, one.0, next.1.importance, next.0)
+              and is_after(next, page.after)
+              and 20 + next.1.names().size > left
+          })
+      }
+    }
+}
+
+spec fn lists(mail: [Mail], cabin: Cabin, page: Page, capacity: Int, burst: [Content]) -> Bool {
+  opaque
+
+  if burst.is_empty() { return is_page(mail, cabin, page, capacity, []) }
+  burst.size == 1
+    and burst[0] is :entries(entries)
+    and not entries.is_empty()
+    and is_page(mail, cabin, page, capacity, entries)
+}
+
 // ## Ending a call
 
 spec fn sums_up(waiting: Waiting, mail: [Mail]) -> Bool {
@@ -106,6 +259,17 @@ spec fn sums_up(waiting: Waiting, mail: [Mail]) -> Bool {
     none => mail.is_empty()
     some(highest) => (any one in mail { one.1.importance == highest })
       and every one in mail { one.1.importance <= highest }
+  }
+}
+
+// The cabin is told of the messages that have left, if it holds parts of any and that fits.
+// Otherwise it's told that the call is done.
+spec fn closes(mail: [Mail], cabin: Cabin, capacity: Int, content: Content) -> Bool {
+  held = cabin.partial.map(partial => partial.item.id)
+  if can_tell(mail, cabin, held, capacity) {
+    tells(mail, cabin, held, capacity, content)
+  } else {
+    content is :done(waiting) and sums_up(waiting, mail)
   }
 }
 
@@ -139,16 +303,14 @@ spec fn covers_better(
   }
 }
 
-// A burst is a done only if the picks leave nothing to send. Otherwise it has only missing parts of
+// A burst is empty only if the picks leave nothing to send. Otherwise it has only missing parts of
 // picked versions, and has one of a version only if it finishes those that are worth more.
 spec fn follows(mail: [Mail], cabin: Cabin, picks: [Pick], burst: [Content]) -> Bool {
   opaque
 
-  if burst.size == 1 and burst[0] is :done(waiting) {
-    return sums_up(waiting, mail) and total_price(mail, cabin, picks) == 0
-  }
+  if burst.is_empty() { return total_price(mail, cabin, picks) == 0 }
 
-  1 <= burst.size <= 8 and every content in burst {
+  burst.size <= 8 and every content in burst {
     any at in 0..mail.size {
       picks[at] is not :skip
         and is_missing(mail[at], version_of(picks[at]), cabin, content)
@@ -157,14 +319,51 @@ spec fn follows(mail: [Mail], cabin: Cabin, picks: [Pick], burst: [Content]) -> 
   }
 }
 
-// The cabin is answered for as long as `room` can pay for a done, and the answer follows a best use
-// of the rest.
+spec fn starts_best(mail: [Mail], cabin: Cabin, capacity: Int, burst: [Content]) -> Bool {
+  opaque
+
+  any picks: List<Pick> {
+    is_best(mail, cabin, picks, capacity) and follows(mail, cabin, picks, burst)
+  }
+}
+
+// ## The whole answer
+
+spec fn puts_named_first(
+  mail: [Mail],
+  cabin: Cabin,
+  ids: [MessageId],
+  capacity: Int,
+  burst: [Content],
+) -> Bool {
+  opaque
+
+  if any_is_due(mail, cabin, ids, capacity) {
+    1 <= burst.size <= 8 and are_in_turn(mail, cabin, ids, capacity, burst)
+  } else if can_tell(mail, cabin, ids, capacity) {
+    burst.size == 1 and tells(mail, cabin, ids, capacity, burst[0])
+  } else {
+    starts_best(mail, cabin, capacity, burst)
+  }
+}
+
+spec fn meets_request(mail: [Mail], cabin: Cabin, capacity: Int, burst: [Content]) -> Bool {
+  match cabin.request {
+    :best => starts_best(mail, cabin, capacity, burst)
+    :named(ids) => puts_named_first(mail, cabin, ids, capacity, burst)
+    :list(page) => lists(mail, cabin, page, capacity, burst)
+  }
+}
+
+// The cabin is answered for as long as `room` can pay for a done. The rest goes to what it asked
+// for, and the call closes only once that leaves nothing to send.
 pub spec fn is_best_burst(mail: [Mail], cabin: Cabin, room: Int, burst: [Content]) -> Bool {
   opaque
 
   capacity = room - cabin.done_price()
   if capacity < 0 { return burst.is_empty() }
-  any picks: List<Pick> {
-    is_best(mail, cabin, picks, capacity) and follows(mail, cabin, picks, burst)
-  }
+  (not burst.is_empty() and meets_request(mail, cabin, capacity, burst))
+    or (meets_request(mail, cabin, capacity, [])
+      and burst.size == 1
+      and closes(mail, cabin, capacity, burst[0]))
 }

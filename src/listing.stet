@@ -5,6 +5,10 @@ part of burst
 // Returns one reply with the next entries, or nothing if there are none or the first doesn't fit.
 // A second reply would be wasted whenever the first was lost.
 fn next_entries(mail: [Mail], cabin: Cabin, page: Page, capacity: Cost) -> List<Content> {
+  claim is_sound(mail, cabin, capacity, result)
+  claim lists(mail, cabin, page, capacity, result)
+  claim every content in result { content is :entries(_) }
+
   space = min(capacity - Content.entries([]).cost(cabin.network), part_size)
   var entries = List<Entry>(), size = 0
   for at in ranked_after(mail, page.after).first_items(page.count) {
@@ -19,6 +23,22 @@ fn next_entries(mail: [Mail], cabin: Cabin, page: Page, capacity: Cost) -> List<
 
 // Returns the positions of the messages that a list has after `last`, in its order.
 fn ranked_after(mail: [Mail], last: Rank) -> List<Size> {
+  claim every at in result { at < mail.size and is_after(mail[at], last) }
+  claim every at in 0..mail.size {
+    if is_after(mail[at], last) { result.has(at) }
+  }
+
+  claim every j in 0..result.size {
+    every i in 0..j {
+      not precedes(
+        mail[result[j]].1.importance,
+        mail[result[j]].0,
+        mail[result[i]].1.importance,
+        mail[result[i]].0,
+      )
+    }
+  }
+
   var positions = List<Size>()
   for at, one in mail {
     if last.is_before(Rank { importance: u8(one.1.importance), id: one.0 }) { positions.push(at) }
@@ -28,6 +48,8 @@ fn ranked_after(mail: [Mail], last: Rank) -> List<Size> {
 }
 
 fn entry_of(mail: Mail, cabin: Cabin) -> Entry {
+  claim describes(result, mail, cabin)
+
   (id, message) = mail
   done = Content.done(Waiting { count: 0, highest: none })
   Entry {

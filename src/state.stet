@@ -315,6 +315,19 @@ pub fn State.answer(edit self, poll: Poll, network: Network, now: Moment) -> Lis
     }
   }
 
+  // A list shows only such messages, and one that the cabin is told is gone isn't in the mailbox.
+  claim every reply in result {
+    if reply.content is :entries(entries) {
+      every entry in entries { @has_live(entry.id, now) }
+    }
+  }
+
+  claim every reply in result {
+    if reply.content is :gone(gone) {
+      every id in gone { @messages.row(id) is none }
+    }
+  }
+
   // The replies are the best burst for all that's in the mailbox, and all that's left of the
   // budget.
   claim if not is_ignored {

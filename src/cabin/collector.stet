@@ -34,6 +34,10 @@ pub spec fn Collector.owes(self, item: Item) -> Bool {
   any owed in @owed { owed.item == item }
 }
 
+spec fn Collector.holds(self, item: Item, index: PartIndex) -> Bool {
+  any arrival in @arrivals { arrival.item == item and arrival.parts.has(index) }
+}
+
 // Whether every part that's held of this item is a piece of `document`.
 pub spec fn Collector.agrees_with(self, item: Item, document: [u8]) -> Bool {
   every arrival in @arrivals {
@@ -111,6 +115,23 @@ pub fn Collector.receive(edit self, reply: Reply) -> Document? {
             or part.is_piece_of(document)) {
         @agrees_with(item, document)
           and if result is some(whole) and whole.item == item { whole.bytes == document }
+      }
+    }
+  }
+
+  // Nor is one of those parts dropped, until its item is whole or the server says that it's gone.
+  claim every item: Item {
+    every index: PartIndex {
+      every document: List<u8> {
+        if (old self).holds(item, index)
+            and (old self).agrees_with(item, document)
+            and (reply.content is not :part(part)
+              or part.item != item
+              or part.is_piece_of(document)) {
+          @holds(item, index)
+            or result?.item == item
+            or (reply.content is :gone(ids) and ids.has(item.id))
+        }
       }
     }
   }

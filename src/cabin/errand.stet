@@ -41,6 +41,14 @@ pub fn Errand.hear(edit self, content: Content) -> List<Text> {
 
 // Returns the entries that carry the list on, and moves the page past them.
 fn take_new(edit page: Page, entries: [Entry]) -> List<Entry> {
+  // Each comes after the one before it, even in an earlier reply, so none is printed twice.
+  claim every i in 0..result.size {
+    (if i == 0 { old page.after } else { result[i - 1].rank() }).is_before(result[i].rank())
+  }
+
+  claim page.after == (result.last()?.rank() else old page.after)
+  claim page.count == old page.count - result.size
+
   var taken = List<Entry>()
   for entry in entries {
     if page.count == 0 or not page.after.is_before(entry.rank()) { continue }

@@ -1,6 +1,21 @@
 // Why the solver's choice is the best use of the budget, and why a burst follows it.
 part of burst
 
+// The burst fits, is true of the mail, and has more than one reply only if they're all parts.
+spec fn is_sound(mail: [Mail], cabin: Cabin, capacity: Int, burst: [Content]) -> Bool {
+  burst.sum(content => content.cost(cabin.network)) <= capacity
+    and (every content in burst { is_from(mail, content) })
+    and (burst.size <= 1 or (burst.size <= 8 and every content in burst { content is :part(_) }))
+}
+
+spec fn is_by_index(parts: [Content]) -> Bool {
+  every j in 0..parts.size {
+    every i in 0..j {
+      parts[i] is :part(a) and parts[j] is :part(b) and a.index < b.index
+    }
+  }
+}
+
 // ## From the mail to the solver
 
 spec fn stands_for(candidate: Candidate, mail: Mail, cabin: Cabin) -> Bool {
@@ -72,7 +87,7 @@ proof fn none_is_within_reach(
   capacity: Int,
   at: Int,
 ) {
-  require 0 <= at < mail.size, picks.size == mail.size, picks.size < 1 << 16
+  require 0 <= at < mail.size, picks.size == mail.size, picks.size <= 1 << 48
   require is_best(mail, cabin, picks, capacity), total_price(mail, cabin, picks) == 0
   claim not is_within_reach(mail[at], cabin, capacity)
 
@@ -203,4 +218,56 @@ proof fn start_follows(
 
     prove burst[0] is :part(_)
   }
+}
+
+// ## Named messages
+
+// The first part that's due and isn't in the burst may join it.
+proof fn next_is_in_turn(
+  mail: [Mail],
+  cabin: Cabin,
+  ids: [MessageId],
+  capacity: Int,
+  burst: [Content],
+  turn: Int,
+  named: Mail,
+  parts: [Content],
+  done: Int,
+) {
+  require 0 <= turn < ids.size, 0 <= done < parts.size
+  require mail.first_where(one => one.0 == ids[turn]) == some(named)
+  require are_missing_parts(parts, named, cabin)
+  require every i in 0..turn { has_due_parts(mail, cabin, capacity, burst, ids[i], 32) }
+  require every i in 0..done {
+    if parts[i].cost(cabin.network) <= capacity { burst.has(parts[i]) }
+  }
+
+  require are_in_turn(mail, cabin, ids, capacity, burst)
+  claim are_in_turn(mail, cabin, ids, capacity, burst + [parts[done]])
+
+  grown = burst + [parts[done]]
+  prove every id: MessageId {
+    every end: Int {
+      if has_due_parts(mail, cabin, capacity, burst, id, end) {
+        has_due_parts(mail, cabin, capacity, grown, id, end)
+      }
+    }
+  }
+
+  prove parts[done] is :part(part)
+    and has_due_parts(mail, cabin, capacity, burst, ids[turn], part.index)
+  prove is_in_turn(mail, cabin, ids, capacity, grown, parts[done], turn)
+  prove every content in burst {
+    every earlier in 0..ids.size {
+      if is_in_turn(mail, cabin, ids, capacity, burst, content, earlier) {
+        is_in_turn(mail, cabin, ids, capacity, grown, content, earlier)
+      }
+    }
+  }
+}
+
+spec fn are_missing_parts(parts: [Content], mail: Mail, cabin: Cabin) -> Bool {
+  (every content in parts { is_missing(mail, :full, cabin, content) })
+    and covers(parts, mail, :full, cabin)
+    and is_by_index(parts)
 }
