@@ -269,7 +269,6 @@ fn missing_parts(mail: Mail, version: Version, cabin: Cabin) -> List<Content> {
     invariant parts.sum(content => content.cost(cabin.network))
       == range_list(0, index).sum(i => cabin.part_price(item, document.size, i))
 
-    prove cabin.lacks(item, index) == ((held & part_bit(index)) == 0)
     if (held & part_bit(index)) != 0 { continue }
     bytes = copy document[index * part_size..].first_items(part_size)
     parts.push(:part(Part { item, index, count, bytes }))

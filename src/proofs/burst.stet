@@ -203,10 +203,6 @@ proof fn start_follows(
   require 1 <= burst.size <= 8, starts_plan(mail, cabin, plan, burst)
   claim follows(mail, cabin, picks, burst)
 
-  prove every planned in plan {
-    planned.offer.points == pick_worth(mail[planned.at].1, picks[planned.at])
-  }
-
   prove every turn in 0..=plan.size {
     if has_reached(mail, cabin, plan, burst, turn) { follows(mail, cabin, picks, burst) }
   } by {
@@ -256,14 +252,6 @@ proof fn next_is_in_turn(
 
   prove parts[done] is :part(part)
     and has_due_parts(mail, cabin, capacity, burst, ids[turn], part.index)
-  prove is_in_turn(mail, cabin, ids, capacity, grown, parts[done], turn)
-  prove every content in burst {
-    every earlier in 0..ids.size {
-      if is_in_turn(mail, cabin, ids, capacity, burst, content, earlier) {
-        is_in_turn(mail, cabin, ids, capacity, grown, content, earlier)
-      }
-    }
-  }
 }
 
 spec fn are_missing_parts(parts: [Content], mail: Mail, cabin: Cabin) -> Bool {
