@@ -14,11 +14,28 @@ A UDP mailbox for a cabin that pays for every byte of its satellite link. Family
     out/cabin --server 127.0.0.1:7400 --inbox inbox --budget 500
     out/cabin --server 127.0.0.1:7400 --inbox inbox --budget 5000
 
-The first call saves the forecast and the letter's short version, prints their files' names, and ends with `1 message still waiting`. The second brings the whole letter.
+The first call saves the forecast and the letter's short version, prints their files' names, and ends with `highest importance waiting: 10` and `1 message still waiting`. The second brings the whole letter.
 
 SENDER_KEYS has a `name:key` for each sender, with commas between. A message may have 16,000 bytes, and one with a `--topic` is a forecast. On a very slow link, raise the cabin's `--wait`, or it will pay for repeats of parts that were only late. Datagrams are authenticated, but **not encrypted**.
 
 PROTOCOL.md describes the datagrams, and NOTES.md the rules.
+
+## Choosing what to fetch
+`--list N`, from 1 to 1000, makes a call that brings no mail, and prints up to N waiting messages. The most important is first, and ties go to the lower id.
+
+    out/cabin --server 127.0.0.1:7400 --inbox inbox --budget 500 --list 10
+    1799306539306539723 met-storm importance=100 needs=954 expires=2027-01-09T12:00:00Z
+
+`needs` is the smallest budget that would finish the full version by `--get`, if nothing is lost, and it allows for the parts that the cabin holds. The list comes out of the budget. An entry costs 20 bytes and its `met-storm`, and each datagram of up to 512 bytes of them costs 39 more over IPv4. If the budget or the link runs out, you get the start of the list. A message that's left during the call may be missed.
+
+`--get ID,ID` names up to ten messages, for this call only. Their full versions go before all other mail, in your order, and start even if they can't finish. So any message can arrive by calls of 700 bytes. The rest of the budget goes to the most valuable mail, as usual.
+
+    out/cabin --server 127.0.0.1:7400 --inbox inbox --budget 700 --get 1799306539306539723
+    1799306539306539723: 1 of 2 parts
+
+An id that isn't in the mailbox gets the line `ID: gone`, if the budget has room to say so, and that's no error.
+
+The cabin keeps an unfinished message's parts through any number of calls. Once the message has left the mailbox, the next call with 47 bytes to spare drops them, or 67 over IPv6. Until then each such version adds 13 bytes to every poll. Past about 100 of them IP has to fragment a poll, and the server can't read one with over 3,000. Removing `.collector.json` clears them, at the cost of those parts.
 
 ## If the cabin is shut out
 The server ignores a call whose session number is lower than its last. The cabin takes its numbers from its clock and from `.collector.json` in the inbox, so it falls behind if it once called with its clock ahead, and then loses that file. Every call then gets no reply at all, and the error gives its session's number. No mail is lost by that, though it still expires.
@@ -42,7 +59,7 @@ Stop the server, replace or remove its data folder, and start it again. You need
 - **Ids rely on the server's clock.** If that goes back, an id can be repeated by a post that arrives at the very millisecond of a forgotten one. If the clock has gone back by over 11 days, or a rush of a million posts has put the ids that far ahead of it, so can one that arrives an exact multiple of 10^9 ms from a forgotten one. The new message could then be deleted unsent, or joined to the old one.
 - **Ids of ten digits are from the earlier programs,** whose restores could give one to two messages. Those two still can't be told apart.
 
-Mailboxes and inboxes from those programs open with their mail, but their datagrams differ, so update all three programs together. Going back takes a backup of both folders from before the update.
+Mailboxes and inboxes from all earlier programs open with their mail and their parts, but the datagrams differ, so update all three programs together. Going back takes a backup of both folders from before the update.
 
 ## What's proved
 The rules' numbers are those in NOTES.md.
@@ -52,8 +69,11 @@ The rules' numbers are those in NOTES.md.
 - **Keeping mail (rules 2 and 3).** A new poll removes a message that hasn't expired exactly when it confirms its full version. Otherwise the message stays as it was, but for a short version that's confirmed. A post changes or removes such a message only if it is the forecast that the post supersedes.
 - **Whole messages (rules 2 and 3).** Each part has the bytes of the version and the place that it names, and polls and replies are read as they were written. Given such parts, in any order and with any repeats, the cabin puts together the whole document or nothing. It confirms only an item that it has put together and saved, and its polls confirm no others. It saves its record of what has arrived before it waits for more, and never saves a message over a file that it finds says something else.
 - **Ids across a restore (rules 7 and 8).** Whatever two copies of the mailbox hold, they give new posts the same id only if the server's clock read the same millisecond, or a multiple of 10^9 ms apart. If it was a multiple, the earlier id was also that far ahead of the clock. A new id is never one of the earlier programs', unless the clock is before 1970-01-01T00:00:05Z.
-- **Forecasts (rule 4).** Every part that's chosen is of a message that's in the mailbox and hasn't expired, and it's sent only if a look at the saved mailbox and the clock finds that still true once the charge is saved. The mailbox only ever has the newest accepted forecast on each of a sender's topics, and one that was issued earlier never replaces it.
-- **The best use of the budget (rule 5).** Each burst follows a choice of versions that fits what's left, less one done, and no other choice from the mailbox that fits is worth more, by PROTOCOL.md's costs and worths. It has only parts of that choice that the poll doesn't list as held, and has none of a version unless it finishes the more valuable ones. It's a done only if that choice leaves nothing to send, and it's empty only if a done doesn't fit. src/burst_rules.stet has the exact words.
+- **Forecasts (rule 4).** Every part or list entry that's chosen is of a message that's in the mailbox and hasn't expired, and it's sent only if a look at the saved mailbox and the clock finds that still true once the charge is saved. The mailbox only ever has the newest accepted forecast on each of a sender's topics, and one that was issued earlier never replaces it.
+- **The best use of the budget (rule 5).** In an ordinary call, and in one with `--get` once the named messages leave nothing to send, each burst follows a choice of versions that fits what's left, less one done, and no other choice from the mailbox that fits is worth more, by PROTOCOL.md's costs and worths. It has only parts of that choice that the poll doesn't list as held, and has none of a version unless it finishes the more valuable ones. The server closes the call only if that choice leaves nothing to send, and is silent only if a done doesn't fit. A done has the number of messages in the mailbox, and their highest importance. src/burst_rules.stet has the exact words.
+- **Named messages (rule 9).** While a missing part of a message that the poll names fits with a done still left, the burst has only such parts. It has one only if it has all that fit and come before it, in the poll's order and then by index. Once none fits, the server says which named ids are gone, as far as that fits, before it sends other mail.
+- **Lists.** A poll for a list gets no parts. Its entries are the ones that follow the last which the poll gives, in order and without a gap, and no more than it asks for. They stop short only where the next wouldn't fit. Each has its message's id, names, importance and expiry, and `needs` is the cost of its missing parts and a done. The cabin takes an entry only if it comes after the last that it took.
+- **Keeping parts (rule 11).** Given parts as the server sends them, the cabin's record loses one only when its version is whole, or a reply says that its message is gone. The server says that only of a message that isn't in the mailbox, and doesn't send a done while it could still say it of one whose parts the poll lists.
 - **Keys (rule 6).** The server takes a poll only if it has the tag of the cabin's key, and a post only if it has the tag of the sender whom it names. A datagram with neither changes nothing and gets no answer.
 
 These take the word of Stet's store, whose rows they're about, and of `io.save`. They don't show that a tag is hard to forge, or stop someone who sees a poll from getting its burst with a copy. Apart from the one on ids across a restore, they're about one history of the store. The rules that an id stands for one message and that only the newest forecast is kept are proved of a mailbox that began empty. Those two, and the one on refunds, are also checked on every change as the server runs.
@@ -63,9 +83,11 @@ These take the word of Stet's store, whose rows they're about, and of `io.save`.
 - That those ids do keep new mail safe and whole through restores and wipes, from the post to the file, and that the earlier programs' folders open.
 - That the server prints its last session, and that a cabin which is given the next number gets in.
 - That the server gives the proved code the right keys and the right time, tells IPv4 from IPv6, and does send each answer.
+- That the budget which a list gives brings a message that's named first, and one byte less doesn't (rule 10). What's proved above is about each burst, and not a whole call.
+- That a whole list is printed in order, without gaps or repeats, over a bad link, and that the cabin does drop the parts of a message that's gone.
 - How long a burst is, that no part is in it twice, and how ties are broken.
 - That mail does arrive, and only once, over a link that loses, repeats and delays datagrams.
 - How a post and its outcome are written and read, that a post is remembered until it expires so that a copy isn't stored again, that a post over a quota or from the future is refused, and that one that's refused supersedes nothing.
-- `leave`, and the rest of the cabin's client: how it numbers its sessions, which replies it takes, how it lists the parts that it holds, how it names its files, that it stops at a record that it can't read, and that it writes and reads back all of its record of what has arrived.
+- `leave`, and the rest of the cabin's client: how it reads `--get` and `--list` and puts them in its polls, the lines that it prints, how it numbers its sessions, which replies it takes, how it lists the parts that it holds, how it names its files, that it stops at a record that it can't read, and that it writes and reads back all of its record of what has arrived.
 
-With a full mailbox of the largest messages, a poll took 0.04 s for a budget of 1 MB. With no real limit on the budget it took 0.4 s, and the server used 220 MB.
+With a full mailbox of the largest messages, a poll took 0.04 s for a budget of 1 MB. With no real limit on the budget it took 0.4 s, and the server used 220 MB. A list of all 1,000 took under a second, in 46 round trips.
