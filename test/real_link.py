@@ -195,7 +195,8 @@ def test_a_full_mailbox_of_the_largest_messages():
 
         ids = [line.split()[0] for line in lines[999:989:-1]]
         budget = 10 * (len("mum\n") + 16_000 + 32 * 51) + 42
-        billed, code, lines = call_through_relay(f"--inbox largest --budget {budget} --get {','.join(ids)}")
+        options = f"--inbox largest --budget {budget} --get {','.join(ids)}"
+        billed, code, lines = call_through_relay(options)
         assert billed == budget and code == 0
         assert [line.split("-")[0] for line in lines[:-2]] == ids
 
