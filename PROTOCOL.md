@@ -34,6 +34,7 @@ The cabin sends a **poll**, and the server answers with a *burst* of replies. It
 
 | Bytes | Field |
 |-|-|
+| 0 or 2 | 10, and then the *minimum* importance, from 2 to 100. A poll without these has a minimum of 1 |
 | 1 or more | the *request* |
 | 4 | the session's number |
 | 2 | the round |
@@ -49,7 +50,7 @@ An item is a message's 8-byte id, and then 0 for its full version or 1 for its s
 | Named messages first | 7, a count of up to 10 (1), and that many different ids (8 each) |
 | A list, and no mail | 8, how many more entries are wanted (2), and the importance (1) and id (8) of the last that the cabin has, or 255 and 0 if it has none |
 
-The server doesn't remember a request. The cabin names a message in each poll, until it has saved the full version or been told that it's gone.
+The server doesn't remember a request or a minimum. The cabin names a message in each poll, until it has saved the full version or been told that it's gone.
 
 Each session needs a higher number than the last, starting from 1, and each of its polls a higher round, even a poll that's sent because the last got no answer. Any other poll is ignored. The budget is the one in the first poll that the server gets, and a later poll that names a smaller one is ignored too. The cabin lists its partial items in every poll, and an item that it confirms until that poll or a later one gets a reply.
 

@@ -12,8 +12,9 @@ const gone_kind: u8 = 6
 const named_kind: u8 = 7
 const list_kind: u8 = 8
 const entries_kind: u8 = 9
+const minimum_kind: u8 = 10
 
-pub const poll_kinds = [best_kind, named_kind, list_kind]
+pub const poll_kinds = [best_kind, named_kind, list_kind, minimum_kind]
 
 pub const part_size = 512
 pub const max_parts = 32
@@ -61,6 +62,7 @@ pub data Poll {
   round: u16,
   budget: u32,
   request: Request = :best,
+  min_importance: Importance = 1,
   confirmed: List<Item> = [],
   partial: List<Partial> = [],
 }
@@ -200,6 +202,7 @@ pub fn Poll.seal(self, key: Key) -> List<u8> {
   claim result == key.sealed(poll_bytes(self), [])
 
   var out = List<u8>()
+  put_minimum(edit out, @min_importance)
   put_request(edit out, @request)
   out.put_be32(@session)
   out.put_be16(@round)
@@ -207,6 +210,13 @@ pub fn Poll.seal(self, key: Key) -> List<u8> {
   put_confirmed(edit out, @confirmed)
   put_partials(edit out, @partial)
   key.seal(out)
+}
+
+// Every message meets a minimum of 1, so a poll spends no bytes on saying that.
+fn put_minimum(edit out: List<u8>, minimum: Importance) {
+  claim out == old out + minimum_bytes(minimum)
+
+  if minimum > 1 { out.extend([minimum_kind, u8(minimum)]) }
 }
 
 fn put_request(edit out: List<u8>, request: Request) {
@@ -268,6 +278,7 @@ fn read_poll(body: [u8]) -> Poll? {
 
   var input = cursor.new(body)
   Poll {
+    min_importance: try read_minimum(edit input),
     request: try read_request(edit input),
     session: input.be32(),
     round: input.be16(),
@@ -275,6 +286,13 @@ fn read_poll(body: [u8]) -> Poll? {
     confirmed: try read_confirmed(edit input),
     partial: try read_partials(edit input),
   }
+}
+
+fn read_minimum(edit input: cursor.Cursor) -> Importance? {
+  if input.rest.first() != minimum_kind { return 1 }
+  _ = input.u8()
+  minimum = try Importance.of(input.u8())
+  if minimum > 1 { minimum } else { none }
 }
 
 fn read_request(edit input: cursor.Cursor) -> Request? {

@@ -50,6 +50,20 @@ test "a list's datagrams are laid out as PROTOCOL.md says" {
     == "09 0002 0000000000000009 0a 0100 0000000000000005 03 612d62".replace(" ", "")
 }
 
+test "a minimum goes before any request, and one of 1 takes no bytes" {
+  request = each(Request.best, :named([9]), :list(Page { count: 1, after: start_of_list }))
+  poll = Poll { session: 1, round: 2, budget: 3, request }
+  (minimum, field) = each((1, ""), (2, "0a02"), (100, "0a64"))
+  expect body_in_hex(Poll { ..poll, min_importance: minimum }.seal(key()))
+    == field + body_in_hex(poll.seal(key()))
+}
+
+test "a poll is refused if it spells out a minimum that isn't from 2 to 100" {
+  body = key().open(Poll { session: 1, round: 2, budget: 3 }.seal(key())) else panic("it's sealed")
+  minimum = u8(each(0, 1, 101, 255))
+  expect Poll.open(key(), key().seal(concat([[10, minimum], body]))) is none
+}
+
 test "a poll reads back" (poll: Poll) { expect Poll.open(key(), poll.seal(key())) == poll }
 
 test "a reply reads back, but only in its own session" (reply: Reply) {

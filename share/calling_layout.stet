@@ -23,6 +23,10 @@ spec fn partial_bytes(partial: Partial) -> List<u8> {
   item_bytes(partial.item) + big_endian_bytes(Int(partial.parts), 4)
 }
 
+spec fn minimum_bytes(minimum: Importance) -> List<u8> {
+  if minimum == 1 { [] } else { [u8(10), u8(minimum)] }
+}
+
 spec fn request_bytes(request: Request) -> List<u8> {
   match request {
     :best => [u8(3)]
@@ -35,7 +39,8 @@ spec fn request_bytes(request: Request) -> List<u8> {
 }
 
 spec fn poll_bytes(poll: Poll) -> List<u8> {
-  request_bytes(poll.request)
+  minimum_bytes(poll.min_importance)
+    + request_bytes(poll.request)
     + big_endian_bytes(Int(poll.session), 4)
     + big_endian_bytes(Int(poll.round), 2)
     + big_endian_bytes(Int(poll.budget), 4)
