@@ -76,13 +76,13 @@ An item's parts join up to a *document*. That's the *heading* `SENDER` or `SENDE
 | 1 + n | its heading, after its size |
 
 ### What a burst holds
-For each poll the server solves the knapsack again, for what's left of the budget less one done. A message is worth its importance, and a short version half of that. An item costs its missing parts. The burst is the start of that plan, with the most valuable item first. It has at most eight parts, and more than one only if they take at most half of those bytes, so that an important part that's lost can still be repeated.
+For each poll the server solves the knapsack again, for what's left of the budget less one done, among the messages whose importance is at least the poll's minimum. A message is worth its importance, and a short version half of that. An item costs its missing parts. The burst is the start of that plan, with the most valuable item first. It has at most eight parts, and more than one only if they take at most half of those bytes, so that an important part that's lost can still be repeated.
 
 If the poll names messages, the burst is the first of these that isn't empty.
-1. The missing parts of their full versions, in the poll's order and then by index, leaving out each that doesn't fit with a done still left. The limits of eight and of half apply.
+1. The missing parts of their full versions, in the poll's order and then by index, leaving out each that doesn't fit with a done still left. The limits of eight and of half apply, and the minimum doesn't.
 2. A gone, with the named ids that aren't in the mailbox, or as many as fit with a done still left.
 3. The start of the knapsack's plan.
 
-If the poll asks for a list, the burst is one reply, with the entries that follow the cabin's last. They go by falling importance and then by rising id, and stop at the number that's wanted, or at the first that doesn't fit with a done still left. The cabin takes only entries that follow its last, so a late reply repeats none.
+If the poll asks for a list, the burst is one reply, with the entries that follow the cabin's last. They go by falling importance and then by rising id, and stop at the number that's wanted, or at the first that's below the minimum or doesn't fit with a done still left. The cabin takes only entries that follow its last, so a late reply repeats none.
 
-If all that leaves nothing to send, and the poll lists partial items whose messages have left, the burst is a gone with as many of their ids as fit with a done still left. The cabin then drops those parts. Otherwise the burst is a done. If even that doesn't fit, there's no answer.
+If all that leaves nothing to send, and the poll lists partial items whose messages have left, the burst is a gone with as many of their ids as fit with a done still left. The cabin then drops those parts. Otherwise the burst is a done. If even that doesn't fit, there's no answer. A message that's below the minimum hasn't left, and a done counts it.

@@ -5,7 +5,7 @@ part burst_rules, listing, proofs/burst
 import /share/calling {
   Content, Entry, Item, Network, Page, Part, Partial, Rank, Request, Waiting, part_bit, part_size,
 }
-import /share/posting { MessageId, Version }
+import /share/posting { Importance, MessageId, Version }
 import ./knapsack { Candidate, Cost, Offer, Pick }
 import ./message { Message }
 
@@ -14,7 +14,12 @@ const max_burst_size = 8  // A slow link's modem has to queue all of these.
 pub type Mail = (MessageId, Message)
 
 // What the cabin has asked for, what it has said that it holds, and how it's connected.
-pub data Cabin { request: Request, partial: List<Partial>, network: Network }
+pub data Cabin {
+  request: Request,
+  min_importance: Importance,
+  partial: List<Partial>,
+  network: Network,
+}
 
 // A version that the plan includes. `at` is its message's position in the mail.
 data Planned { at: Size, version: Version, offer: Offer }
@@ -50,7 +55,7 @@ pub fn next_burst(mail: [Mail], cabin: Cabin, room: u32) -> List<Content> {
   done = Content.done(waiting_in(mail))
   capacity = Cost.of(room - done.cost(cabin.network)) else return []
   requested = match cabin.request {
-    :best => best_parts(mail, cabin, capacity)
+    :best => chosen_parts(mail, cabin, capacity)
     :named(ids) => named_first(mail, cabin, ids, capacity)
     :list(page) => next_entries(mail, cabin, page, capacity)
   }
@@ -75,7 +80,7 @@ fn named_first(mail: [Mail], cabin: Cabin, ids: [MessageId], capacity: Cost) -> 
   parts = named_parts(mail, cabin, ids, capacity)
   if not parts.is_empty() { return parts }
   if gone_notice(mail, cabin, ids, capacity) is some(notice) { return [notice] }
-  best_parts(mail, cabin, capacity)
+  chosen_parts(mail, cabin, capacity)
 }
 
 // Returns the first of the missing parts that fit, even of a message that can't be finished.
@@ -137,6 +142,13 @@ fn gone_notice(mail: [Mail], cabin: Cabin, ids: [MessageId], capacity: Cost) -> 
   }
 
   if gone.is_empty() { none } else { :gone(gone) }
+}
+
+// The minimum narrows only the mailbox's own choice. A message that's below it is still waiting, so
+// it can be named, it's counted in a done, and it isn't gone.
+fn chosen_parts(mail: [Mail], cabin: Cabin, capacity: Cost) -> List<Content> {
+  if cabin.min_importance == 1 { return best_parts(mail, cabin, capacity) }  // This saves a copy.
+  best_parts(mail.filter(one => one.1.importance >= cabin.min_importance), cabin, capacity)
 }
 
 // Returns the start of the most valuable plan that fits.

@@ -29,9 +29,11 @@ fn burst_of(
   partial: List<Partial> = [],
   network: Network = :ipv4,
   request: Request = :best,
+  minimum: Importance = 1,
 ) -> List<Text> {
   mail = List.filled_by(messages.size, i => (MessageId(i + 1), copy messages[i]))
-  next_burst(mail, Cabin { request, partial, network }, room).map(content => match content {
+  cabin = Cabin { request, min_importance: minimum, partial, network }
+  next_burst(mail, cabin, room).map(content => match content {
     :part(part) => "{part.item.id} {part.item.version.name} {part.index + 1}/{part.count}"
     :entries(entries) => entries.map(entry => "{entry.id} needs {entry.needs}").join(", ")
     :gone(ids) => "gone {ids}"
@@ -104,7 +106,7 @@ test "the parts of the largest message join up to its heading and its body" {
   }
 
   var joined = List<u8>()
-  cabin = Cabin { request: :best, partial: [], network: :ipv4 }
+  cabin = Cabin { request: :best, min_importance: 1, partial: [], network: :ipv4 }
   for content in missing_parts((1, largest), :full, cabin) {
     if content is :part(part) { joined.extend(part.bytes) }
   }
@@ -166,6 +168,48 @@ test "a list's spare bytes say which parts to drop" {
   expect burst_of(mail, 900, holding(7, 1), request: list(0)) == ["gone [7]"]
 }
 
+// ## A minimum importance
+
+test "a message at the minimum is sent, and one below it is only counted" {
+  mail = [message(49, 100, short_cost: 60), message(50, 100), message(51, 100)]
+  expect burst_of(mail, 9_000, minimum: 50) == ["3 full 1/1", "2 full 1/1"]
+  expect burst_of(mail, 9_000, minimum: 52) == ["done 3"]
+}
+
+test "mail that's below the minimum doesn't take the place of mail that isn't" {
+  mail = [message(40, 100), message(40, 100), message(50, 200)]
+  expect burst_of(mail, 200 + done_cost) == ["1 full 1/1"]
+  expect burst_of(mail, 200 + done_cost, minimum: 50) == ["3 full 1/1"]
+}
+
+test "the minimum goes by the sender's importance, even for a version that's worth half" {
+  letter = message(60, 400, short_cost: 80)
+  expect burst_of([letter], 300, minimum: 60) == ["1 short 1/1"]
+  expect burst_of([Message { ..letter, short: :confirmed }], 500, minimum: 60) == ["1 full 1/1"]
+}
+
+test "a partly held message that's below the minimum isn't finished, and isn't gone" {
+  mail = [long_message(10, parts: 4)]
+  request = each(Request.best, :named([]), list(9))
+  expect burst_of(mail, 9_000, holding(1, 0b0111), :ipv4, request, 11) == ["done 1"]
+  expect burst_of(mail, 9_000, holding(1, 1) + holding(7, 1), :ipv4, request, 11) == ["gone [7]"]
+}
+
+test "a named message that's below the minimum is sent, but its short version isn't" {
+  mail = [message(10, 400, short_cost: 80), message(50, 100)]
+  request = Request.named([1])
+  expect burst_of(mail, 400 + done_cost, request: request, minimum: 50) == ["1 full 1/1"]
+  expect burst_of(mail, 399 + done_cost, request: request, minimum: 50) == ["2 full 1/1"]
+  expect burst_of(mail, 399 + done_cost, request: request, minimum: 51) == ["done 2"]
+}
+
+test "a list ends before the first message that's below the minimum" {
+  mail = [message(4, 100), message(5, 200), message(9, 300)]
+  expect burst_of(mail, 900, request: list(9), minimum: 5) == ["3 needs 342, 2 needs 242"]
+  expect burst_of(mail, 900, request: list(9, Rank { importance: 5, id: 2 }), minimum: 5)
+    == ["done 3"]
+}
+
 // ## Against a plain version of PROTOCOL.md's "What a burst holds"
 
 type BodySize = Int where 1 <= it <= 3_000
@@ -192,9 +236,11 @@ fn pieces_of(id: Int, version: Str, body_size: Int, held: u8, overhead: Int) -> 
 fn importance_of(id: Int) -> Importance { Int(3).pow(id - 1) }
 
 // Returns every way to choose among the drafts, with the most valuable pieces first.
-fn choices_of(drafts: [Draft], overhead: Int) -> List<Choice> {
+fn choices_of(drafts: [Draft], minimum: Int, overhead: Int) -> List<Choice> {
   draft = drafts.last() else return [Choice {}]
   id = drafts.size
+  others = choices_of(drafts[..id - 1], minimum, overhead)
+  if importance_of(id) < minimum { return others }
   halves = if draft.is_short_confirmed { 1 } else { 2 }
   full = pieces_of(id, "full", draft.size, draft.held, overhead)
   var own: List<Choice> = [Choice {}, Choice { worth: halves * importance_of(id), pieces: full }]
@@ -202,14 +248,20 @@ fn choices_of(drafts: [Draft], overhead: Int) -> List<Choice> {
     own.push(Choice { worth: importance_of(id), pieces: pieces_of(id, "short", size, 0, overhead) })
   }
 
-  choices_of(drafts[..id - 1], overhead).flat_map(rest => {
+  others.flat_map(rest => {
     own.map(first => Choice { worth: first.worth + rest.worth, pieces: first.pieces + rest.pieces })
   })
 }
 
-fn plain_burst(drafts: [Draft], named: [MessageId], room: Int, extra_header: Int) -> List<Text> {
+fn plain_burst(
+  drafts: [Draft],
+  named: [MessageId],
+  minimum: Int,
+  room: Int,
+  extra_header: Int,
+) -> List<Text> {
   capacity = room - 42 - extra_header
-  fitting = choices_of(drafts, 51 + extra_header)
+  fitting = choices_of(drafts, minimum, 51 + extra_header)
     .filter(choice => choice.pieces.sum(piece => piece.cost) <= capacity)
   best = fitting.max_by(choice => choice.worth) else return []
   wanted = named
@@ -229,7 +281,13 @@ fn plain_burst(drafts: [Draft], named: [MessageId], room: Int, extra_header: Int
   if burst.is_empty() { ["done {drafts.size}"] } else { burst.map(piece => piece.text) }
 }
 
-fn expect_plain_burst(drafts: [Draft], room: Room, network: Network, request: Request) {
+fn expect_plain_burst(
+  drafts: [Draft],
+  room: Room,
+  network: Network,
+  request: Request,
+  minimum: Importance = 1,
+) {
   var messages = List<Message>(), partial = List<Partial>()
   for i, draft in drafts {
     var one =
@@ -239,8 +297,9 @@ fn expect_plain_burst(drafts: [Draft], room: Room, network: Network, request: Re
     partial.append(holding(MessageId(i + 1), draft.held))
   }
 
-  expect burst_of(messages, u32(room), partial, network, request)
-    == plain_burst(drafts, request.named_ids(), room, if network is :ipv6 { 20 } else { 0 })
+  extra_header = if network is :ipv6 { 20 } else { 0 }
+  expect burst_of(messages, u32(room), partial, network, request, minimum)
+    == plain_burst(drafts, request.named_ids(), minimum, room, extra_header)
 }
 
 test "a burst is just what trying every choice gives" (
@@ -261,4 +320,22 @@ test "a burst for named messages is just what the plain version gives" (
 ) {
   named = Set.of(ids.map(id => MessageId(id))).keys()
   expect_plain_burst(drafts, room, network, :named(named))
+}
+
+test "a burst with a minimum is just what the plain version gives" (
+  drafts: Drafts,
+  ids: List<SmallId>?,
+  room: Room,
+  network: Network,
+) {
+  request: Request = if ids is some(given) {
+    :named(Set.of(given.map(id => MessageId(id))).keys())
+  } else {
+    :best
+  }
+
+  // These are at the drafts' importances, and just above them.
+  for minimum in [2, 3, 4, 9, 10, 27, 28] {
+    expect_plain_burst(drafts, room, network, request, minimum)
+  }
 }

@@ -11,7 +11,7 @@ fn next_entries(mail: [Mail], cabin: Cabin, page: Page, capacity: Cost) -> List<
 
   space = min(capacity - Content.entries([]).cost(cabin.network), part_size)
   var entries = List<Entry>(), size = 0
-  for at in ranked_after(mail, page.after).first_items(page.count) {
+  for at in ranked_after(mail, page.after, cabin.min_importance).first_items(page.count) {
     entry = entry_of(mail[at], cabin)
     size += entry.size()
     if size > space { break }
@@ -22,7 +22,7 @@ fn next_entries(mail: [Mail], cabin: Cabin, page: Page, capacity: Cost) -> List<
 }
 
 // Returns the positions of the messages that a list has after `last`, in its order.
-fn ranked_after(mail: [Mail], last: Rank) -> List<Size> {
+fn ranked_after(mail: [Mail], last: Rank, minimum: Importance) -> List<Size> {
   claim every at in result { at < mail.size and is_after(mail[at], last) }
   claim every at in 0..mail.size {
     if is_after(mail[at], last) { result.has(at) }
@@ -41,6 +41,7 @@ fn ranked_after(mail: [Mail], last: Rank) -> List<Size> {
 
   var positions = List<Size>()
   for at, one in mail {
+    if one.1.importance < minimum { continue }
     if last.is_before(Rank { importance: u8(one.1.importance), id: one.0 }) { positions.push(at) }
   }
 

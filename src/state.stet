@@ -333,7 +333,12 @@ pub fn State.answer(edit self, poll: Poll, network: Network, now: Moment) -> Lis
   claim if not is_ignored {
     burst.is_best_burst(
       @messages.entries(),
-      Cabin { request: poll.request, partial: poll.partial, network },
+      Cabin {
+        request: poll.request,
+        min_importance: poll.min_importance,
+        partial: poll.partial,
+        network,
+      },
       @session.budget - @session.spent + cost,
       result.map(reply => reply.content),
     )
@@ -347,7 +352,13 @@ pub fn State.answer(edit self, poll: Poll, network: Network, now: Moment) -> Lis
   @confirm_all(poll.confirmed)
   @drop_expired(now)
 
-  cabin = Cabin { request: poll.request, partial: poll.partial, network }
+  cabin = Cabin {
+    request: poll.request,
+    min_importance: poll.min_importance,
+    partial: poll.partial,
+    network,
+  }
+
   contents = burst.next_burst(@messages.all().to_list(), cabin, @session.room())
   @session.spend(contents.sum(content => content.cost(network)))
   contents.map(content => Reply { round: poll.round, burst_size: u8(contents.size), content })
