@@ -282,6 +282,93 @@ test "the budget that a list gives finishes a letter, and one byte less doesn't"
   })
 }
 
+// ## Calling for important mail only
+
+// Makes a call that has to succeed. Returns what the server sent, in bytes, and the cabin's lines
+// without their expiries.
+fn bill_and_lines(budget: Int, options: Str) -> (Int, List<Text>) {
+  earlier = Udp.reply.calls.size
+  lines = lines_of(budget, options).map(line => Text(line.cut_text(" expires=").0))
+  (Udp.reply.calls[earlier..].sum(call => 28 + call.args.bytes.size), lines)
+}
+
+test "a minimum brings the warning, and leaves the greetings for a call without one" {
+  with_server(() => {
+    (warning, greetings) = leave_warning_and_greetings()
+    expect bill_and_lines(1_000, "--min-importance 50")
+      == (954, ["{warning}-met-storm.full"] + closing(10, 12))
+    expect bill_and_lines(1_000, "--min-importance 50") == (42, closing(10, 12))
+    expect lines_of(1_000) == greetings.map(id => "{id}-sis.full") + ["0 messages still waiting"]
+  })
+}
+
+test "a letter of exactly the minimum qualifies, and the rest of the budget isn't spent" {
+  with_server(() => {
+    ids = [49, 50, 51].map(importance => store("hi{importance}", "--importance {importance}"))
+    expect bill_and_lines(5_000, "--min-importance 50")
+      == (160, ["{ids[2]}-mum.full", "{ids[1]}-mum.full"] + closing(49, 1))
+  })
+}
+
+test "both versions of a letter qualify by the importance that its sender gave" {
+  with_server(() => {
+    id = store("L".repeat(5_000), "--importance 60 --short {"s".repeat(20)}")
+    _ = store("hiya", "--importance 40", from: "sis")
+    expect lines_of(500, "--min-importance 60") == ["{id}-mum.short"] + closing(60, 2)
+    expect lines_of(6_000, "--min-importance 60") == ["{id}-mum.full"] + closing(40, 1)
+  })
+}
+
+test "a list has, and is charged for, only the entries that meet the minimum" {
+  with_server(() => {
+    (warning, greetings) = leave_warning_and_greetings()
+    first = "{warning} met-storm importance=100 needs=954"
+    rest = greetings.map(id => "{id} sis importance=10 needs=101")
+    expect bill_and_lines(600, "--list 20 --min-importance 11") == (110, [first] + closing(100, 13))
+    expect bill_and_lines(600, "--list 20 --min-importance 10")
+      == (110 + 12 * 23, [first] + rest + closing(100, 13))
+  })
+}
+
+test "no mail that's below the minimum follows a named message" {
+  with_server(() => {
+    (warning, _) = leave_warning_and_greetings()
+    expect bill_and_lines(1_100, "--get {warning} --min-importance 50")
+      == (954, ["{warning}-met-storm.full"] + closing(10, 12))
+  })
+}
+
+test "a named message comes for what a list says that it needs, even if it's below the minimum" {
+  with_server(() => {
+    (_, greetings) = leave_warning_and_greetings()
+    expect bill_and_lines(each(101, 900), "--get {greetings[5]} --min-importance 50")
+      == (101, ["{greetings[5]}-sis.full"] + closing(100, 12))
+  })
+}
+
+test "a minimum of 1 is the same as none, and costs the same in both directions" {
+  with_server(() => {
+    (_, greetings) = leave_warning_and_greetings()
+    earlier = Udp.write.calls.size
+    expect bill_and_lines(1_000, each("", "--min-importance 1"))
+      == (12 * 59 + 42, greetings.map(id => "{id}-sis.full") + closing(100, 1))
+    expect Udp.write.calls[earlier].args.bytes.size == 13 + 8
+  })
+}
+
+test "a call in which nothing qualifies confirms what the cabin owes, and keeps its parts" {
+  with_server(() => {
+    _ = store("hello", "--importance 20")
+    text = "0123456789".repeat(500)
+    id = store(text)
+    make_cut_call(20_000, _ => true)
+    expect stored_rows("messages").size == 2
+    expect bill_and_lines(20_000, "--min-importance 50") == (42, closing(10, 1))
+    expect lines_of(1_573 + 42) == ["{id}-mum.full", "0 messages still waiting"]
+    expect host("cabin").read_file("inbox/{id}-mum.full") == text
+  })
+}
+
 // ## Restores
 
 type Files = Map<Text, List<u8>>

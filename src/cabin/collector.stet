@@ -2,6 +2,7 @@
 import error
 import json { Json }
 import /share/calling { Item, Part, PartCount, PartIndex, Partial, Poll, Reply, Request, part_bit }
+import /share/posting { Importance }
 
 // An item that has begun to arrive. It's kept until it's whole, or its message has left.
 data Arrival { item: Item, count: PartCount, parts: Map<PartIndex, List<u8>> }
@@ -67,9 +68,17 @@ pub fn Collector.begin_session(edit self, now: Moment, at_least: u32 = 0) {
   for edit owed in @owed { owed.round = 0 }
 }
 
-pub fn Collector.next_poll(edit self, budget: u32, request: Request = :best) -> Poll {
+pub fn Collector.next_poll(
+  edit self,
+  budget: u32,
+  request: Request = :best,
+  min_importance: Importance = 1,
+) -> Poll {
   claim if succeeds { result.budget == budget and result.session == @session }
-  claim if succeeds { result.request == request }
+  claim if succeeds {
+    result.request == request and result.min_importance == min_importance
+  }
+
   claim if succeeds {
     every item: Item { result.confirmed.has(item) == @owes(item) }
   }
@@ -81,6 +90,7 @@ pub fn Collector.next_poll(edit self, budget: u32, request: Request = :best) -> 
     round,
     budget,
     request,
+    min_importance,
     confirmed: @owed.map(owed => owed.item),
     partial: @arrivals.map(arrival => arrival.summary()),
   }

@@ -6,6 +6,7 @@ import net
 import settings
 import /share/calling { Content, Page, Poll, Reply, Request, Waiting }
 import /share/link
+import /share/posting { Importance }
 import /share/seal { Key }
 import ./collector { Collector }
 import ./errand { Errand, IdList }
@@ -53,13 +54,14 @@ type SessionNumber = u32 where 1 <= it <= 4_200_000_000
 
 // Calls the mailbox, and saves the messages that fit the budget. The key is read from CABIN_KEY.
 data Options {
-  server: settings.Peer,    // the mailbox
-  budget: Budget,           // the most bytes that the server may send, with headers and repeats
-  inbox: cli.File,          // the folder for the messages
-  wait: Wait = 5s,          // how long the link may be quiet before a datagram counts as lost
-  session: SessionNumber?,  // the lowest number that this call's session may have
-  get: IdList?,             // up to ten messages to fetch first, even if they don't fit
-  list: ListSize?,          // fetch nothing, and print up to this many waiting messages
+  server: settings.Peer,        // the mailbox
+  budget: Budget,               // the most bytes that the server may send, with headers and repeats
+  inbox: cli.File,              // the folder for the messages
+  wait: Wait = 5s,              // how long the link may be quiet before a datagram counts as lost
+  session: SessionNumber?,      // the lowest number that this call's session may have
+  get: IdList?,                 // up to ten messages to fetch first, even if they don't fit
+  list: ListSize?,              // fetch nothing, and print up to this many waiting messages
+  min_importance: Importance?,  // leave less important mail waiting, unless --get names it
 } where get is none or list is none, "--list and --get can't be used together"
 
 Options is cli.Cli { get as "--get ID,ID" }
@@ -75,6 +77,7 @@ type Call {
   folder: Path,
   wait: Duration,
   collector: Collector,
+  min_importance: Importance,
   errand: Errand,
 }
 
@@ -116,7 +119,7 @@ fn Call.run(edit self, budget: u32, lowest_session: u32) -> Waiting {
 
   var unanswered = 0, has_had_reply = false
   while unanswered < max_unanswered_polls {
-    match @run_round(@collector.next_poll(budget, @errand.request)) {
+    match @run_round(@collector.next_poll(budget, @errand.request, @min_importance)) {
       :unanswered => unanswered += 1
       :answered => {
         unanswered = 0
@@ -153,6 +156,7 @@ fn main() {
     folder,
     wait: options.wait,
     collector: inbox.load_collector(folder),
+    min_importance: options.min_importance else 1,
     errand: Errand(options.request()),
   }
 

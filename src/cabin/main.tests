@@ -115,6 +115,25 @@ test "a list that's out of range, or goes with --get, is a bad option, and nothi
   })
 }
 
+test "a minimum that isn't a whole number from 1 to 100 is a bad option, and nothing is sent" {
+  with_cabin(() => {
+    minimum = each("0", "101", "2.5", "x", "-1", "257", "''")
+    call = scenarios.run_command("{command} --min-importance {minimum}")
+    expect call.exit_code == 2 and call.stderr.contains("--min-importance")
+    expect Udp.write never called
+  })
+}
+
+test "the minimum is in every poll of its call, and isn't kept for the next" {
+  with_cabin(() => {
+    (cabin, poll) = start_call("--min-importance 100 {each("", "--get 1", "--list 9")}")
+    expect poll.min_importance == 100
+    for _ in 1..5 { expect next_poll().min_importance == 100 }
+    expect cabin.wait_for_exit(1m) == 1
+    expect start_call().1.min_importance == 1
+  })
+}
+
 test "a repeated id counts once, where it's first given" {
   with_cabin(() => {
     (_, poll) = start_call("--get 3,2,03,1,4,5,6,7,8,9,2,18446744073709551615")
