@@ -1,6 +1,6 @@
 // Runs the mailbox against the cabin's collector over a link that loses, repeats and delays
 // datagrams, and checks the rules in NOTES.md against a plain record of what happened.
-import /share/calling { Item, Page, Poll, Reply, Request }
+import /share/calling { Content, Item, Page, Poll, Reply, Request }
 import /share/posting { Importance, MessageId, Name, Post }
 import /share/seal { Key }
 import ./cabin/collector { Collector }
@@ -31,6 +31,7 @@ type Step =
   | call(Budget)
   | get(Budget, List<Place>)
   | list(Budget, ListSize)
+  | set_minimum(Importance)  // for the calls that follow
   | round(fates: u32)
   | perfect_round
   | wait(Minutes)
@@ -41,6 +42,8 @@ type World {
   state: State = State.new(),
   collector: Collector = Collector(),
   errand: Errand = Errand(:best),
+  minimum: Importance = 1,
+  next_minimum: Importance = 1,
   printed: List<Text> = [],
   paid_for: Set<(Item, Int)> = Set(),
   now: Moment = Moment.from_seconds(1_800_000_000),
@@ -84,6 +87,7 @@ fn World.leave(edit self, draft: Draft) {
 
 fn World.call(edit self, budget: u32, request: Request = :best) {
   @errand = Errand(request)
+  @minimum = @next_minimum
   @printed.clear()
   @collector.begin_session(@now)
   @budgets[@collector.session] = budget
@@ -121,11 +125,23 @@ fn World.expect_named_first(self, poll: Poll, replies: [Reply]) {
   }
 }
 
+fn World.importance_of(self, id: MessageId) -> Importance {
+  @posts.get(id)?.importance else panic("nobody left that message")
+}
+
+fn World.expect_important_or_named(self, poll: Poll, content: Content) {
+  is_named = content is :part(part)
+    and part.item.version is :full
+    and poll.request.named_ids().has(part.item.id)
+  expect is_named or content.message_ids().all(id => @importance_of(id) >= poll.min_importance)
+}
+
 fn World.reach_server(edit self, poll: Poll) -> List<List<u8>> {
   replies = @state.answer(poll, :ipv4, @now)
   expect replies.all(reply => reply.content.message_ids().all(id => @is_current(id)))
   expect poll.request is not :list(_) or replies.all(reply => reply.content is not :part(_))
   @expect_named_first(poll, replies)
+  for reply in replies { @expect_important_or_named(poll, reply.content) }
   datagrams = replies.map(reply => reply.seal(key(), poll.session))
   @billed.get_or_insert(poll.session, 0) += datagrams.sum(datagram => datagram.size + 28)
   expect @billed.get(poll.session) is some(bytes) and bytes <= poll.budget
@@ -156,7 +172,7 @@ fn fate(fates: u32, position: Int) -> Fate { Fate.all[Int(fates >> (2 * (positio
 // What was delayed in the last round arrives at the end of this one.
 fn World.round(edit self, fates: u32) {
   budget = @budgets.get(@collector.session) else return
-  poll = @collector.next_poll(budget, @errand.request)
+  poll = @collector.next_poll(budget, @errand.request, @minimum)
   var replies = List<List<u8>>()
   if fate(fates, 0) is :arrives | :repeated { replies = @reach_server(poll) }
   for late in replace(edit @late_polls, []) { replies.append(@reach_server(late)) }
@@ -185,6 +201,7 @@ fn World.take_step(edit self, step: Step) {
     :call(budget) => @call(u32(budget))
     :get(budget, places) => @call(u32(budget), :named(@ids_at(places)))
     :list(budget, count) => @call(u32(budget), :list(Page { count, after: calling.start_of_list }))
+    :set_minimum(minimum) => @next_minimum = minimum
     :round(fates) => @round(fates)
     :perfect_round => @round(0)
     :wait(minutes) => @now += 1m * minutes
@@ -202,6 +219,7 @@ fn world_after(steps: [Step]) -> World {
   var world = World {}
   world.call(3_000)
   for step in steps { world.take_step(step) }
+  world.next_minimum = 1
   world
 }
 
@@ -224,10 +242,23 @@ fn World.waiting(self) -> List<MessageId> {
     .map(post => post.key)
 }
 
+test "whatever came before, a good call with a minimum brings all that meets it, and nothing else" (
+  steps: List<Step>,
+  minimum: Importance,
+) {
+  var world = world_after(steps)
+  passed_over = world.waiting().filter(id => world.importance_of(id) < minimum)
+  world.next_minimum = minimum
+  world.call(1_000_000)
+  for _ in 0..=world.posts.size { world.round(0) }
+  expect world.waiting() == passed_over and world.state.messages.size() == passed_over.size
+}
+
 test "whatever came before, the budget that a list gives is just enough for a message named first" (
   steps: List<Step>,
   place: Place,
   others: List<Place>,
+  minimum: Importance,
 ) {
   var world = world_after(steps)
   if world.waiting().is_empty() { return }
@@ -240,6 +271,7 @@ test "whatever came before, the budget that a list gives is just enough for a me
   request = Request.named([id] + world.ids_at(others).filter(other => other != id))
   for budget in [needs - 1, needs] {
     var tried = copy world
+    tried.next_minimum = minimum
     tried.call(u32(budget), request)
     for _ in 0..5 { tried.round(0) }
     expect tried.has_arrived(id) == (budget == needs)
@@ -253,8 +285,9 @@ test "over a bad link, the cabin prints the start of the list, without gaps or r
   count: Count,
   budget: Budget,
   rounds: List<u32>,
+  minimum: Importance?,
 ) {
-  var world = World {}
+  var world = World { next_minimum: minimum else 1 }
   for i in 0..60 {
     importance = importances.get(i % 7) else 10
     world.leave(Draft {
@@ -270,7 +303,8 @@ test "over a bad link, the cabin prints the start of the list, without gaps or r
   world.call(u32(budget), :list(Page { count, after: calling.start_of_list }))
   for fates in rounds + [0, 0, 0] { world.round(fates) }
   listed = world.printed.map(line => Text(line.cut(' ').0))
-  expected = world.waiting().first_items(count).map(id => "{id}")
+  important = world.waiting().filter(id => world.importance_of(id) >= world.minimum)
+  expected = important.first_items(count).map(id => "{id}")
   expect listed == expected.first_items(listed.size)
 
   // It's cut short only if the budget can't pay for another entry and a done.

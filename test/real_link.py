@@ -65,9 +65,10 @@ def store(*arguments):
     return id
 
 
-def poll(link, session, budget):
+def poll(link, session, budget, minimum=1):
     """Returns the burst that answers a session's first poll."""
-    link.send(seal("cabin", struct.pack(">BIHIH", 3, session, 0, budget, 0)))
+    start = bytes([10, minimum]) if minimum > 1 else b""
+    link.send(seal("cabin", start + struct.pack(">BIHIH", 3, session, 0, budget, 0)))
     burst = [link.recv(1000)]
     size = burst[0][3] if burst[0][0] == 4 else 1
     return burst + [link.recv(1000) for _ in range(size - 1)]
@@ -166,13 +167,31 @@ def test_a_list_of_a_full_mailbox():
         assert glob.glob("listed/*") == []
 
 
+def test_a_minimum_with_a_full_mailbox():
+    with server("minimum"):
+        link = connect()
+        ids = [store(link, SENDERS[i % 4], 1 + i % 100, b"%4d" % i) for i in range(1000)]
+        important = [str(id) for top in [99, 98] for id in ids[top::100]]
+        options = "--inbox important --budget 100000 --min-importance 99"
+
+        billed, code, lines = call_through_relay(f"{options} --list 1000")
+        assert billed == 39 + 20 * 23 + 42 and code == 0
+        assert [line.split()[0] for line in lines[:-2]] == important
+        assert lines[-2:] == ["highest importance waiting: 100", "1,000 messages still waiting"]
+
+        billed, code, lines = call_through_relay(options)
+        assert billed == 20 * 59 + 42 and code == 0
+        assert [line.split("-")[0] for line in lines[:-2]] == important
+        assert lines[-2:] == ["highest importance waiting: 98", "980 messages still waiting"]
+
+
 def test_a_cut_call_says_what_it_holds_before_its_error():
     with server("cut"):
         id = store(connect(), "mum", 10, b"x" * 5_000)
         replies = itertools.count()
         options = f"--inbox held --get {id} --budget 50000 --wait 500ms"
         _, code, lines = call_through_relay(options, loses_reply=lambda: next(replies) >= 3)
-        assert code == 1 and len(lines) == 2
+        assert code == 1 and len(lines) == 2, lines
         assert lines[0] == f"{id}: 3 of 10 parts" and lines[1].startswith("error: no answer")
 
 
@@ -186,6 +205,10 @@ def test_a_full_mailbox_of_the_largest_messages():
             began = time.monotonic()
             assert len(poll(link, session, budget)) == 8
             print(f"a poll with a budget of {budget} took {time.monotonic() - began:.2f} s")
+
+        began = time.monotonic()
+        assert len(poll(link, 4, 2**32 - 1, minimum=100)) == 8
+        print(f"the largest poll with a minimum took {time.monotonic() - began:.2f} s")
 
         began = time.monotonic()
         options = f"--inbox largest --budget {2**32 - 1}"
@@ -206,5 +229,6 @@ test_folders_from_when_ids_had_four_bytes_still_open(10_000)
 test_folders_from_when_ids_had_four_bytes_still_open(1_980 + 4 * 51 + 42)  # just the missing parts
 test_ipv6_headers_are_counted()
 test_a_list_of_a_full_mailbox()
+test_a_minimum_with_a_full_mailbox()
 test_a_cut_call_says_what_it_holds_before_its_error()
 test_a_full_mailbox_of_the_largest_messages()
