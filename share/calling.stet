@@ -289,6 +289,16 @@ fn read_poll(body: [u8]) -> Poll? {
 }
 
 fn read_minimum(edit input: cursor.Cursor) -> Importance? {
+  claim every minimum: Importance {
+    every request: Request {
+      if (old input.rest).starts_with(minimum_bytes(minimum) + request_bytes(request)) {
+        succeeds
+          and result == some(minimum)
+          and old input.rest == minimum_bytes(minimum) + input.rest
+      }
+    }
+  }
+
   if input.rest.first() != minimum_kind { return 1 }
   _ = input.u8()
   minimum = try Importance.of(input.u8())

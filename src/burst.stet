@@ -28,12 +28,15 @@ data Planned { at: Size, version: Version, offer: Offer }
 pub fn next_burst(mail: [Mail], cabin: Cabin, room: u32) -> List<Content> {
   claim result.sum(content => content.cost(cabin.network)) <= room
   claim every content in result { is_from(mail, content) }
+  claim every content in result { is_asked_for(mail, cabin, content) }
   claim is_best_burst(mail, cabin, room, result)
 
   // Unless it asked for a list, the cabin is never told "done" while it could pay for a version of
-  // some message, or else its poll lists every part of one of that message's versions as held.
+  // a message that meets its minimum, or else its poll lists every part of one of that message's
+  // versions as held.
   claim every at in 0..mail.size {
-    if is_within_reach(mail[at], cabin, room - cabin.done_price()) {
+    if mail[at].1.importance >= cabin.min_importance
+        and is_within_reach(mail[at], cabin, room - cabin.done_price()) {
       match cabin.request {
         :best => result.first() is some(:part(_))
         :named(_) => result.first() is some(:part(_) | :gone(_))
@@ -73,8 +76,12 @@ fn named_first(mail: [Mail], cabin: Cabin, ids: [MessageId], capacity: Cost) -> 
   claim is_sound(mail, cabin, capacity, result)
   claim puts_named_first(mail, cabin, ids, capacity, result)
   claim result.is_empty() or result[0] is :part(_) | :gone(_)
+  claim if cabin.request is :named(given) and given == ids {
+    every content in result { is_asked_for(mail, cabin, content) }
+  }
+
   claim if result.is_empty() {
-    every one in mail { not is_within_reach(one, cabin, capacity) }
+    every one in important(mail, cabin) { not is_within_reach(one, cabin, capacity) }
   }
 
   parts = named_parts(mail, cabin, ids, capacity)
@@ -147,6 +154,13 @@ fn gone_notice(mail: [Mail], cabin: Cabin, ids: [MessageId], capacity: Cost) -> 
 // The minimum narrows only the mailbox's own choice. A message that's below it is still waiting, so
 // it can be named, it's counted in a done, and it isn't gone.
 fn chosen_parts(mail: [Mail], cabin: Cabin, capacity: Cost) -> List<Content> {
+  claim is_sound(mail, cabin, capacity, result)
+  claim starts_best(important(mail, cabin), cabin, capacity, result)
+  claim every content in result { content is :part(_) and is_asked_for(mail, cabin, content) }
+  claim if result.is_empty() {
+    every one in important(mail, cabin) { not is_within_reach(one, cabin, capacity) }
+  }
+
   if cabin.min_importance == 1 { return best_parts(mail, cabin, capacity) }  // This saves a copy.
   best_parts(mail.filter(one => one.1.importance >= cabin.min_importance), cabin, capacity)
 }

@@ -112,6 +112,31 @@ spec fn is_within_reach(mail: Mail, cabin: Cabin, capacity: Int) -> Bool {
   0 < cheapest <= capacity
 }
 
+// ## The minimum (rules 12 and 13)
+
+// The mail that the mailbox may choose from.
+spec fn important(mail: [Mail], cabin: Cabin) -> [Mail] {
+  // A minimum of 1 leaves out nothing.
+  claim if cabin.min_importance == 1 { result == mail }
+
+  mail.filter(one => one.1.importance >= cabin.min_importance)
+}
+
+pub spec fn is_named(item: Item, request: Request) -> Bool {
+  item.version is :full and request is :named(ids) and ids.has(item.id)
+}
+
+// Whether a reply carries and lists nothing that's below the minimum, unless the cabin named it.
+spec fn is_asked_for(mail: [Mail], cabin: Cabin, content: Content) -> Bool {
+  match content {
+    :part(part) => is_named(part.item, cabin.request) or any one in mail {
+      one.0 == part.item.id and one.1.importance >= cabin.min_importance
+    }
+    :entries(entries) => every entry in entries { entry.importance >= cabin.min_importance }
+    :gone(_) | :done(_) => true
+  }
+}
+
 // ## Messages that have left
 
 spec fn can_tell(mail: [Mail], cabin: Cabin, ids: [MessageId], capacity: Int) -> Bool {
@@ -203,8 +228,9 @@ spec fn precedes(importance: Int, id: Int, other_importance: Int, other_id: Int)
   if importance == other_importance { id < other_id } else { importance > other_importance }
 }
 
-spec fn is_after(mail: Mail, last: Rank) -> Bool {
-  precedes(last.importance, last.id, mail.1.importance, mail.0)
+// Whether a list that ends at this minimum has the message after `last`.
+spec fn is_after(mail: Mail, last: Rank, minimum: Int) -> Bool {
+  precedes(last.importance, last.id, mail.1.importance, mail.0) and mail.1.importance >= minimum
 }
 
 spec fn describes(entry: Entry, mail: Mail, cabin: Cabin) -> Bool {
@@ -218,10 +244,13 @@ spec fn describes(entry: Entry, mail: Mail, cabin: Cabin) -> Bool {
 // The entries are the ones that follow the cabin's last, in order and without a gap. They stop only
 // at the end of the list, at the number that's wanted, or where another wouldn't fit.
 spec fn is_page(mail: [Mail], cabin: Cabin, page: Page, capacity: Int, entries: [Entry]) -> Bool {
+  minimum = cabin.min_importance
   left = cabin.space(capacity) - entries.sum(entry => 20 + entry.heading.size)
   entries.size <= page.count
     and (every entry in entries {
-      any one in mail { is_after(one, page.after) and describes(entry, one, cabin) }
+      any one in mail {
+        is_after(one, page.after, minimum) and describes(entry, one, cabin)
+      }
     })
     and (every j in 0..entries.size {
       every i in 0..j {
@@ -229,13 +258,13 @@ spec fn is_page(mail: [Mail], cabin: Cabin, page: Page, capacity: Int, entries: 
       }
     })
     and every one in mail {
-      if is_after(one, page.after) and every entry in entries { entry.id != one.0 } {
+      if is_after(one, page.after, minimum) and every entry in entries { entry.id != one.0 } {
         (every entry in entries {
           not precedes(one.1.importance, one.0, entry.importance, entry.id)
         })
           and (entries.size == page.count or any next in mail {
             not precedes(one.1.importance, one.0, next.1.importance, next.0)
-              and is_after(next, page.after)
+              and is_after(next, page.after, minimum)
               and 20 + next.1.names().size > left
           })
       }
@@ -343,13 +372,13 @@ spec fn puts_named_first(
   } else if can_tell(mail, cabin, ids, capacity) {
     burst.size == 1 and tells(mail, cabin, ids, capacity, burst[0])
   } else {
-    starts_best(mail, cabin, capacity, burst)
+    starts_best(important(mail, cabin), cabin, capacity, burst)
   }
 }
 
 spec fn meets_request(mail: [Mail], cabin: Cabin, capacity: Int, burst: [Content]) -> Bool {
   match cabin.request {
-    :best => starts_best(mail, cabin, capacity, burst)
+    :best => starts_best(important(mail, cabin), cabin, capacity, burst)
     :named(ids) => puts_named_first(mail, cabin, ids, capacity, burst)
     :list(page) => lists(mail, cabin, page, capacity, burst)
   }

@@ -7,7 +7,9 @@ part of burst
 fn next_entries(mail: [Mail], cabin: Cabin, page: Page, capacity: Cost) -> List<Content> {
   claim is_sound(mail, cabin, capacity, result)
   claim lists(mail, cabin, page, capacity, result)
-  claim every content in result { content is :entries(_) }
+  claim every content in result {
+    content is :entries(_) and is_asked_for(mail, cabin, content)
+  }
 
   space = min(capacity - Content.entries([]).cost(cabin.network), part_size)
   var entries = List<Entry>(), size = 0
@@ -21,11 +23,12 @@ fn next_entries(mail: [Mail], cabin: Cabin, page: Page, capacity: Cost) -> List<
   if entries.is_empty() { [] } else { [:entries(entries)] }
 }
 
-// Returns the positions of the messages that a list has after `last`, in its order.
+// Returns the positions of the messages that a list has after `last`, in its order, down to those
+// of the minimum importance.
 fn ranked_after(mail: [Mail], last: Rank, minimum: Importance) -> List<Size> {
-  claim every at in result { at < mail.size and is_after(mail[at], last) }
+  claim every at in result { at < mail.size and is_after(mail[at], last, minimum) }
   claim every at in 0..mail.size {
-    if is_after(mail[at], last) { result.has(at) }
+    if is_after(mail[at], last, minimum) { result.has(at) }
   }
 
   claim every j in 0..result.size {

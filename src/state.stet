@@ -315,7 +315,14 @@ pub fn State.answer(edit self, poll: Poll, network: Network, now: Moment) -> Lis
     }
   }
 
-  // A list shows only such messages, and one that the cabin is told is gone isn't in the mailbox.
+  // That message is as important as the poll asked for, or else the poll names that very version.
+  claim every reply in result {
+    if reply.content is :part(part) and not burst.is_named(part.item, poll.request) {
+      @messages.row(part.item.id) is some(message) and message.importance >= poll.min_importance
+    }
+  }
+
+  // A list shows only live messages, and one that the cabin is told is gone isn't in the mailbox.
   claim every reply in result {
     if reply.content is :entries(entries) {
       every entry in entries { @has_live(entry.id, now) }
