@@ -20,6 +20,18 @@ SENDER_KEYS has a `name:key` for each sender, with commas between. A message may
 
 PROTOCOL.md describes the datagrams, and NOTES.md the rules.
 
+## Calling for important mail only
+`--min-importance N`, from 1 to 100, has the mailbox choose as though the messages below N weren't there, for this call only. It picks neither version of them, and what the others can't use of the budget isn't spent. A message of exactly N qualifies, and both of its versions go by the importance that its sender gave.
+
+    out/cabin --server 127.0.0.1:7400 --inbox inbox --budget 1000 --min-importance 50
+    1799306539306539723-met-storm.full
+    highest importance waiting: 10
+    12 messages still waiting
+
+The closing lines speak of all that's waiting, so they show what you passed over. It's no error if nothing qualifies. The call still confirms what the cabin owes, and the cabin keeps any parts that it has of the lesser mail. A minimum above 1 adds 2 bytes to each poll.
+
+With `--list`, the list ends before the first message that's below N. With `--get`, **a message that you name comes even if it's below N**, and the minimum applies to the rest of the call.
+
 ## Choosing what to fetch
 `--list N`, from 1 to 1000, makes a call that brings no mail, and prints up to N waiting messages. The most important is first, and ties go to the lower id.
 
@@ -70,9 +82,10 @@ The rules' numbers are those in NOTES.md.
 - **Whole messages (rules 2 and 3).** Each part has the bytes of the version and the place that it names, and polls and replies are read as they were written. Given such parts, in any order and with any repeats, the cabin puts together the whole document or nothing. It confirms only an item that it has put together and saved, and its polls confirm no others. It saves its record of what has arrived before it waits for more, and never saves a message over a file that it finds says something else.
 - **Ids across a restore (rules 7 and 8).** Whatever two copies of the mailbox hold, they give new posts the same id only if the server's clock read the same millisecond, or a multiple of 10^9 ms apart. If it was a multiple, the earlier id was also that far ahead of the clock. A new id is never one of the earlier programs', unless the clock is before 1970-01-01T00:00:05Z.
 - **Forecasts (rule 4).** Every part or list entry that's chosen is of a message that's in the mailbox and hasn't expired, and it's sent only if a look at the saved mailbox and the clock finds that still true once the charge is saved. The mailbox only ever has the newest accepted forecast on each of a sender's topics, and one that was issued earlier never replaces it.
-- **The best use of the budget (rule 5).** In an ordinary call, and in one with `--get` once the named messages leave nothing to send, each burst follows a choice of versions that fits what's left, less one done, and no other choice from the mailbox that fits is worth more, by PROTOCOL.md's costs and worths. It has only parts of that choice that the poll doesn't list as held, and has none of a version unless it finishes the more valuable ones. The server closes the call only if that choice leaves nothing to send, and is silent only if a done doesn't fit. A done has the number of messages in the mailbox, and their highest importance. src/burst_rules.stet has the exact words.
-- **Named messages (rule 9).** While a missing part of a message that the poll names fits with a done still left, the burst has only such parts. It has one only if it has all that fit and come before it, in the poll's order and then by index. Once none fits, the server says which named ids are gone, as far as that fits, before it sends other mail.
-- **Lists.** A poll for a list gets no parts. Its entries are the ones that follow the last which the poll gives, in order and without a gap, and no more than it asks for. They stop short only where the next wouldn't fit. Each has its message's id, names, importance and expiry, and `needs` is the cost of its missing parts and a done. The cabin takes an entry only if it comes after the last that it took.
+- **The best use of the budget (rule 5).** In an ordinary call, and in one with `--get` once the named messages leave nothing to send, each burst follows a choice of versions, from the messages that meet the poll's minimum, that fits what's left, less one done. No other such choice that fits is worth more, by PROTOCOL.md's costs and worths. It has only parts of that choice that the poll doesn't list as held, and has none of a version unless it finishes the more valuable ones. The server closes the call only if that choice leaves nothing to send, and is silent only if a done doesn't fit. A done has the number of messages in the mailbox, and their highest importance, whatever the minimum. src/burst_rules.stet has the exact words.
+- **The minimum (rules 12 and 13).** Every part that's chosen is of a message whose importance is at least the poll's minimum, or of a full version that the poll names. No list entry is below it. A minimum of 1 leaves out no message, and adds no byte to a poll.
+- **Named messages (rule 9).** While a missing part of a message that the poll names fits with a done still left, whatever its importance, the burst has only such parts. It has one only if it has all that fit and come before it, in the poll's order and then by index. Once none fits, the server says which named ids are gone, as far as that fits, before it sends other mail.
+- **Lists.** A poll for a list gets no parts. Its entries are the ones that follow the last which the poll gives, in order and without a gap, and no more than it asks for. They stop short only where the next wouldn't fit or is below the minimum. Each has its message's id, names, importance and expiry, and `needs` is the cost of its missing parts and a done. The cabin takes an entry only if it comes after the last that it took.
 - **Keeping parts (rule 11).** Given parts as the server sends them, the cabin's record loses one only when its version is whole, or a reply says that its message is gone. The server says that only of a message that isn't in the mailbox, and doesn't send a done while it could still say it of one whose parts the poll lists.
 - **Keys (rule 6).** The server takes a poll only if it has the tag of the cabin's key, and a post only if it has the tag of the sender whom it names. A datagram with neither changes nothing and gets no answer.
 
@@ -84,10 +97,11 @@ These take the word of Stet's store, whose rows they're about, and of `io.save`.
 - That the server prints its last session, and that a cabin which is given the next number gets in.
 - That the server gives the proved code the right keys and the right time, tells IPv4 from IPv6, and does send each answer.
 - That the budget which a list gives brings a message that's named first, and one byte less doesn't (rule 10). What's proved above is about each burst, and not a whole call.
+- That a whole call without a minimum brings the same mail as before, ties included, for the same bytes (rule 13).
 - That a whole list is printed in order, without gaps or repeats, over a bad link, and that the cabin does drop the parts of a message that's gone.
 - How long a burst is, that no part is in it twice, and how ties are broken.
 - That mail does arrive, and only once, over a link that loses, repeats and delays datagrams.
 - How a post and its outcome are written and read, that a post is remembered until it expires so that a copy isn't stored again, that a post over a quota or from the future is refused, and that one that's refused supersedes nothing.
-- `leave`, and the rest of the cabin's client: how it reads `--get` and `--list` and puts them in its polls, the lines that it prints, how it numbers its sessions, which replies it takes, how it lists the parts that it holds, how it names its files, that it stops at a record that it can't read, and that it writes and reads back all of its record of what has arrived.
+- `leave`, and the rest of the cabin's client: how it reads `--get`, `--list` and `--min-importance` and puts them in its polls, the lines that it prints, how it numbers its sessions, which replies it takes, how it lists the parts that it holds, how it names its files, that it stops at a record that it can't read, and that it writes and reads back all of its record of what has arrived.
 
-With a full mailbox of the largest messages, a poll took 0.04 s for a budget of 1 MB. With no real limit on the budget it took 0.4 s, and the server used 220 MB. A list of all 1,000 took under a second, in 46 round trips.
+With a full mailbox of the largest messages, a poll took 0.04 s for a budget of 1 MB. With no real limit on the budget it took 0.4 s, and the server used 220 MB, or 260 MB with a minimum that every message met. A list of all 1,000 took under a second, in 46 round trips.
