@@ -74,34 +74,42 @@ Stop the server, replace or remove its data folder, and start it again. You need
 Mailboxes and inboxes from all earlier programs open with their mail and their parts, but the datagrams differ, so update all three programs together. Going back takes a backup of both folders from before the update.
 
 ## What's proved
-The rules' numbers are those in NOTES.md.
+In a call, the cabin sends *polls*, and the server answers each with a *burst* of replies. A message travels in *parts*, and a reply called a *done* ends the call. A *post* is what a sender sends to leave a message. The rules' numbers are those in NOTES.md.
 
-- **The budget (rule 1).** The replies that are chosen in a session never add up to more than the budget that opened it, or that of the poll which they answer. Each is charged for its whole datagram and its IP and UDP headers, every time. A burst is sent at most once, only after its charge is saved, and puts out no more than was charged. A poll that's repeated, older or names less than its session's budget gets nothing and changes nothing. No change to the store refunds a session or reopens an old one.
-- **Leaving mail.** A new post that's accepted is stored as it was written, with its short version and its importance, and its sender is told so only once it's saved. An id never comes to stand for another message. A post that can be read is refused only if it has expired, if it's a forecast from the future or older than its topic's newest, or if a quota or the ids have run out.
-- **Keeping mail (rules 2 and 3).** A new poll removes a message that hasn't expired exactly when it confirms its full version. Otherwise the message stays as it was, but for a short version that's confirmed. A post changes or removes such a message only if it is the forecast that the post supersedes.
-- **Whole messages (rules 2 and 3).** Each part has the bytes of the version and the place that it names, and polls and replies are read as they were written. Given such parts, in any order and with any repeats, the cabin puts together the whole document or nothing. It confirms only an item that it has put together and saved, and its polls confirm no others. It saves its record of what has arrived before it waits for more, and never saves a message over a file that it finds says something else.
-- **Ids across a restore (rules 7 and 8).** Whatever two copies of the mailbox hold, they give new posts the same id only if the server's clock read the same millisecond, or a multiple of 10^9 ms apart. If it was a multiple, the earlier id was also that far ahead of the clock. A new id is never one of the earlier programs', unless the clock is before 1970-01-01T00:00:05Z.
-- **Forecasts (rule 4).** Every part or list entry that's chosen is of a message that's in the mailbox and hasn't expired, and it's sent only if a look at the saved mailbox and the clock finds that still true once the charge is saved. The mailbox only ever has the newest accepted forecast on each of a sender's topics, and one that was issued earlier never replaces it.
-- **The best use of the budget (rule 5).** In an ordinary call, and in one with `--get` once the named messages leave nothing to send, each burst follows a choice of versions, from the messages that meet the poll's minimum, that fits what's left, less one done. No other such choice that fits is worth more, by PROTOCOL.md's costs and worths. It has only parts of that choice that the poll doesn't list as held, and has none of a version unless it finishes the more valuable ones. The server closes the call only if that choice leaves nothing to send, and is silent only if a done doesn't fit. A done has the number of messages in the mailbox, and their highest importance, whatever the minimum. src/burst_rules.stet has the exact words.
-- **The minimum (rules 12 and 13).** Every part that's chosen is of a message whose importance is at least the poll's minimum, or of a full version that the poll names. No list entry is below it. A minimum of 1 leaves out no message, and adds no byte to a poll.
-- **Named messages (rule 9).** While a missing part of a message that the poll names fits with a done still left, whatever its importance, the burst has only such parts. It has one only if it has all that fit and come before it, in the poll's order and then by index. Once none fits, the server says which named ids are gone, as far as that fits, before it sends other mail.
-- **Lists.** A poll for a list gets no parts. Its entries are the ones that follow the last which the poll gives, in order and without a gap, and no more than it asks for. They stop short only where the next wouldn't fit or is below the minimum. Each has its message's id, names, importance and expiry, and `needs` is the cost of its missing parts and a done. The cabin takes an entry only if it comes after the last that it took.
-- **Keeping parts (rule 11).** Given parts as the server sends them, the cabin's record loses one only when its version is whole, or a reply says that its message is gone. The server says that only of a message that isn't in the mailbox, and doesn't send a done while it could still say it of one whose parts the poll lists.
-- **Keys (rule 6).** The server takes a poll only if it has the tag of the cabin's key, and a post only if it has the tag of the sender whom it names. A datagram with neither changes nothing and gets no answer.
+- **The budget (rule 1).** A session's replies never add up to more than the budget in its first poll, or in the poll that they answer. Headers and repeats count. A burst is sent at most once, and only after its cost is saved. A poll that's repeated, out of date or gives a smaller budget than its session's gets nothing and changes nothing. No session is refunded or reopened.
+- **Leaving mail.** A post that's accepted is stored with all that it says, unless it's taken for a copy of an earlier one. Telling a copy from a new post is only tested. The sender is told that it's stored only once it's on disk, and its id never comes to stand for another message. A readable post is refused only if it has expired, if it's a forecast from the future or older than its topic's newest, or if a quota or the ids have run out.
+- **Keeping mail (rules 2 and 3).** Until it expires, a message stays until the cabin confirms its full version or a newer forecast replaces it. Confirming the full version removes it, and confirming the short one leaves the full one as it was.
+- **Whole messages (rules 2 and 3).** Each part has the right bytes of the right version, and polls and replies are read as they were written. Whatever the order of the parts, and with any repeats, the cabin puts together the whole version or nothing. It confirms only what it has put together and saved. It saves its record of what has arrived before it waits for more, and never saves a message over a file that it finds says something else.
+- **Ids across a restore (part of rules 7 and 8).** A new message can get a forgotten one's id only in the two cases under "Ids rely on the server's clock", above. It never gets an id of the earlier programs, unless the clock reads before 1970-01-01T00:00:05Z.
+- **Forecasts (rule 4).** The mailbox holds only the newest forecast that it has accepted on each of a sender's topics. Just before it sends a part or a list entry, the server checks that the message is still there and hasn't expired.
+- **The best use of the budget (rule 5).** For each burst, the server picks versions of the messages that meet the minimum. They fit what's left of the budget, with room for a done, and no other choice that fits is worth more, by PROTOCOL.md's costs and worths. The burst has only parts of those versions that the poll doesn't list as held, and finishes the more valuable before it starts the less. This holds in an ordinary call, and with `--get` once the named messages leave nothing to send.
+- **Ending a call.** The server ends a call only when these rules leave it nothing to send. While a done fits, it has an answer for every poll, apart from those that get nothing under "The budget". A done gives the number of messages in the mailbox and their highest importance, whatever the minimum.
+- **The minimum (rule 12, and part of 13).** No part of a message that's below the poll's minimum is sent, except of a full version that the poll names. No list shows such a message. A minimum of 1 leaves out no message, and adds no byte to a poll.
+- **Named messages (rule 9).** While a missing part of a named message fits, with room for a done, only such parts are sent, whatever their importance. They go in the order of the names and then of the parts, passing over only those that don't fit. Next the server says which named ids are gone, as far as that fits, and only then sends other mail.
+- **Lists.** A poll for a list gets no mail. Its entries carry on from the cabin's last, in order and without a gap, up to the number that it asks for. They stop short only where the next wouldn't fit or is below the minimum. Each has its message's id, sender, topic, importance and expiry, and `needs` is the cost of the missing parts and a done. The cabin never takes an entry twice or out of order.
+- **Keeping parts (rule 11).** The cabin's record loses a part only when its version is whole, or the server says that the message is gone. The server says that only of a message that isn't in the mailbox. If the poll lists parts of such a message, the server says so before it ends the call, if that fits.
+- **Keys (part of rule 6).** The server takes a poll only if it was sealed with the cabin's key, and a post only if it was sealed with that of the sender whom it names. Anything else changes nothing and gets no answer.
 
-These take the word of Stet's store, whose rows they're about, and of `io.save`. They don't show that a tag is hard to forge, or stop someone who sees a poll from getting its burst with a copy. Apart from the one on ids across a restore, they're about one history of the store. The rules that an id stands for one message and that only the newest forecast is kept are proved of a mailbox that began empty. Those two, and the one on refunds, are also checked on every change as the server runs.
+Where these proofs stop:
+
+- **The server's rules are about the polls that it gets.** That the cabin puts your `--budget` and your other options into them is only tested, and so is what a whole call brings.
+- **A copy of a datagram is as well sealed as the original.** Someone who sees a poll may get its burst. Someone who sees a post that's refused can send it again later, when it may be stored and may replace a forecast (REVIEWS.md has that bug). Nor is it proved that a seal is hard to forge.
+- **A restore or a wipe is outside them,** except for the rule on ids across a restore. The rules that an id stands for one message and that only the newest forecast is kept are proved of a mailbox that began empty. Those two, and the one on refunds, are also checked on every change as the server runs.
+- **They trust Stet's store and `io.save`** to keep what's saved.
+
+src/burst_rules.stet has the exact rules for a burst.
 
 ## What's only tested
 - That the budget and the mail outlast crashes, power cuts and simultaneous requests.
 - That those ids do keep new mail safe and whole through restores and wipes, from the post to the file, and that the earlier programs' folders open.
 - That the server prints its last session, and that a cabin which is given the next number gets in.
 - That the server gives the proved code the right keys and the right time, tells IPv4 from IPv6, and does send each answer.
-- That the budget which a list gives brings a message that's named first, and one byte less doesn't (rule 10). What's proved above is about each burst, and not a whole call.
+- That the budget which a list gives brings a message that's named first, and one byte less doesn't (rule 10).
 - That a whole call without a minimum brings the same mail as before, ties included, for the same bytes (rule 13).
 - That a whole list is printed in order, without gaps or repeats, over a bad link, and that the cabin does drop the parts of a message that's gone.
 - How long a burst is, that no part is in it twice, and how ties are broken.
 - That mail does arrive, and only once, over a link that loses, repeats and delays datagrams.
-- How a post and its outcome are written and read, that a post is remembered until it expires so that a copy isn't stored again, that a post over a quota or from the future is refused, and that one that's refused supersedes nothing.
-- `leave`, and the rest of the cabin's client: how it reads `--get`, `--list` and `--min-importance` and puts them in its polls, the lines that it prints, how it numbers its sessions, which replies it takes, how it lists the parts that it holds, how it names its files, that it stops at a record that it can't read, and that it writes and reads back all of its record of what has arrived.
+- How a post and its outcome are written and read, that a post is remembered until it expires so that a copy isn't stored again, that a different post isn't taken for a copy, that a post over a quota or from the future is refused, and that refusing one supersedes nothing.
+- `leave`, and the rest of the cabin's client: how it reads `--budget`, `--get`, `--list` and `--min-importance` and puts them in its polls, the lines that it prints, how it numbers its sessions, which replies it takes, how it lists the parts that it holds, how it names its files, that it stops at a record that it can't read, and that it writes and reads back all of its record of what has arrived.
 
 With a full mailbox of the largest messages, a poll took 0.04 s for a budget of 1 MB. With no real limit on the budget it took 0.4 s, and the server used 220 MB, or 260 MB with a minimum that every message met. A list of all 1,000 took under a second, in 46 round trips.
