@@ -517,27 +517,34 @@ test "whatever became of its clock and its record, one more than the last sessio
 
 const record_path = "inbox/.collector.json"
 
-// Damages the record of a cabin that has a letter and some parts, and then removes it.
-fn expect_recovery(damage: fn([u8]) -> List<u8>) {
-  _ = store("hello", "--importance 100")
-  text = "Snow. ".repeat(1_000)
-  waiting = store(text)
-  make_cut_call(50_000, _ => true)
-  damaged = damage(host("cabin").read_file_bytes(record_path) else panic("there's no record"))
+// Puts a damaged record in the inbox. A call has to name it, and neither send nor change anything.
+fn expect_refusal(damaged: [u8]) {
   host("cabin").write_file(record_path, damaged)
-
   files = files_in(host("cabin"), "inbox")
   sent = Udp.write.calls.size
   call = run_cabin(50_000)
   expect call.exit_code == 1 and call.stderr.contains(record_path)
   expect call.stderr.contains("Removing it loses no mail, though some may be paid for again")
   expect Udp.write.calls.size == sent and files_in(host("cabin"), "inbox") == files
+}
+
+fn remove_record() {
+  host("cabin").edit_disk(disk => { _ = disk.files.swap_remove(record_path) })
+  scenarios.wait(1s)  // The cabin now has only its clock to number a session by.
+}
+
+// Damages the record of a cabin that has a letter and some parts, and then removes it.
+fn expect_recovery(damage: fn([u8]) -> List<u8>) {
+  _ = store("hello", "--importance 100")
+  text = "Snow. ".repeat(1_000)
+  waiting = store(text)
+  make_cut_call(50_000, _ => true)
+  expect_refusal(damage(host("cabin").read_file_bytes(record_path) else panic("there's no record")))
 
   var expected = mail_in_inbox()
   expect expected.size == 1
   expected["{waiting}-mum.full"] = copy text.bytes
-  host("cabin").edit_disk(disk => { _ = disk.files.swap_remove(record_path) })
-  scenarios.wait(1s)  // The cabin now has only its clock to number a session by.
+  remove_record()
   expect run_cabin(50_000).stdout.ends_with("0 messages still waiting\n")
   expect mail_in_inbox() == expected
 }
@@ -558,4 +565,29 @@ test "a record is named however it's damaged" (damage: Damage) {
     }
     :mistyped(field) => record.replace("\"{field.name}\":", "\"{field.name}\":true,\"was\":")
   }))
+}
+
+const prescription = "Take 10 mg a day. " + "x".repeat(1_000)
+
+// Returns the id of a letter from Mum, of which the cabin holds the first of two parts.
+fn hold_half_a_prescription() -> Text {
+  id = store(prescription)
+  expect lines_of(650, "--get {id}") == ["{id}: 1 of 2 parts"] + closing(10, 1)
+  id
+}
+
+test "a record with one wrong bit is named, and once it's removed the letter arrives right" {
+  with_server(() => {
+    id = hold_half_a_prescription()
+    record = host("cabin").read_file_bytes(record_path) else panic("there's no record")
+
+    // One would make it 90 mg, and the other would leave it with no heading.
+    for wrong in ["bXVtClRha2UgOTAg", "bXVtGlRha2UgMTAg"] {
+      expect_refusal(record.replace("bXVtClRha2UgMTAg", wrong))
+    }
+
+    remove_record()
+    expect lines_of(2_000) == ["{id}-mum.full", "0 messages still waiting"]
+    expect host("cabin").read_file("inbox/{id}-mum.full") == prescription
+  })
 }
