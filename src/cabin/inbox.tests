@@ -1,0 +1,69 @@
+import system { FakeDisk }
+import /share/calling { Item, Part, Reply }
+
+with Fs, Disk, FileInfo, FileControl = FakeDisk.new()
+
+const record_path = "inbox/.collector.json"
+
+// Saves a collector, and returns the bytes of its record.
+fn saved_record(collector: Collector) -> List<u8> {
+  io.make_folders("inbox")
+  save_collector("inbox", collector)
+  io.read(record_path)
+}
+
+// A damaged record has to be named, unless it still says just what was saved.
+fn expect_no_harm(saved: Collector, damaged: [u8]) {
+  Fs.files[record_path] = copy damaged
+  loaded = load_collector("inbox") catch e {
+    expect "{e}".contains(record_path)
+    return
+  }
+
+  expect json.encode(loaded) == json.encode(saved)
+}
+
+test "a record reads back as it was saved" (collector: Collector) {
+  _ = saved_record(collector)
+  expect json.encode(load_collector("inbox")) == json.encode(collector)
+}
+
+test "no wrong bit changes what a record says" {
+  var collector = Collector()
+  collector.begin_session(Moment.from_seconds(1_800_000_000))
+  bytes = concat(["mum\nTake 10 mg a day. ", "x".repeat(490)])
+  part = Part { item: Item { id: 7, version: :full }, index: 0, count: 2, bytes }
+  _ = collector.receive(Reply { round: 0, burst_size: 1, content: :part(part) })
+  collector.confirm(Item { id: 8, version: :short })
+
+  record = saved_record(collector)
+  for bit in 0..8 * record.size {
+    var damaged = copy record
+    damaged[bit / 8] ^= u8(1) << (bit % 8)
+    expect_no_harm(collector, damaged)
+  }
+}
+
+type Damage =
+  | flipped(at: u16, bit: u8)
+  | overwritten(at: u16, byte: u8)
+  | inserted(at: u16, byte: u8)
+  | dropped(at: u16, size: u8)
+
+type Damages = List<Damage> where it.size <= 4
+
+test "no damage changes what any record says" (collector: Collector, damages: Damages) {
+  var record = saved_record(collector)
+  for damage in damages {
+    size = record.size
+    if size == 0 { break }
+    match damage {
+      :flipped(at, bit) => record[Int(at) % size] ^= u8(1) << (bit % 8)
+      :overwritten(at, byte) => record[Int(at) % size] = byte
+      :inserted(at, byte) => record.insert(Int(at) % size, byte)
+      :dropped(at, count) => record.remove_range(Int(at) % size, min(Int(at) % size + count, size))
+    }
+  }
+
+  expect_no_harm(collector, record)
+}
