@@ -17,6 +17,7 @@
 11. The cabin never throws away a part of a message that's still waiting, until that version is whole.
 12. The mailbox never picks a message for me that's less important than I asked for.
 13. A call without `--min-importance`, or with 1, brings just what one did before there was that option, and costs no more in either direction.
+14. A damaged record never changes a message that I'm given. The exception is damage to an earlier program's record, before this cabin first saves it.
 
 ## Other rules
 - The headers that count are the mailbox's, UDP's and IP's, but not the link's own framing. The cabin's own datagrams aren't counted.

@@ -60,7 +60,10 @@ The server ignores a call whose session number is lower than its last. The cabin
 
 Don't start at the highest number, since the server's never comes down. Once its last session is 4,200,000,000 or more, a cabin that loses its record again has to call with the highest, and then keep calling, as each call counts one higher. If that's too far to go, only a restore or a wipe is left.
 
-If `.collector.json` is damaged, the cabin gives its path and exits with 1, without sending anything or changing the file. Removing it loses no mail, though some may be paid for again.
+## If the cabin's record is damaged
+`.collector.json` has a checksum. If even one bit of it has changed, the cabin gives its path and exits with 1, without sending anything or changing the file. Removing it loses no mail, though some may be paid for again.
+
+**An earlier program's record has no checksum until this cabin has saved it,** which it does as a call begins. Damage from before then may go unseen, and change a message that's partly held. If you doubt such a record, or calls fail with `a message has no heading`, remove it.
 
 ## Restoring or wiping the mailbox
 Stop the server, replace or remove its data folder, and start it again. You needn't wait, or touch the inbox: a new message gets an id that no earlier one had, so the cabin's confirmations and parts aren't taken for its. These limits are left:
@@ -110,6 +113,6 @@ src/burst_rules.stet has the exact rules for a burst.
 - How long a burst is, that no part is in it twice, and how ties are broken.
 - That mail does arrive, and only once, over a link that loses, repeats and delays datagrams.
 - How a post and its outcome are written and read, that a post is remembered until it expires so that a copy isn't stored again, that a different post isn't taken for a copy, that a post over a quota or from the future is refused, and that refusing one supersedes nothing.
-- `leave`, and the rest of the cabin's client: how it reads `--budget`, `--get`, `--list` and `--min-importance` and puts them in its polls, the lines that it prints, how it numbers its sessions, which replies it takes, how it lists the parts that it holds, how it names its files, that it stops at a record that it can't read, and that it writes and reads back all of its record of what has arrived.
+- `leave`, and the rest of the cabin's client: how it reads `--budget`, `--get`, `--list` and `--min-importance` and puts them in its polls, the lines that it prints, how it numbers its sessions, which replies it takes, how it lists the parts that it holds, how it names its files, that it stops at a damaged record (rule 14), and that it writes and reads back all of its record of what has arrived.
 
 With a full mailbox of the largest messages, a poll took 0.04 s for a budget of 1 MB. With no real limit on the budget it took 0.4 s, and the server used 220 MB, or 260 MB with a minimum that every message met. A list of all 1,000 took under a second, in 46 round trips.

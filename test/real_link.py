@@ -117,12 +117,16 @@ def test_all_mail_crosses_a_bad_link_within_each_budget():
         assert received == letters
 
 
+def unpack_old_folders(name):
+    shutil.rmtree("old", ignore_errors=True)
+    with tarfile.open(f"{os.path.dirname(__file__)}/data/{name}.tar.gz") as archive:
+        archive.extractall("old")
+
+
 def test_folders_from_when_ids_had_four_bytes_still_open(budget):
     """The programs of that time wrote these, in a call that was cut once it had saved the short
     letter, without confirming it, and held two of the long one's six parts."""
-    shutil.rmtree("old", ignore_errors=True)
-    with tarfile.open(f"{os.path.dirname(__file__)}/data/four_byte_ids.tar.gz") as archive:
-        archive.extractall("old")
+    unpack_old_folders("four_byte_ids")
     with server("old/data"):
         options = f"--server 127.0.0.1:{PORT} --inbox old/inbox --budget {budget}"
         printed = subprocess.check_output([f"{BIN}/cabin", *options.split()], env=ENV)
@@ -131,6 +135,18 @@ def test_folders_from_when_ids_had_four_bytes_still_open(budget):
         "old/inbox/1799302001-mum.full": b"Ring the doctor",
         "old/inbox/1799302002-mum.full": b"".join(b"%5d\n" % i for i in range(500)),
     }
+
+
+def test_folders_from_when_records_had_no_checksum_still_open():
+    """The programs of that time wrote these, in a call that held one of a letter's two parts."""
+    unpack_old_folders("no_checksum")
+    id = 1799317081317081600
+    with server("old/data"):
+        _, code, lines = call_through_relay("--inbox old/inbox --budget 500 --list 1")
+        assert code == 0 and lines[0].startswith(f"{id} mum importance=10 needs=603 ")
+        billed, code, lines = call_through_relay(f"--inbox old/inbox --budget 603 --get {id}")
+        assert (billed, code, lines) == (603, 0, [f"{id}-mum.full", "0 messages still waiting"])
+    assert open(f"old/inbox/{id}-mum.full", "rb").read() == b"Take 10 mg a day. " + b"x" * 1_000
 
 
 def test_ipv6_headers_are_counted():
@@ -227,6 +243,7 @@ def test_a_full_mailbox_of_the_largest_messages():
 test_all_mail_crosses_a_bad_link_within_each_budget()
 test_folders_from_when_ids_had_four_bytes_still_open(10_000)
 test_folders_from_when_ids_had_four_bytes_still_open(1_980 + 4 * 51 + 42)  # just the missing parts
+test_folders_from_when_records_had_no_checksum_still_open()
 test_ipv6_headers_are_counted()
 test_a_list_of_a_full_mailbox()
 test_a_minimum_with_a_full_mailbox()

@@ -1,24 +1,39 @@
 // The folder that holds the cabin's mail, and its place in the protocol.
+import codec
 import error
 import io
 import json
+import sha256
 import ./collector { Collector, Document }
+
+// A record is the collector's JSON, inside an object that gives the checksum of those very bytes.
+fn record_of(contents: [u8]) -> List<u8> {
+  concat([`{"sha256":"`, codec.hex(sha256.sha256(contents)), `","collector":`, contents, "}"])
+}
+
+// Returns the collector's JSON, or none if the record has changed since it was saved.
+fn contents_of(record: [u8]) -> [u8]? {
+  if record.starts_with(`{"session":`) { return record }  // The earlier programs had no checksum.
+  contents = try record.cut_bytes(`"collector":`).1?.strip_suffix("}")
+  if record_of(contents) == record { contents } else { none }
+}
+
+fn damaged(path: Path) -> error.Error {
+  error.other("{path} is damaged. Removing it loses no mail, though some may be paid for again")
+}
 
 pub fn load_collector(inbox: Path) -> Collector {
   path: Path = "{inbox}/.collector.json"
   saved = io.read(path) catch io.Error { reason: :missing, .. } { return Collector() }
-  json.decode<Collector>(saved) catch e {
-    fail error.other(
-      "{path} is damaged: {e}. Removing it loses no mail, though some may be paid for again"
-    )
-  }
+  contents = contents_of(saved) else fail damaged(path)
+  json.decode<Collector>(contents) catch _ { fail damaged(path) }
 }
 
 pub fn save_collector(inbox: Path, collector: Collector) {
   claim if succeeds { io.save returned _ }
   claim before io.save(_, _, durable) { durable }
 
-  io.save("{inbox}/.collector.json", json.encode(collector))
+  io.save("{inbox}/.collector.json", record_of(json.encode(collector)))
 }
 
 // Returns the file's name, once it's safely on disk.

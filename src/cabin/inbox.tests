@@ -67,3 +67,11 @@ test "no damage changes what any record says" (collector: Collector, damages: Da
 
   expect_no_harm(collector, record)
 }
+
+test "an earlier program's record opens, and is checked once it's saved" (collector: Collector) {
+  io.make_folders("inbox")
+  io.save(record_path, json.encode(collector))
+  record = saved_record(load_collector("inbox"))
+  expect record == saved_record(collector)
+  expect_no_harm(collector, record.replace(`"session":`, `"session":1`))
+}
