@@ -591,3 +591,87 @@ test "a record with one wrong bit is named, and once it's removed the letter arr
     expect host("cabin").read_file("inbox/{id}-mum.full") == prescription
   })
 }
+
+// ## Refused posts
+
+fn time_in(lead: Duration) -> Moment { Moment.from_ms(scenarios.checkpoint().at) + lead }
+
+// Met leaves a forecast on `wind`.
+fn forecast(text: Str, options: Str = "") -> CommandResult {
+  run_leave(text, "--topic wind {options}", from: "met")
+}
+
+// Makes a call with 1,000 bytes, and returns all that's then in the inbox.
+fn texts_after_call() -> List<Text> {
+  expect lines_of(1_000).last() == "0 messages still waiting"
+  mail_in_inbox().values().map(bytes => bytes.utf8_lossy())
+}
+
+fn last_datagram() -> List<u8> {
+  (Udp.write.calls.last() else panic("nothing was sent")).args.bytes
+}
+
+// Sends a datagram to the server from another address, and returns the reply.
+fn resend(datagram: [u8]) -> List<u8> {
+  scenarios.udp_connect_to("stranger", 8090)
+  write_bytes("stranger", datagram, 1s).bytes()
+}
+
+test "a refused forecast isn't stored by leave's own second try" {
+  with_server(() => {
+    expect forecast("Gale").exit_code == 0
+    scenarios.udp_listen_at("near", 7400)
+    options = "--from met --keep 48h --topic wind --issued {time_in(5m + 2s)}"
+    sender = host("town").start_command(
+      "SENDER_KEY=key-of-the-sender --server server:7400 {options}",
+      program: "leave",
+      piped_input: "Calm".bytes,
+    )
+
+    // The first try's reply is held up until the second try has been answered.
+    sender.close_input()
+    replies = List.filled_by(2, _ => resend(write_bytes("near", [], 3s).bytes()))
+    expect replies.all(reply => not reply.is_empty())
+    _ = write_bytes("near", replies[0], 10ms)
+    expect sender.wait_for_exit(1s) == 1 and sender.stderr().contains("refused")
+    expect texts_after_call() == ["Gale"]
+  })
+}
+
+test "a copy of a refused forecast isn't stored after a restart" {
+  with_server(() => {
+    expect forecast("Calm", "--issued {time_in(5m + 5s)}").stderr.contains("in the future")
+    refused = last_datagram()
+    expect forecast("Gale").exit_code == 0
+    if each(true, false) { scenarios.kill() } else { scenarios.power_loss() }
+    scenarios.start([])
+    scenarios.wait(6s)
+    expect not resend(refused).is_empty()
+    expect forecast("Gale again").exit_code == 0
+    expect texts_after_call() == ["Gale again"]
+  })
+}
+
+test "a letter that was refused for lack of room is stored only if it's left again" {
+  with_server(() => {
+    for i in 0..250 { expect run_leave("{i}").exit_code == 0 }
+    expect run_leave("Hello").stderr.contains("no room")
+    refused = last_datagram()
+    expect lines_of(50_000).size == 250 + 1
+    expect not resend(refused).is_empty()
+    expect lines_of(1_000) == ["0 messages still waiting"]
+    expect_delivery("Hello", 1_000)
+  })
+}
+
+test "a post that was refused by a clock that's ahead isn't stored once that's put right" {
+  with_server(() => {
+    expect forecast("Gale").exit_code == 0
+    scenarios.main_host().move_clock(72h)
+    expect forecast("Calm").stderr.contains("already expired")
+    refused = last_datagram()
+    scenarios.main_host().move_clock(-72h)
+    expect not resend(refused).is_empty()
+    expect texts_after_call() == ["Gale"]
+  })
+}

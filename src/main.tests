@@ -188,6 +188,16 @@ test "a forecast that's refused for lack of room doesn't shut out an older one" 
   })
 }
 
+test "a sender isn't told that a forecast is refused, when it has replaced another" {
+  with_server(() => {
+    _ = store(forecast("gale"))
+    post = Post { ..forecast("calm"), expires: now() + 1s }
+    id = store(post)
+    scenarios.wait(2s)  // The reply was lost, so the post is sent again.
+    expect leave(post) == Outcome.stored(id)
+  })
+}
+
 test "a forecast that expires while the disk is slow isn't sent" {
   with_server(() => {
     _ = store(Post { ..forecast("calm"), expires: now() + 2s })
