@@ -356,3 +356,39 @@ test "whatever fails, a post that's sent until it's answered is delivered once" 
     expect ask(1, 0) == ["mum\nhello"]
   })
 }
+
+type Minutes = Int where -15 <= it <= 15
+data Draft { is_forecast: Bool, lead: Minutes, life: Minutes }
+data Turn { draft: Draft, clock_moves: Minutes, loses_power: Bool }
+type Turns = List<Turn> where it.size <= 5
+
+test "whatever happens next, a refused post stays refused and changes no mail" (turns: Turns) {
+  with_server(() => {
+    var posts = List<Post>(), refusals = Map<Int, Outcome>()
+    for turn in turns {
+      posts.push(Post {
+        ..forecast("post {posts.size}"),
+        topic: if turn.draft.is_forecast { "wind" } else { none },
+        issued: now() + 1m * turn.draft.lead,
+        expires: now() + 1m * turn.draft.life,
+      })
+
+      // The new post is sent, after a copy of each earlier one.
+      for i, post in posts {
+        mail = stored_rows("messages")
+        outcome = leave(post) else panic("there's no answer")
+        if refusals.get(i) is some(first) { expect outcome == first }
+        if outcome is :refused(_) {
+          expect stored_rows("messages") == mail
+          refusals[i] = outcome
+        }
+      }
+
+      scenarios.move_clock(1m * turn.clock_moves)
+      if turn.loses_power {
+        power_loss()
+        start([])
+      }
+    }
+  })
+}

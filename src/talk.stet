@@ -72,6 +72,11 @@ fn save_post(body: [u8]) -> Outcome fails error.Error {
     any saved_state.Database<State>.change<MessageId>(_, _, _) returned saved { saved == told }
   }
 
+  // So is a refusal of any post that can be read, or a copy of it might be judged afresh.
+  claim if succeeds and result is :refused(_) and Post.decode(body) is not none {
+    saved_state.Database.change returned _
+  }
+
   post = Post.decode(body) else return :refused(:malformed)
   id = database.change(
     rules.no_caller(),
