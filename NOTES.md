@@ -18,6 +18,7 @@
 12. The mailbox never picks a message for me that's less important than I asked for.
 13. A call without `--min-importance`, or with 1, brings just what one did before there was that option, and costs no more in either direction.
 14. A damaged record never changes a message that I'm given. The exception is damage to an earlier program's record, before this cabin first saves it.
+15. Once the mailbox has refused a post, no copy of it is stored, and it replaces nothing. README.md gives the limits.
 
 ## Other rules
 - The headers that count are the mailbox's, UDP's and IP's, but not the link's own framing. The cabin's own datagrams aren't counted.
@@ -31,7 +32,8 @@
 - A list, `--min-importance` and `highest importance waiting` go by the importance that the sender gave, even once the cabin has the short version.
 - A list stops at the first entry that doesn't fit, even if a later one would.
 - A forecast is superseded by one from the same sender, on the same topic, that was issued later.
-- A post that's refused supersedes nothing. One that's accepted does so from the moment that it's on disk, so the older one may still go out while it's being saved, but never once its sender has been told that it's stored.
+- A forecast that's accepted supersedes the older one from the moment that it's on disk, so the older one may still go out while it's being saved, but never once its sender has been told that it's stored.
+- A copy of a refused post is given the first reason again, even if that's no longer true.
 - Letters expire too, and are dropped then even if they're unconfirmed.
 - A message has expired from the very millisecond that it names, by the server's clock.
 - The mailbox holds 1,000 messages, and 250 from each sender. A sender may have 100,000 posts that haven't expired, counting the delivered ones. Past that a post is refused, and nothing is evicted for it.

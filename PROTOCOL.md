@@ -4,7 +4,7 @@ Everything goes over UDP, to one port. Numbers are big-endian, and times are sig
 Each datagram is a *body* followed by an 8-byte *tag*. The tag is the start of HMAC-SHA-256 over the body and then a *context*, which isn't sent. A request's context is empty. A datagram with a wrong tag gets no answer. Nothing is encrypted.
 
 ## Leaving a message
-A sender seals a **post** with its own key, and sends it again until it gets an outcome. A post with the same body as an earlier one gets the same id, and isn't stored again.
+A sender seals a **post** with its own key, and sends it again until it gets an outcome. A post with the same body as an earlier one gets the same id or the same refusal, and changes nothing. README.md says how long each is remembered.
 
 | Bytes | Field |
 |-|-|
@@ -17,7 +17,7 @@ A sender seals a **post** with its own key, and sends it again until it gets an 
 | 2 + n | the short version, of up to 16,000 bytes, after its size, which is 0 if there's none |
 | the rest | the full message, from 1 to 16,000 bytes |
 
-The **outcome** has the same key, and its context is the SHA-256 of the post's body. It's `2, 0` and the message's 8-byte id once the message is on disk, or else `2` and a code.
+The **outcome** has the same key, and its context is the SHA-256 of the post's body. It's `2, 0` and the message's 8-byte id once the message is on disk, or else `2` and a code once the refusal is. Code 1 isn't saved, since no copy can be read either. If an outcome can't be saved, there's no answer.
 
 | Code | Meaning |
 |-|-|

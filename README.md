@@ -49,6 +49,13 @@ An id that isn't in the mailbox gets the line `ID: gone`, if the budget has room
 
 The cabin keeps an unfinished message's parts through any number of calls. Once the message has left the mailbox, the next call with 47 bytes to spare drops them, or 67 over IPv6. Until then each such version adds 13 bytes to every poll. Past about 100 of them IP has to fragment a poll, and the server can't read one with over 3,000. Removing `.collector.json` clears them, at the cost of those parts.
 
+## If a post is refused
+A *post* is what one run of `leave` sends. The mailbox saves a refusal before it tells the sender, and then refuses every copy of that post, even after a restart. Running `leave` again makes a new post, which is judged afresh. These limits are left:
+
+- **A restore or a wipe forgets the refusals since the backup,** and the earlier programs saved none. A copy of such a post is judged afresh.
+- **The mailbox remembers 100,000 refusals for each sender.** To make room for another, it forgets those whose posts have expired, and a copy of one could then be stored if the server's clock goes back. If none has expired, a post that it would refuse gets no answer, so `leave` says that it may or may not be stored. Other posts are still stored.
+- **A stored post is forgotten once it has expired and its sender leaves another.** A copy of it is then told that it has expired, although the post was stored, and may have replaced a forecast. `leave` can only meet that if its post expires during its ten seconds of tries.
+
 ## If the cabin is shut out
 The server ignores a call whose session number is lower than its last. The cabin takes its numbers from its clock and from `.collector.json` in the inbox, so it falls behind if it once called with its clock ahead, and then loses that file. Every call then gets no reply at all, and the error gives its session's number. No mail is lost by that, though it still expires.
 
@@ -77,10 +84,11 @@ Stop the server, replace or remove its data folder, and start it again. You need
 Mailboxes and inboxes from all earlier programs open with their mail and their parts, but the datagrams differ, so update all three programs together. Going back takes a backup of both folders from before the update.
 
 ## What's proved
-In a call, the cabin sends *polls*, and the server answers each with a *burst* of replies. A message travels in *parts*, and a reply called a *done* ends the call. A *post* is what a sender sends to leave a message. The rules' numbers are those in NOTES.md.
+In a call, the cabin sends *polls*, and the server answers each with a *burst* of replies. A message travels in *parts*, and a reply called a *done* ends the call. The rules' numbers are those in NOTES.md.
 
 - **The budget (rule 1).** A session's replies never add up to more than the budget in its first poll, or in the poll that they answer. Headers and repeats count. A burst is sent at most once, and only after its cost is saved. A poll that's repeated, out of date or gives a smaller budget than its session's gets nothing and changes nothing. No session is refunded or reopened.
-- **Leaving mail.** A post that's accepted is stored with all that it says, unless it's taken for a copy of an earlier one. Telling a copy from a new post is only tested. The sender is told that it's stored only once it's on disk, and its id never comes to stand for another message. A readable post is refused only if it has expired, if it's a forecast from the future or older than its topic's newest, or if a quota or the ids have run out.
+- **Leaving mail.** A post that's accepted is stored with all that it says, unless it's taken for a copy of an earlier one. Telling a copy from a new post is only tested. The sender is told that it's stored only once it's on disk, and its id never comes to stand for another message. A readable post is refused only if it's a copy of a refused one, if it has expired, if it's a forecast from the future or older than its topic's newest, or if a quota or the ids have run out.
+- **Refused posts (rule 15).** A refusal changes no message or topic, and the sender is told of it only once it's on disk. While it's remembered, a copy of that post is refused too, and no change to the mailbox stores it. No refusal is forgotten until its sender has 100,000.
 - **Keeping mail (rules 2 and 3).** Until it expires, a message stays until the cabin confirms its full version or a newer forecast replaces it. Confirming the full version removes it, and confirming the short one leaves the full one as it was.
 - **Whole messages (rules 2 and 3).** Each part has the right bytes of the right version, and polls and replies are read as they were written. Whatever the order of the parts, and with any repeats, the cabin puts together the whole version or nothing. It confirms only what it has put together and saved. It saves its record of what has arrived before it waits for more, and never saves a message over a file that it finds says something else.
 - **Ids across a restore (part of rules 7 and 8).** A new message can get a forgotten one's id only in the two cases under "Ids rely on the server's clock", above. It never gets an id of the earlier programs, unless the clock reads before 1970-01-01T00:00:05Z.
@@ -96,14 +104,14 @@ In a call, the cabin sends *polls*, and the server answers each with a *burst* o
 Where these proofs stop:
 
 - **The server's rules are about the polls that it gets.** That the cabin puts your `--budget` and your other options into them is only tested, and so is what a whole call brings.
-- **A copy of a datagram is as well sealed as the original.** Someone who sees a poll may get its burst. Someone who sees a post that's refused can send it again later, when it may be stored and may replace a forecast (REVIEWS.md has that bug). Nor is it proved that a seal is hard to forge.
-- **A restore or a wipe is outside them,** except for the rule on ids across a restore. The rules that an id stands for one message and that only the newest forecast is kept are proved of a mailbox that began empty. Those two, and the one on refunds, are also checked on every change as the server runs.
+- **A copy of a datagram is as well sealed as the original.** Someone who sees a poll may get its burst. Nor is it proved that a seal is hard to forge.
+- **A restore or a wipe is outside them,** except for the rule on ids across a restore. The rules that an id stands for one message and that only the newest forecast is kept are proved of a mailbox that began empty. Those two, and the ones on refunds and on storing a refused post, are also checked on every change as the server runs.
 - **They trust Stet's store and `io.save`** to keep what's saved.
 
 src/burst_rules.stet has the exact rules for a burst.
 
 ## What's only tested
-- That the budget and the mail outlast crashes, power cuts and simultaneous requests.
+- That the budget, the mail and the refusals outlast crashes, power cuts and simultaneous requests.
 - That those ids do keep new mail safe and whole through restores and wipes, from the post to the file, and that the earlier programs' folders open.
 - That the server prints its last session, and that a cabin which is given the next number gets in.
 - That the server gives the proved code the right keys and the right time, tells IPv4 from IPv6, and does send each answer.
@@ -112,7 +120,7 @@ src/burst_rules.stet has the exact rules for a burst.
 - That a whole list is printed in order, without gaps or repeats, over a bad link, and that the cabin does drop the parts of a message that's gone.
 - How long a burst is, that no part is in it twice, and how ties are broken.
 - That mail does arrive, and only once, over a link that loses, repeats and delays datagrams.
-- How a post and its outcome are written and read, that a post is remembered until it expires so that a copy isn't stored again, that a different post isn't taken for a copy, that a post over a quota or from the future is refused, and that refusing one supersedes nothing.
+- How a post and its outcome are written and read, that a post is remembered until it expires so that a copy isn't stored again, that a different post isn't taken for a copy, that a post over a quota or from the future is refused, and which refusals are forgotten past 100,000.
 - `leave`, and the rest of the cabin's client: how it reads `--budget`, `--get`, `--list` and `--min-importance` and puts them in its polls, the lines that it prints, how it numbers its sessions, which replies it takes, how it lists the parts that it holds, how it names its files, that it stops at a damaged record (rule 14), and that it writes and reads back all of its record of what has arrived.
 
 With a full mailbox of the largest messages, a poll took 0.04 s for a budget of 1 MB. With no real limit on the budget it took 0.4 s, and the server used 220 MB, or 260 MB with a minimum that every message met. A list of all 1,000 took under a second, in 46 round trips.

@@ -392,3 +392,39 @@ test "whatever happens next, a refused post stays refused and changes no mail" (
     }
   })
 }
+
+test "a refusal isn't told, even to a copy, until it's on disk" {
+  with_server(() => {
+    post = Post { ..forecast("calm"), issued: now() + 1h }
+    scenarios.set_disk_fault(:slow(5s))
+    for _ in 0..3 { expect leave(post) is none }
+    expect not write_bytes("sender", [], 10s).bytes().is_empty()
+  })
+}
+
+test "copies of a post that arrive together, as it comes into time, all get the same answer" {
+  with_server(() => {
+    post = Post { ..forecast("calm"), issued: now() + 5m + 20ms }
+    outcomes = simulate(only: [], () => tasks.map_index(3, i => {
+      _ = tasks.sleep(15ms * i)
+      leave(post, "sender-{i}")
+    }))
+
+    expect outcomes[0] is not none and outcomes.all(outcome => outcome == outcomes[0])
+    expect stored_rows("messages").is_empty() == (outcomes[0] is some(:refused(_)))
+  })
+}
+
+test "whatever fails, a post whose sender was told that it's refused isn't stored" {
+  with_server(() => {
+    post = Post { ..forecast("calm"), issued: now() + 1h }
+    first = simulate(() => leave(post))
+    power_loss()
+    start([])
+    scenarios.move_clock(1h)
+    if first is not none {
+      expect first == Outcome.refused(:future) and leave(post) == first
+      expect ask(1, 0) == ["done 0"]
+    }
+  })
+}

@@ -1,7 +1,8 @@
 // The mailbox as it's saved, and the changes that can be made to it.
+import error
 import server/saved_state
 import server/store
-import /share/posting { MessageId, Name, Post, Refusal, Version }
+import /share/posting { MessageId, Name, Outcome, Post, Refusal, Version }
 import /share/calling { Item, Network, Poll, Reply }
 import ./burst { Cabin }
 import ./ids
@@ -11,6 +12,7 @@ import ./session { Session }
 pub const max_messages = 1_000
 pub const max_messages_per_sender = 250
 pub const max_receipts_per_sender = 100_000
+pub const max_refusals_per_sender = 100_000
 pub const max_topics_per_sender = 10_000
 
 // A forecast that was dated far ahead would shut out all the real ones until then.
@@ -22,16 +24,23 @@ pub MessageIndexes is store.Indexes<MessageId, Message> {
   fn add_keys(edit self, _id: MessageId, message: Message) { @sender.add(message.sender) }
 }
 
+type PostKey = (Name, [u8; 32])  // its sender and its fingerprint
+
 // A post is remembered until it expires, even once it's delivered, so that a late copy of its
-// datagram doesn't make the cabin pay twice. The key is the sender and the post's fingerprint.
-type ReceiptKey = (Name, [u8; 32])
+// datagram doesn't make the cabin pay twice.
 data Receipt { id: MessageId, expires: Moment }
 data ReceiptIndexes { expires: store.Index<(Name, Moment)> }
 
-ReceiptIndexes is store.Indexes<ReceiptKey, Receipt> {
-  fn add_keys(edit self, key: ReceiptKey, receipt: Receipt) {
-    @expires.add((key.0, receipt.expires))
-  }
+ReceiptIndexes is store.Indexes<PostKey, Receipt> {
+  fn add_keys(edit self, key: PostKey, receipt: Receipt) { @expires.add((key.0, receipt.expires)) }
+}
+
+// A refusal is remembered even once its post has expired, since the clock may yet go back.
+data Refused { reason: Refusal, expires: Moment }
+data RefusedIndexes { expires: store.Index<(Name, Moment)> }
+
+RefusedIndexes is store.Indexes<PostKey, Refused> {
+  fn add_keys(edit self, key: PostKey, refused: Refused) { @expires.add((key.0, refused.expires)) }
 }
 
 // The newest forecast on one of a sender's topics. It outlasts that forecast, so that an older one
@@ -41,7 +50,8 @@ data Newest { id: MessageId, issued: Moment }
 pub type State {
   pub readonly messages: store.Table<MessageId, Message, store.InMemory, MessageIndexes> =
     store.Table(max_rows: max_messages),
-  receipts: store.Table<ReceiptKey, Receipt, store.InMemory, ReceiptIndexes> = store.Table(),
+  receipts: store.Table<PostKey, Receipt, store.InMemory, ReceiptIndexes> = store.Table(),
+  refusals: store.Table<PostKey, Refused, store.InMemory, RefusedIndexes> = store.Table(),
   topics: store.Table<(Name, Name), Newest> = store.Table(),
   last_id: MessageId = 0,
   pub readonly session: Session = Session.new(),
@@ -76,6 +86,13 @@ pub State is saved_state.Stored {
     })
 
     tx.guard_rule("only a newer forecast supersedes one, which is then removed", older_is_gone)
+
+    refused_stays_out = after.receipts.all_changes(before.receipts, (key, _, now) => {
+      now is none or not (before.refusals.has(key) or after.refusals.has(key))
+    })
+
+    kept_out = tx.keeps_rule("a refused post is never stored", refused_stays_out)
+    proved require kept_out
 
     session = after.session
     bill_only_grows = session.number > before.session.number
@@ -145,6 +162,65 @@ spec fn State.is_under_quotas(self, sender: Name) -> Bool {
     and @topics.count_in(:under(sender)) < 10_000
 }
 
+// Stores a post or refuses it, and gives each copy of it the same answer. Fails if there's no room
+// to remember a refusal, and then the sender mustn't be told of it.
+pub fn State.judge(edit self, post: Post, now: Moment) -> Outcome fails error.Error {
+  spec key = (post.sender, post.fingerprint())
+  spec earlier = (old self).refusals.row(key)
+  spec is_full = (old self).refusals.count_in(:under(post.sender)) >= 100_000
+
+  // A refusal is remembered, and changes nothing else.
+  claim if succeeds and result is :refused(reason) {
+    @refusals.row(key)?.reason == reason
+      and identical(self, State { ..old self, refusals: @refusals })
+  }
+
+  // So a copy of a refused post is refused, whatever has changed since.
+  claim if earlier is some(first) { succeeds and result == :refused(first.reason) }
+
+  // Until a sender has used up its quota of refusals, none is forgotten and each post is answered.
+  claim if not is_full {
+    succeeds and every other: PostKey {
+      if (old self).refusals.row(other) is some(kept) { @refusals.row(other) == some(kept) }
+    }
+  }
+
+  // Any other post gets the answer that `leave` gives, and one that's accepted is kept.
+  claim if succeeds and earlier is none {
+    match result {
+      :stored(id) => any State.leave(_, asked, at) returned given {
+        (asked, at, given) == (post, now, id)
+      }
+      :refused(reason) => any State.leave(_, asked, at) failed given {
+        (asked, at, given) == (post, now, reason)
+      }
+    }
+  }
+
+  claim if succeeds and result is :stored(id) and (old self).receipts.row(key) is none {
+    @messages.row(id) is some(stored) and is_as_posted(stored, post)
+  }
+
+  post_key = (post.sender, post.fingerprint())
+  if @refusals.get(post_key) is some(first) { return :refused(first.reason) }
+
+  var changed = copy self
+  id = changed.leave(post, now) catch reason {
+    @make_room_for_refusal(post.sender, now)
+    @refusals.insert(post_key, Refused { reason, expires: post.expires })
+    return :refused(reason)
+  }
+
+  self = changed
+  :stored(id)
+}
+
+fn State.make_room_for_refusal(edit self, sender: Name, now: Moment) fails error.Error {
+  if @refusals.count_under(sender) < max_refusals_per_sender { return }
+  forgotten = @refusals.remove_range_by(it => it.expires, :between(sender, (sender, now)))
+  if forgotten.is_empty() { fail error.other("{sender} has had too many posts refused") }
+}
+
 // Stores a message, and returns its id. If it fails, the caller has to discard its edits.
 pub fn State.leave(edit self, post: Post, now: Moment) -> MessageId fails Refusal {
   spec receipt = (old self).receipts.row((post.sender, post.fingerprint()))
@@ -169,7 +245,8 @@ pub fn State.leave(edit self, post: Post, now: Moment) -> MessageId fails Refusa
 
   // A post is refused only for a reason that's true of it.
   claim never (fails :malformed)
-  claim (fails :expired) == (post.expires <= now)
+  claim if receipt is not none { succeeds }
+  claim (fails :expired) == (receipt is none and post.expires <= now)
   claim if fails :future { post.topic is not none and post.issued > now + 5m }
   claim if fails :superseded {
     post.topic is some(topic)
@@ -202,9 +279,9 @@ pub fn State.leave(edit self, post: Post, now: Moment) -> MessageId fails Refusa
     }
   }
 
-  if post.expires <= now { fail :expired }
   receipt_key = (post.sender, post.fingerprint())
   if @receipts.get(receipt_key) is some(first) { return first.id }
+  if post.expires <= now { fail :expired }
 
   @drop_expired(now)
   @drop_expired_receipts(post.sender, now)
@@ -303,7 +380,7 @@ pub fn State.answer(edit self, poll: Poll, network: Network, now: Moment) -> Lis
   }
 
   // However many posts are remembered, they add nothing to the change that the cabin waits for.
-  claim identical(@receipts, old @receipts)
+  claim identical(@receipts, old @receipts) and identical(@refusals, old @refusals)
 
   // Every part is of a message that's in the mailbox and hasn't expired, and has the bytes of the
   // version that it names.

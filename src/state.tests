@@ -101,12 +101,16 @@ test "a sender's topics are limited" {
   expect state.leave(forecast("gale", noon), noon) fails :full
 }
 
+fn fingerprint(number: Int) -> [u8; 32] {
+  var bytes = [u8(0); 32]
+  for at, byte in u32(number).be_bytes() { bytes[at] = byte }
+  bytes
+}
+
 // Records posts that have been delivered, and that expire an hour after noon.
 fn State.add_receipts(edit self, sender: Name, count: Int) {
   for i in 0..count {
-    var fingerprint = [u8(0); 32]
-    for at, byte in u32(i).be_bytes() { fingerprint[at] = byte }
-    @receipts.put((sender, fingerprint), Receipt { id: 0, expires: noon + 1h })
+    @receipts.put((sender, fingerprint(i)), Receipt { id: 0, expires: noon + 1h })
   }
 }
 
@@ -116,6 +120,42 @@ test "a sender's posts are limited, even once they're delivered" {
   _ = state.leave(letter("last"), noon)
   expect state.leave(letter("one more"), noon) fails :full
   _ = state.leave(letter("one more", "dad"), noon)
+}
+
+// Records posts that have been refused, and that expire an hour after noon.
+fn State.add_refusals(edit self, sender: Name, count: Int) {
+  for i in 0..count {
+    @refusals.put((sender, fingerprint(i)), Refused { reason: :full, expires: noon + 1h })
+  }
+}
+
+test "a sender's refusals are limited, and only those of expired posts make room" {
+  var state = State {}
+  state.add_refusals("met", 99_998)
+  state.add_refusals("mum", 1)
+  early = Post { ..forecast("calm", noon + 1h), expires: noon + 24h }
+  stale = Post { ..forecast("breeze", noon), expires: noon + 1h }
+  expect state.judge(early, noon) == :refused(:future)
+  expect state.judge(stale, noon + 1h) == :refused(:expired)
+
+  // One more can't be remembered, so it gets no answer. That shuts out no other post.
+  next = Post { ..early, issued: noon + 3h }
+  expect state.judge(next, noon) fails _
+  expect state.judge(early, noon) == :refused(:future)
+  expect state.judge(Post { ..next, sender: "mum" }, noon) == :refused(:future)
+  expect state.judge(forecast("gale", noon), noon) is :stored(_)
+
+  expect state.judge(next, noon + 2h) == :refused(:future)
+  expect state.refusals.count_under("met") == 2 and state.refusals.count_under("mum") == 2
+  expect state.judge(early, noon + 2h) == :refused(:future)
+}
+
+test "a forecast that's refused for lack of room doesn't replace the one on its topic" {
+  var state = State {}
+  _ = state.judge(forecast("gale", noon), noon)
+  state.add_receipts("met", 99_999)
+  expect state.judge(forecast("calm", noon + 1s), noon) == :refused(:full)
+  expect state.texts() == ["gale"]
 }
 
 // The store refuses a change of over 64 MiB, and there's no limit on the number of senders.
@@ -243,6 +283,15 @@ test "the store refuses a change that keeps a superseded forecast, or adds one" 
     after.last_id = id + 1
   }
 
+  saved_state.run_rules(before, after, edit tx)
+  expect tx.broken_rule is not none
+}
+
+test "the store refuses a change that stores a refused post" {
+  var before = State {}
+  expect before.judge(letter("hello"), noon + 1h) == :refused(:expired)
+  var after = copy before, tx = saved_state.fake_tx("", noon)
+  _ = after.leave(letter("hello"), noon)
   saved_state.run_rules(before, after, edit tx)
   expect tx.broken_rule is not none
 }

@@ -6,7 +6,7 @@ import server/rules
 import server/saved_state
 import /share/calling { Content, Network, Poll, Reply }
 import /share/seal { Key }
-import /share/posting { MessageId, Outcome, Post, Refusal }
+import /share/posting { Outcome, Post }
 import ./keyring { Keyring }
 import ./state { State, database }
 
@@ -46,7 +46,7 @@ fn handle(socket: net.Socket, keys: Keyring, datagram: Datagram) {
   }
 
   // Mail is left only in the name of the sender who sealed it.
-  claim before State.leave(_, post, _) {
+  claim before State.judge(_, post, _) {
     keys.is_from(post.sender, datagram.bytes)
       and Post.decode(datagram.bytes[..datagram.bytes.size - 8]) == some(post)
   }
@@ -67,25 +67,14 @@ fn answer_post(socket: net.Socket, keys: Keyring, datagram: Datagram) {
 }
 
 fn save_post(body: [u8]) -> Outcome fails error.Error {
-  // A sender is told that its message is stored only once that's on disk.
-  claim if succeeds and result is :stored(told) {
-    any saved_state.Database<State>.change<MessageId>(_, _, _) returned saved { saved == told }
-  }
-
-  // So is a refusal of any post that can be read, or a copy of it might be judged afresh.
-  claim if succeeds and result is :refused(_) and Post.decode(body) is not none {
-    saved_state.Database.change returned _
+  // A sender is told that its post is stored, or refused, only once that's on disk.
+  claim if succeeds {
+    (result is :refused(:malformed) and Post.decode(body) is none)
+      or any saved_state.Database<State>.change<Outcome>(_, _, _) returned saved { saved == result }
   }
 
   post = Post.decode(body) else return :refused(:malformed)
-  id = database.change(
-    rules.no_caller(),
-    (state, tx) => state.leave(post, tx.now),
-  ) catch Refusal(refusal) {
-    return :refused(refusal)
-  }
-
-  :stored(id)
+  database.change(rules.no_caller(), (state, tx) => state.judge(post, tx.now))
 }
 
 fn answer_poll(socket: net.Socket, key: Key, datagram: Datagram) {
