@@ -675,3 +675,23 @@ test "a post that was refused by a clock that's ahead isn't stored once that's p
     expect texts_after_call() == ["Gale"]
   })
 }
+
+// ## A wrong clock
+
+test "a forecast that was left while the clocks were a year ahead doesn't close its topic" {
+  with_server(() => {
+    machines = [scenarios.main_host(), host("town")]
+    for machine in machines { machine.move_clock(24h * 365) }
+    expect forecast("Calm").exit_code == 0
+    for machine in machines { machine.move_clock(-24h * 365) }
+
+    expect forecast("Gale").exit_code == 0
+    breeze = forecast("Breeze", "--issued {time_in(-1h)}")
+    expect breeze.stderr.contains("there's a newer forecast on that topic")
+    expect texts_after_call() == ["Gale"]
+
+    expect run_leave("Snow", "--topic sky --issued {time_in(4m)}", from: "met").exit_code == 0
+    rain = run_leave("Rain", "--topic sky", from: "met")
+    expect rain.stderr.contains("there's a newer forecast on that topic")
+  })
+}
