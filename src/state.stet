@@ -254,6 +254,9 @@ pub fn State.leave(edit self, post: Post, now: Moment) -> MessageId fails Refusa
       and post.issued < newest.issued
   }
 
+  // Whatever the clock once read, a topic is never closed for longer than five minutes.
+  claim if fails :superseded { post.issued < now + 5m }
+
   claim if fails :full {
     not @is_under_quotas(post.sender)
       or max(old @last_id / 1_000_000_000 + 1, now.seconds()) >= 1 << 32

@@ -81,6 +81,38 @@ test "a forecast from the future is refused" {
   expect state.leave(forecast("gale", noon + 5m + 1ms), noon) fails :future
 }
 
+test "a topic's newest forecast counts as newer until it's over five minutes ahead of the clock" {
+  var state = State {}
+  _ = state.leave(forecast("calm", noon), noon)
+  gale = forecast("gale", noon - 10m)
+  expect state.judge(gale, noon - 5m) == :refused(:superseded)
+  _ = state.leave(Post { ..gale, importance: 100 }, noon - 5m - 1ms)
+  expect state.texts() == ["gale"]
+}
+
+type Offset = Int where -12 <= it <= 12  // in minutes from noon
+data Issue { clock: Offset, issued: Offset }
+
+test "whatever the clock does, the mailbox has the forecast that counts as newest" (
+  issues: List<Issue>,
+) {
+  var state = State {}, newest: Int? = none, expected = List<Text>()
+  for i, one in issues {
+    outcome = state.judge(forecast("{i}", noon + 1m * one.issued), noon + 1m * one.clock)
+    if one.issued > one.clock + 5 {
+      expect outcome == :refused(:future)
+    } else if newest is some(dated) and one.issued < dated <= one.clock + 5 {
+      expect outcome == :refused(:superseded)
+    } else {
+      expect outcome is :stored(_)
+      newest = one.issued
+      expected = ["{i}"]
+    }
+
+    expect state.texts() == expected
+  }
+}
+
 test "a sender with no room left can still replace a forecast" {
   var state = State {}
   for i in 0..250 {
