@@ -32,6 +32,7 @@
 - A list, `--min-importance` and `highest importance waiting` go by the importance that the sender gave, even once the cabin has the short version.
 - A list stops at the first entry that doesn't fit, even if a later one would.
 - A forecast is superseded by one from the same sender, on the same topic, that was issued later.
+- While a topic's newest forecast is dated over five minutes ahead of the server's clock, it doesn't count as newer. Any forecast that's otherwise acceptable replaces it, and becomes the topic's newest. Until one does, it can still be sent.
 - A forecast that's accepted supersedes the older one from the moment that it's on disk, so the older one may still go out while it's being saved, but never once its sender has been told that it's stored.
 - A copy of a refused post is given the first reason again, even if that's no longer true.
 - Letters expire too, and are dropped then even if they're unconfirmed.

@@ -87,12 +87,12 @@ Mailboxes and inboxes from all earlier programs open with their mail and their p
 In a call, the cabin sends *polls*, and the server answers each with a *burst* of replies. A message travels in *parts*, and a reply called a *done* ends the call. The rules' numbers are those in NOTES.md.
 
 - **The budget (rule 1).** A session's replies never add up to more than the budget in its first poll, or in the poll that they answer. Headers and repeats count. A burst is sent at most once, and only after its cost is saved. A poll that's repeated, out of date or gives a smaller budget than its session's gets nothing and changes nothing. No session is refunded or reopened.
-- **Leaving mail.** A post that's accepted is stored with all that it says, unless it's taken for a copy of an earlier one. Telling a copy from a new post is only tested. The sender is told that it's stored only once it's on disk, and its id never comes to stand for another message. A readable post is refused only if it's a copy of a refused one, if it has expired, if it's a forecast from the future or older than its topic's newest, or if a quota or the ids have run out.
+- **Leaving mail.** A post that's accepted is stored with all that it says, unless it's taken for a copy of an earlier one. Telling a copy from a new post is only tested. The sender is told that it's stored only once it's on disk, and its id never comes to stand for another message. A readable post is refused only if it's a copy of a refused one, if it has expired, if it's a forecast from the future or older than its topic's newest while that counts, or if a quota or the ids have run out.
 - **Refused posts (rule 15).** A refusal changes no message or topic, and the sender is told of it only once it's on disk. While it's remembered, a copy of that post is refused too, and no change to the mailbox stores it. No refusal is forgotten until its sender has 100,000.
 - **Keeping mail (rules 2 and 3).** Until it expires, a message stays until the cabin confirms its full version or a newer forecast replaces it. Confirming the full version removes it, and confirming the short one leaves the full one as it was.
 - **Whole messages (rules 2 and 3).** Each part has the right bytes of the right version, and polls and replies are read as they were written. Whatever the order of the parts, and with any repeats, the cabin puts together the whole version or nothing. It confirms only what it has put together and saved. It saves its record of what has arrived before it waits for more, and never saves a message over a file that it finds says something else.
 - **Ids across a restore (part of rules 7 and 8).** A new message can get a forgotten one's id only in the two cases under "Ids rely on the server's clock", above. It never gets an id of the earlier programs, unless the clock reads before 1970-01-01T00:00:05Z.
-- **Forecasts (rule 4).** The mailbox holds only the newest forecast that it has accepted on each of a sender's topics. Just before it sends a part or a list entry, the server checks that the message is still there and hasn't expired.
+- **Forecasts (rule 4).** The mailbox holds only the newest forecast that it has accepted on each of a sender's topics. One that's dated over five minutes ahead of the server's clock doesn't count as newer, and only then can an older one replace it. So one that a wrong clock let in can't close its topic for longer than that. Just before it sends a part or a list entry, the server checks that the message is still there and hasn't expired.
 - **The best use of the budget (rule 5).** For each burst, the server picks versions of the messages that meet the minimum. They fit what's left of the budget, with room for a done, and no other choice that fits is worth more, by PROTOCOL.md's costs and worths. The burst has only parts of those versions that the poll doesn't list as held, and finishes the more valuable before it starts the less. This holds in an ordinary call, and with `--get` once the named messages leave nothing to send.
 - **Ending a call.** The server ends a call only when these rules leave it nothing to send. While a done fits, it has an answer for every poll, apart from those that get nothing under "The budget". A done gives the number of messages in the mailbox and their highest importance, whatever the minimum.
 - **The minimum (rule 12, and part of 13).** No part of a message that's below the poll's minimum is sent, except of a full version that the poll names. No list shows such a message. A minimum of 1 leaves out no message, and adds no byte to a poll.

@@ -15,8 +15,9 @@ pub const max_receipts_per_sender = 100_000
 pub const max_refusals_per_sender = 100_000
 pub const max_topics_per_sender = 10_000
 
-// A forecast that was dated far ahead would shut out all the real ones until then.
-const max_clock_lead = 5m
+// A forecast that was dated far ahead would shut out all the real ones until then. So it's refused,
+// and one that a wrong clock let in doesn't count as newer.
+fn is_too_far_ahead(issued: Moment, now: Moment) -> Bool { issued > now + 5m }
 
 pub data MessageIndexes { sender: store.Index<Name> }
 
@@ -82,7 +83,9 @@ pub State is saved_state.Stored {
 
     older_is_gone = after.topics.all_changes(before.topics, (_, was, now) => {
       older = was else return true
-      now is some(newer) and newer.issued >= older.issued and not after.messages.has(older.id)
+      now is some(newer)
+        and (newer.issued >= older.issued or is_too_far_ahead(older.issued, tx.now))
+        and not after.messages.has(older.id)
     })
 
     tx.guard_rule("only a newer forecast supersedes one, which is then removed", older_is_gone)
@@ -251,10 +254,10 @@ pub fn State.leave(edit self, post: Post, now: Moment) -> MessageId fails Refusa
   claim if fails :superseded {
     post.topic is some(topic)
       and (old self).topics.row((post.sender, topic)) is some(newest)
-      and post.issued < newest.issued
+      and post.issued < newest.issued <= now + 5m
   }
 
-  // Whatever the clock once read, a topic is never closed for longer than five minutes.
+  // Whatever the clock once read, no topic is closed for longer than five minutes.
   claim if fails :superseded { post.issued < now + 5m }
 
   claim if fails :full {
@@ -278,7 +281,7 @@ pub fn State.leave(edit self, post: Post, now: Moment) -> MessageId fails Refusa
         or (post.topic is some(topic)
           and (old self).topics.row((post.sender, topic)) is some(older)
           and older.id == id
-          and older.issued <= post.issued)
+          and (older.issued <= post.issued or older.issued > now + 5m))
     }
   }
 
@@ -291,8 +294,8 @@ pub fn State.leave(edit self, post: Post, now: Moment) -> MessageId fails Refusa
 
   id = ids.next_id(@last_id, now) else fail :full
   if post.topic is some(topic) {
-    if post.issued > now + max_clock_lead { fail :future }
-    @supersede(post.sender, topic, Newest { id, issued: post.issued })
+    if is_too_far_ahead(post.issued, now) { fail :future }
+    @supersede(post.sender, topic, Newest { id, issued: post.issued }, now)
   }
 
   if not @has_room_for(post.sender) { fail :full }
@@ -305,9 +308,13 @@ pub fn State.leave(edit self, post: Post, now: Moment) -> MessageId fails Refusa
 
 // Of two forecasts that were issued at the same time, the second to arrive is taken as a
 // correction.
-fn State.supersede(edit self, sender: Name, topic: Name, newest: Newest) fails Refusal {
+fn State.supersede(edit self, sender: Name, topic: Name, newest: Newest, now: Moment)
+    fails Refusal {
   if @topics.get((sender, topic)) is some(previous) {
-    if newest.issued < previous.issued { fail :superseded }
+    if newest.issued < previous.issued and not is_too_far_ahead(previous.issued, now) {
+      fail :superseded
+    }
+
     @messages.remove(previous.id)
   } else if @topics.count_under(sender) >= max_topics_per_sender {
     fail :full

@@ -319,6 +319,17 @@ test "the store refuses a change that keeps a superseded forecast, or adds one" 
   expect tx.broken_rule is not none
 }
 
+test "the store lets an older forecast replace only one that's over five minutes ahead" {
+  var before = State {}
+  _ = before.leave(forecast("calm", noon), noon)
+  var after = copy before
+  _ = after.leave(forecast("gale", noon - 1h), noon - 1h)
+  lead = each(5m, 5m + 1ms)
+  var tx = saved_state.fake_tx("", noon - lead)
+  saved_state.run_rules(before, after, edit tx)
+  expect (tx.broken_rule is none) == (lead > 5m)
+}
+
 test "the store refuses a change that stores a refused post" {
   var before = State {}
   expect before.judge(letter("hello"), noon + 1h) == :refused(:expired)
