@@ -1,4 +1,6 @@
 // These tests run the server and its clients together, on simulated machines.
+import shlex
+import system
 import server/scenarios { CommandResult, host, stored_rows, write_bytes }
 import /share/calling { Poll }
 import /share/seal { Key }
@@ -693,5 +695,38 @@ test "a forecast that was left while the clocks were a year ahead doesn't close 
     expect run_leave("Snow", "--topic sky --issued {time_in(4m)}", from: "met").exit_code == 0
     rain = run_leave("Rain", "--topic sky", from: "met")
     expect rain.stderr.contains("there's a newer forecast on that topic")
+  })
+}
+
+// ## The senders' bytes
+
+// Leaves a long message with this short version, and returns what the cabin saves of that.
+fn short_as_saved(short: [u8], budget: Int) -> List<u8>? {
+  argument = system.decode_file_name(short)  // as a program is given it
+  id = store("L".repeat(900), shlex.join(["--short={argument}"]), from: "met")
+  expect lines_of(budget) == ["{id}-met.short"] + closing(10, 1)
+  host("cabin").read_file_bytes("inbox/{id}-met.short")
+}
+
+test "a short version has its sender's bytes, whether or not they're UTF-8" {
+  with_server(() => {
+    short = each(
+      concat(["Gale, -5", [0xB0], "C"]),  // Latin-1
+      concat(["Gale, -5", [0xC2]]),       // cut inside a character
+      copy "\u{10FEB0}".bytes,
+      copy "Gale, -5°C".bytes,
+    )
+
+    expect short_as_saved(short, 130) == short
+  })
+}
+
+type ArgumentByte = u8 where it != 0
+type Argument = List<ArgumentByte> where 1 <= it.size <= 40
+
+test "any short version has its sender's bytes" (argument: Argument) {
+  with_server(() => {
+    short = argument.map(byte => u8(byte))
+    expect short_as_saved(short, 300) == short
   })
 }

@@ -149,6 +149,20 @@ def test_folders_from_when_records_had_no_checksum_still_open():
     assert open(f"old/inbox/{id}-mum.full", "rb").read() == b"Take 10 mg a day. " + b"x" * 1_000
 
 
+def test_a_short_version_has_its_senders_bytes():
+    every_byte = bytes(range(1, 256))
+    texts = ["Gale, -5°C", "\U0010FEB0", "\uFFFD"]
+    shorts = [b"Gale, -5\xb0C", b"Gale, -5\xc2", every_byte] + [text.encode() for text in texts]
+    with server("bytes"):
+        command = f"{BIN}/leave --server 127.0.0.1:{PORT} --from mum --keep 1h --short".split()
+        leave = lambda short: subprocess.check_output([*command, short], env=ENV, input=b"L" * 900)
+        for short in shorts:
+            id = int(leave(short).split()[-1])
+            assert call_through_relay("--inbox shorts --budget 400")[1] == 0
+            assert open(f"shorts/{id}-mum.short", "rb").read() == short
+        assert leave(b"\xb0" * 16_000).startswith(b"stored as ")
+
+
 def test_ipv6_headers_are_counted():
     try:
         socket.socket(socket.AF_INET6, socket.SOCK_DGRAM).bind(("::1", 0))
@@ -244,6 +258,7 @@ test_all_mail_crosses_a_bad_link_within_each_budget()
 test_folders_from_when_ids_had_four_bytes_still_open(10_000)
 test_folders_from_when_ids_had_four_bytes_still_open(1_980 + 4 * 51 + 42)  # just the missing parts
 test_folders_from_when_records_had_no_checksum_still_open()
+test_a_short_version_has_its_senders_bytes()
 test_ipv6_headers_are_counted()
 test_a_list_of_a_full_mailbox()
 test_a_minimum_with_a_full_mailbox()
