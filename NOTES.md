@@ -19,6 +19,7 @@
 13. A call without `--min-importance`, or with 1, brings just what one did before there was that option, and costs no more in either direction.
 14. A damaged record never changes a message that I'm given. The exception is damage to an earlier program's record, before this cabin first saves it.
 15. Once the mailbox has refused a post, no copy of it is stored, and it replaces nothing. README.md gives the limits.
+16. A saved file has exactly the bytes that its sender gave, whether or not they're text.
 
 ## Other rules
 - The headers that count are the mailbox's, UDP's and IP's, but not the link's own framing. The cabin's own datagrams aren't counted.

@@ -16,7 +16,7 @@ A UDP mailbox for a cabin that pays for every byte of its satellite link. Family
 
 The first call saves the forecast and the letter's short version, prints their files' names, and ends with `highest importance waiting: 10` and `1 message still waiting`. The second brings the whole letter.
 
-SENDER_KEYS has a `name:key` for each sender, with commas between. A message may have 16,000 bytes, and one with a `--topic` is a forecast. On a very slow link, raise the cabin's `--wait`, or it will pay for repeats of parts that were only late. Datagrams are authenticated, but **not encrypted**.
+SENDER_KEYS has a `name:key` for each sender, with commas between. A message may have 16,000 bytes, and so may its short version. Both are passed on byte for byte, in any encoding. A message with a `--topic` is a forecast. On a very slow link, raise the cabin's `--wait`, or it will pay for repeats of parts that were only late. Datagrams are authenticated, but **not encrypted**.
 
 PROTOCOL.md describes the datagrams, and NOTES.md the rules.
 
@@ -121,6 +121,7 @@ src/burst_rules.stet has the exact rules for a burst.
 - How long a burst is, that no part is in it twice, and how ties are broken.
 - That mail does arrive, and only once, over a link that loses, repeats and delays datagrams.
 - How a post and its outcome are written and read, that a post is remembered until it expires so that a copy isn't stored again, that a different post isn't taken for a copy, that a post over a quota or from the future is refused, and which refusals are forgotten past 100,000.
-- `leave`, and the rest of the cabin's client: how it reads `--budget`, `--get`, `--list` and `--min-importance` and puts them in its polls, the lines that it prints, how it numbers its sessions, which replies it takes, how it lists the parts that it holds, how it names its files, that it stops at a damaged record (rule 14), and that it writes and reads back all of its record of what has arrived.
+- That `leave` puts just the sender's bytes in its post (part of rule 16).
+- The rest of `leave`, and of the cabin's client: how it reads `--budget`, `--get`, `--list` and `--min-importance` and puts them in its polls, the lines that it prints, how it numbers its sessions, which replies it takes, how it lists the parts that it holds, how it names its files, that it stops at a damaged record (rule 14), and that it writes and reads back all of its record of what has arrived.
 
 With a full mailbox of the largest messages, a poll took 0.04 s for a budget of 1 MB. With no real limit on the budget it took 0.4 s, and the server used 220 MB, or 260 MB with a minimum that every message met. A list of all 1,000 took under a second, in 46 round trips.

@@ -4,6 +4,7 @@ import error
 import io
 import net
 import settings
+import system
 import /share/link
 import /share/posting { Body, Importance, Name, Outcome, Post, max_body_size }
 import /share/seal { Key }
@@ -51,7 +52,7 @@ fn main() {
     expires: now + options.keep,
     importance: options.importance,
     topic: options.topic,
-    short: if options.short is some(text) { body_of(text) } else { none },
+    short: if options.short is some(text) { body_of(system.raw_name_bytes(text)) } else { none },
     full,
   }
 
