@@ -730,3 +730,52 @@ test "any short version has its sender's bytes" (argument: Argument) {
     expect short_as_saved(short, 300) == short
   })
 }
+
+// ## Options
+
+// Runs a client with all of these options, and then with one of them again. That has to be named,
+// and nothing sent.
+fn expect_repeat_refused(program: Str, options: Str, repeat: Str) {
+  keys = "CABIN_KEY=key-of-the-cabin SENDER_KEY=key-of-the-sender"
+  run = host("town").run_command("{keys} {options} {repeat}", input: "hello", program: program)
+  name = repeat.replace("=", " ").cut(' ').0
+  expect run.exit_code == 2 and run.stderr.contains("{name} was given twice")
+  expect Udp.write never called
+}
+
+test "the cabin refuses any option that's given twice, even with the same value" {
+  with_server(() => {
+    options = "--server server:8090 --budget 100 --inbox inbox --wait 1s --session 1"
+    (request, repeat) = each(
+      ("--get 1", "--get 2"),
+      ("--get 1", "--get=1"),
+      ("--list 5", "--list 5"),
+      ("--min-importance 50", "--min-importance 50"),
+      ("", "--budget 9000"),
+      ("", "--server server:8090"),
+      ("", "--inbox other"),
+      ("", "--wait 2s"),
+      ("", "--session 2"),
+    )
+
+    expect_repeat_refused("cabin", "{options} {request}", repeat)
+  })
+}
+
+test "leave refuses any option that's given twice, even with the same value" {
+  with_server(() => {
+    options = "--server server:8090 --from mum --keep 1h --importance 100 --short hi --topic wind"
+    repeat = each(
+      "--importance 1",
+      "--importance=100",
+      "--server server:8090",
+      "--from met",
+      "--keep 2h",
+      "--short hi",
+      "--topic sky",
+      "--issued 2027-01-02T00:00:00Z",
+    )
+
+    expect_repeat_refused("leave", "{options} --issued 2027-01-01T00:00:00Z", repeat)
+  })
+}
