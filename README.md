@@ -2,7 +2,7 @@
 A UDP mailbox for a cabin that pays for every byte of its satellite link. Family and forecast services leave messages, each with an importance, an expiry and perhaps a short version. The cabin calls with a byte budget, and the server solves a knapsack problem to choose what to send. It chooses again after every burst, as losses eat the budget, and keeps whatever isn't confirmed for another session.
 
 ## Running it
-`stet release` builds three programs: the server out/main, and the clients out/leave and out/cabin. Each has `--help`.
+`stet release` builds three programs: the server out/main, and the clients out/leave and out/cabin. Each has `--help`. If a client is given an option twice, even with the same value, it names the option and exits with 2, sending nothing.
 
     export CABIN_KEY=$(openssl rand -hex 16) SENDER_KEY=$(openssl rand -hex 16)
     SENDER_KEYS=mum:$SENDER_KEY out/main --listen 127.0.0.1:7400 --data data &
@@ -121,6 +121,7 @@ src/burst_rules.stet has the exact rules for a burst.
 - How long a burst is, that no part is in it twice, and how ties are broken.
 - That mail does arrive, and only once, over a link that loses, repeats and delays datagrams.
 - How a post and its outcome are written and read, that a post is remembered until it expires so that a copy isn't stored again, that a different post isn't taken for a copy, that a post over a quota or from the future is refused, and which refusals are forgotten past 100,000.
+- That both clients refuse an option that's given twice.
 - That `leave` puts just the sender's bytes in its post (part of rule 16).
 - The rest of `leave`, and of the cabin's client: how it reads `--budget`, `--get`, `--list` and `--min-importance` and puts them in its polls, the lines that it prints, how it numbers its sessions, which replies it takes, how it lists the parts that it holds, how it names its files, that it stops at a damaged record (rule 14), and that it writes and reads back all of its record of what has arrived.
 

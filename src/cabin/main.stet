@@ -145,7 +145,7 @@ fn Call.print_progress(self) {
 }
 
 fn main() {
-  options = cli.read<Options>("cabin")
+  options = cli.read<Options>("cabin", reject_repeats: true)
   key = Key.from_setting("CABIN_KEY", settings.secret("CABIN_KEY"))
   folder = options.inbox.path()
   io.make_folders(folder)

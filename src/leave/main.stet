@@ -42,7 +42,7 @@ fn deliver(socket: net.Socket, key: Key, post: Post) -> Outcome? {
 }
 
 fn main() {
-  options = cli.read<Options>("leave")
+  options = cli.read<Options>("leave", reject_repeats: true)
   key = Key.from_setting("SENDER_KEY", settings.secret("SENDER_KEY"))
   full = body_of(io.read_stdin())
   now = Clock.now()
