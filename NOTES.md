@@ -1,7 +1,7 @@
 # Notes
 
 ## Open questions about the spec
-- Should `--get` bring a message that's below `--min-importance`? For now it does. Rule 10 promises that, and it's then I who picked the message, and not the mailbox. Its short version doesn't come, since that would be the mailbox's pick.
+- Should the server refuse an option that's given twice, as the clients do? For now it takes the last, so that a start-up script which overrides `--listen` or `--data` goes on working.
 
 ## Rules that must always hold
 1. The server never sends me more in a session than my budget, counting headers and repeats, even if it restarts or my datagrams arrive twice.

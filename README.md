@@ -20,6 +20,13 @@ SENDER_KEYS has a `name:key` for each sender, with commas between. A message may
 
 PROTOCOL.md describes the datagrams, and NOTES.md the rules.
 
+## Limits to know
+- **A full mailbox or quota refuses even the most important message.** Nothing is evicted for it. The mailbox holds 1,000 messages, and 250 from each sender.
+- **A short version doesn't go first.** If the full version is chosen, a loss or a cut link can leave you with neither version until a later call.
+- **Expiry trusts the server's clock, even when that jumps.** A jump ahead can drop mail for good. After a jump back, a message that had expired but wasn't yet dropped can be sent.
+- **An inbox serves one mailbox.** A call to another mailbox drops the parts that the cabin holds from the first.
+- **A forecast that's left again is paid for again,** even if it says just the same.
+
 ## Calling for important mail only
 `--min-importance N`, from 1 to 100, has the mailbox choose as though the messages below N weren't there, for this call only. It picks neither version of them, and what the others can't use of the budget isn't spent. A message of exactly N qualifies, and both of its versions go by the importance that its sender gave.
 
@@ -30,7 +37,7 @@ PROTOCOL.md describes the datagrams, and NOTES.md the rules.
 
 The closing lines speak of all that's waiting, so they show what you passed over. It's no error if nothing qualifies. The call still confirms what the cabin owes, and the cabin keeps any parts that it has of the lesser mail. A minimum above 1 adds 2 bytes to each poll.
 
-With `--list`, the list ends before the first message that's below N. With `--get`, **a message that you name comes even if it's below N**, and the minimum applies to the rest of the call.
+With `--list`, the list ends before the first message that's below N. With `--get`, **the full version of a message that you name comes even if it's below N**. The minimum applies to the rest of the call, including that message's short version.
 
 ## Choosing what to fetch
 `--list N`, from 1 to 1000, makes a call that brings no mail, and prints up to N waiting messages. The most important is first, and ties go to the lower id.
