@@ -95,7 +95,7 @@ In a call, the cabin sends *polls*, and the server answers each with a *burst* o
 
 - **The budget (rule 1).** A session's replies never add up to more than the budget in its first poll, or in the poll that they answer. Headers and repeats count. A burst is sent at most once, and only after its cost is saved. A poll that's repeated, out of date or gives a smaller budget than its session's gets nothing and changes nothing. No session is refunded or reopened.
 - **Leaving mail.** A post that's accepted is stored with all that it says, unless it's taken for a copy of an earlier one. Telling a copy from a new post is only tested. The sender is told that it's stored only once it's on disk, and its id never comes to stand for another message. A readable post is refused only if it's a copy of a refused one, if it has expired, if it's a forecast from the future or older than its topic's newest while that counts, or if a quota or the ids have run out.
-- **Refused posts (rule 15).** A refusal changes no message or topic, and the sender is told of it only once it's on disk. While it's remembered, a copy of that post is refused too, and no change to the mailbox stores it. No refusal is forgotten until its sender has 100,000.
+- **Refused posts (rule 15).** A refusal changes no message or topic, and the sender is told of it only once it's on disk. While it's remembered, a copy of that post is refused too, and no change to the mailbox stores it. Only a post from a sender who has 100,000 refusals can make the mailbox forget any.
 - **Keeping mail (rules 2 and 3).** Until it expires, a message stays until the cabin confirms its full version or a newer forecast replaces it. Confirming the full version removes it, and confirming the short one leaves the full one as it was.
 - **Whole messages (rules 2 and 3).** Each part has the right bytes of the right version, and polls and replies are read as they were written. Whatever the order of the parts, and with any repeats, the cabin puts together the whole version or nothing. It confirms only what it has put together and saved. It saves its record of what has arrived before it waits for more, and never saves a message over a file that it finds says something else.
 - **Ids across a restore (part of rules 7 and 8).** A new message can get a forgotten one's id only in the two cases under "Ids rely on the server's clock", above. It never gets an id of the earlier programs, unless the clock reads before 1970-01-01T00:00:05Z.
@@ -111,7 +111,7 @@ In a call, the cabin sends *polls*, and the server answers each with a *burst* o
 Where these proofs stop:
 
 - **The server's rules are about the polls that it gets.** That the cabin puts your `--budget` and your other options into them is only tested, and so is what a whole call brings.
-- **A copy of a datagram is as well sealed as the original.** Someone who sees a poll may get its burst. Nor is it proved that a seal is hard to forge.
+- **A copy of a datagram is as well sealed as the original.** Someone who sees a poll may get its burst. It isn't proved that a seal is hard to forge.
 - **A restore or a wipe is outside them,** except for the rule on ids across a restore. The rules that an id stands for one message and that only the newest forecast is kept are proved of a mailbox that began empty. Those two, and the ones on refunds and on storing a refused post, are also checked on every change as the server runs.
 - **They trust Stet's store and `io.save`** to keep what's saved.
 
