@@ -2,7 +2,7 @@
 A UDP mailbox for a cabin that pays for every byte of its satellite link. Family and forecast services leave messages, each with an importance, an expiry and perhaps a short version. The cabin calls with a byte budget, and the server solves a knapsack problem to choose what to send. It chooses again after every burst, as losses eat the budget, and keeps whatever isn't confirmed for another session.
 
 ## Running it
-`stet release` builds three programs: the server out/main, and the clients out/leave and out/cabin. Each has `--help`. If a client is given an option twice, even with the same value, it names the option and exits with 2, sending nothing.
+`stet release` builds three programs: the server out/main, and the clients out/leave and out/cabin. Each has `--help`. If a client is given an option twice, even with the same value, it names the option and exits with 2, sending nothing. The server takes the last of a repeated option.
 
     export CABIN_KEY=$(openssl rand -hex 16) SENDER_KEY=$(openssl rand -hex 16)
     SENDER_KEYS=mum:$SENDER_KEY out/main --listen 127.0.0.1:7400 --data data &
@@ -95,17 +95,17 @@ In a call, the cabin sends *polls*, and the server answers each with a *burst* o
 
 - **The budget (rule 1).** A session's replies never add up to more than the budget in its first poll, or in the poll that they answer. Headers and repeats count. A burst is sent at most once, and only after its cost is saved. A poll that's repeated, out of date or gives a smaller budget than its session's gets nothing and changes nothing. No session is refunded or reopened.
 - **Leaving mail.** A post that's accepted is stored with all that it says, unless it's taken for a copy of an earlier one. Telling a copy from a new post is only tested. The sender is told that it's stored only once it's on disk, and its id never comes to stand for another message. A readable post is refused only if it's a copy of a refused one, if it has expired, if it's a forecast from the future or older than its topic's newest while that counts, or if a quota or the ids have run out.
-- **Refused posts (rule 15).** A refusal changes no message or topic, and the sender is told of it only once it's on disk. While it's remembered, a copy of that post is refused too, and no change to the mailbox stores it. Only a post from a sender who has 100,000 refusals can make the mailbox forget any.
-- **Keeping mail (rules 2 and 3).** Until it expires, a message stays until the cabin confirms its full version or a newer forecast replaces it. Confirming the full version removes it, and confirming the short one leaves the full one as it was.
-- **Whole messages (rules 2 and 3).** Each part has the right bytes of the right version, and polls and replies are read as they were written. Whatever the order of the parts, and with any repeats, the cabin puts together the whole version or nothing. It confirms only what it has put together and saved. It saves its record of what has arrived before it waits for more, and never saves a message over a file that it finds says something else.
-- **Ids across a restore (part of rules 7 and 8).** A new message can get a forgotten one's id only in the two cases under "Ids rely on the server's clock", above. It never gets an id of the earlier programs, unless the clock reads before 1970-01-01T00:00:05Z.
-- **Forecasts (rule 4).** The mailbox holds only the newest forecast that it has accepted on each of a sender's topics. One that's dated over five minutes ahead of the server's clock doesn't count as newer, and only then can an older one replace it. So one that a wrong clock let in can't close its topic for longer than that. Just before it sends a part or a list entry, the server checks that the message is still there and hasn't expired.
-- **The best use of the budget (rule 5).** For each burst, the server picks versions of the messages that meet the minimum. They fit what's left of the budget, with room for a done, and no other choice that fits is worth more, by PROTOCOL.md's costs and worths. The burst has only parts of those versions that the poll doesn't list as held, and finishes the more valuable before it starts the less. This holds in an ordinary call, and with `--get` once the named messages leave nothing to send.
+- **Refused posts (rule 7).** A refusal changes no message or topic, and the sender is told of it only once it's on disk. While it's remembered, a copy of that post is refused too, and no change to the mailbox stores it. Only a post from a sender who has 100,000 refusals can make the mailbox forget any.
+- **Keeping mail (rule 2).** Until it expires, a message stays until the cabin confirms its full version or a newer forecast replaces it. Confirming the full version removes it, and confirming the short one leaves the full one as it was.
+- **Whole messages (rules 2 and 8).** Each part has the right bytes of the right version, and polls and replies are read as they were written. Whatever the order of the parts, and with any repeats, the cabin puts together the whole version or nothing. It confirms only what it has put together and saved. It saves its record of what has arrived before it waits for more, and never saves a message over a file that it finds says something else.
+- **Ids across a restore (part of rules 2 and 8).** A new message can get a forgotten one's id only in the two cases under "Ids rely on the server's clock", above. It never gets an id of the earlier programs, unless the clock reads before 1970-01-01T00:00:05Z.
+- **Forecasts (rule 3).** The mailbox holds only the newest forecast that it has accepted on each of a sender's topics. One that's dated over five minutes ahead of the server's clock doesn't count as newer, and only then can an older one replace it. So one that a wrong clock let in can't close its topic for longer than that. Just before it sends a part or a list entry, the server checks that the message is still there and hasn't expired.
+- **The best use of the budget (rule 4).** For each burst, the server picks versions of the messages that meet the minimum. They fit what's left of the budget, with room for a done, and no other choice that fits is worth more, by PROTOCOL.md's costs and worths. The burst has only parts of those versions that the poll doesn't list as held, and finishes the more valuable before it starts the less. This holds in an ordinary call, and with `--get` once the named messages leave nothing to send.
 - **Ending a call.** The server ends a call only when these rules leave it nothing to send. While a done fits, it has an answer for every poll, apart from those that get nothing under "The budget". A done gives the number of messages in the mailbox and their highest importance, whatever the minimum.
-- **The minimum (rule 12, and part of 13).** No part of a message that's below the poll's minimum is sent, except of a full version that the poll names. No list shows such a message. A minimum of 1 leaves out no message, and adds no byte to a poll.
-- **Named messages (rule 9).** While a missing part of a named message fits, with room for a done, only such parts are sent, whatever their importance. They go in the order of the names and then of the parts, passing over only those that don't fit. Next the server says which named ids are gone, as far as that fits, and only then sends other mail.
+- **The minimum (rule 4).** No part of a message that's below the poll's minimum is sent, except of a full version that the poll names. No list shows such a message. A minimum of 1 leaves out no message, and adds no byte to a poll.
+- **Named messages (rule 5).** While a missing part of a named message fits, with room for a done, only such parts are sent, whatever their importance. They go in the order of the names and then of the parts, passing over only those that don't fit. Next the server says which named ids are gone, as far as that fits, and only then sends other mail.
 - **Lists.** A poll for a list gets no mail. Its entries carry on from the cabin's last, in order and without a gap, up to the number that it asks for. They stop short only where the next wouldn't fit or is below the minimum. Each has its message's id, sender, topic, importance and expiry, and `needs` is the cost of the missing parts and a done. The cabin never takes an entry twice or out of order.
-- **Keeping parts (rule 11).** The cabin's record loses a part only when its version is whole, or the server says that the message is gone. The server says that only of a message that isn't in the mailbox. If the poll lists parts of such a message, the server says so before it ends the call, if that fits.
+- **Keeping parts (rule 9).** The cabin's record loses a part only when its version is whole, or the server says that the message is gone. The server says that only of a message that isn't in the mailbox. If the poll lists parts of such a message, the server says so before it ends the call, if that fits.
 - **Keys (part of rule 6).** The server takes a poll only if it was sealed with the cabin's key, and a post only if it was sealed with that of the sender whom it names. Anything else changes nothing and gets no answer.
 
 Where these proofs stop:
@@ -122,14 +122,14 @@ src/burst_rules.stet has the exact rules for a burst.
 - That those ids do keep new mail safe and whole through restores and wipes, from the post to the file, and that the earlier programs' folders open.
 - That the server prints its last session, and that a cabin which is given the next number gets in.
 - That the server gives the proved code the right keys and the right time, tells IPv4 from IPv6, and does send each answer.
-- That the budget which a list gives brings a message that's named first, and one byte less doesn't (rule 10).
-- That a whole call without a minimum brings the same mail as before, ties included, for the same bytes (rule 13).
+- That the budget which a list gives brings a message that's named first, and one byte less doesn't (part of rule 5).
+- That a whole call without a minimum brings the same mail as before, ties included, for the same bytes.
 - That a whole list is printed in order, without gaps or repeats, over a bad link, and that the cabin does drop the parts of a message that's gone.
 - How long a burst is, that no part is in it twice, and how ties are broken.
 - That mail does arrive, and only once, over a link that loses, repeats and delays datagrams.
 - How a post and its outcome are written and read, that a post is remembered until it expires so that a copy isn't stored again, that a different post isn't taken for a copy, that a post over a quota or from the future is refused, and which refusals are forgotten past 100,000.
 - That both clients refuse an option that's given twice.
-- That `leave` puts just the sender's bytes in its post (part of rule 16).
-- The rest of `leave`, and of the cabin's client: how it reads `--budget`, `--get`, `--list` and `--min-importance` and puts them in its polls, the lines that it prints, how it numbers its sessions, which replies it takes, how it lists the parts that it holds, how it names its files, that it stops at a damaged record (rule 14), and that it writes and reads back all of its record of what has arrived.
+- That `leave` puts just the sender's bytes in its post (part of rule 8).
+- The rest of `leave`, and of the cabin's client: how it reads `--budget`, `--get`, `--list` and `--min-importance` and puts them in its polls, the lines that it prints, how it numbers its sessions, which replies it takes, how it lists the parts that it holds, how it names its files, that it stops at a damaged record (part of rule 8), and that it writes and reads back all of its record of what has arrived.
 
 With a full mailbox of the largest messages, a poll took 0.04 s for a budget of 1 MB. With no real limit on the budget it took 0.4 s, and the server used 220 MB, or 260 MB with a minimum that every message met. A list of all 1,000 took under a second, in 46 round trips.

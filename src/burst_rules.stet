@@ -1,5 +1,5 @@
 // What a burst has to be. The numbers are taken from PROTOCOL.md, and not from the code's
-// constants.
+// constants. The rules' numbers are those in NOTES.md.
 part of burst
 
 // ## Parts
@@ -112,7 +112,7 @@ spec fn is_within_reach(mail: Mail, cabin: Cabin, capacity: Int) -> Bool {
   0 < cheapest <= capacity
 }
 
-// ## The minimum (rules 12 and 13)
+// ## The minimum (rule 4)
 
 // The mail that the mailbox may choose from.
 spec fn important(mail: [Mail], cabin: Cabin) -> [Mail] {
@@ -158,7 +158,7 @@ spec fn tells(
     })
 }
 
-// ## Named messages (rule 9)
+// ## Named messages (rule 5)
 
 // Whether the cabin lacks this part of the full version, and it fits.
 spec fn is_due(mail: Mail, cabin: Cabin, capacity: Int, index: Int) -> Bool {
@@ -302,7 +302,7 @@ spec fn closes(mail: [Mail], cabin: Cabin, capacity: Int, content: Content) -> B
   }
 }
 
-// ## Rule 5
+// ## The best use of the budget (rule 4)
 
 // The picks fit, and no others that fit are worth more.
 spec fn is_best(mail: [Mail], cabin: Cabin, picks: [Pick], capacity: Int) -> Bool {

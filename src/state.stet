@@ -157,7 +157,8 @@ spec fn is_as_posted(message: Message, post: Post) -> Bool {
     }
 }
 
-// Whether the mailbox is within each limit in NOTES.md, for one more post from this sender.
+// Whether the mailbox is within each quota in README.md and NOTES.md, for one more post from this
+// sender.
 spec fn State.is_under_quotas(self, sender: Name) -> Bool {
   @messages.count_in(:all) < 1_000
     and @messages.rows_with(it => it.sender, sender).size() < 250
