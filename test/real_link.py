@@ -1,11 +1,14 @@
 #!/usr/bin/env python3
 """Runs the built programs on real sockets. The datagrams here are written from PROTOCOL.md alone."""
-import contextlib, glob, hmac, itertools, os, random, select, shutil, socket, struct, subprocess
-import tarfile, tempfile, time
+import contextlib, glob, hmac, itertools, os, random, re, select, shutil, socket, struct
+import subprocess, tarfile, tempfile, time
 
 PORT = int(os.environ["PORT"])
 BIN = os.environ["BIN"]
 SENDERS = ["mum", "dad", "met", "sis"]
+
+# A development build follows an error with a line like this for each call that it passed through.
+TRACE_LINE = re.compile(r"  \S+ \(\S+\.stet:\d+\)")
 
 
 def key_of(name):
@@ -221,8 +224,9 @@ def test_a_cut_call_says_what_it_holds_before_its_error():
         replies = itertools.count()
         options = f"--inbox held --get {id} --budget 50000 --wait 500ms"
         _, code, lines = call_through_relay(options, loses_reply=lambda: next(replies) >= 3)
-        assert code == 1 and len(lines) == 2, lines
-        assert lines[0] == f"{id}: 3 of 10 parts" and lines[1].startswith("error: no answer")
+        progress, error, *trace = lines
+        assert code == 1 and all(TRACE_LINE.fullmatch(line) for line in trace), lines
+        assert progress == f"{id}: 3 of 10 parts" and error.startswith("error: no answer")
 
 
 def test_a_full_mailbox_of_the_largest_messages():
