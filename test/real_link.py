@@ -6,6 +6,7 @@ import subprocess, tarfile, tempfile, time
 PORT = int(os.environ["PORT"])
 BIN = os.environ["BIN"]
 SENDERS = ["mum", "dad", "met", "sis"]
+MAX_BUDGET = 2**32 - 1
 
 # A development build follows an error with a line like this for each call that it passed through.
 TRACE_LINE = re.compile(r"  \S+ \(\S+\.stet:\d+\)")
@@ -30,7 +31,7 @@ def server(data, host="127.0.0.1"):
     try:
         assert process.stdout.readline().startswith(b"last session ")
         assert process.stdout.readline().startswith(b"listening")
-        yield process
+        yield
         process.terminate()
         assert process.wait(20) == 0
     finally:
@@ -48,24 +49,19 @@ def seal(name, body):
     return body + hmac.digest(key_of(name).encode(), body, "sha256")[:8]
 
 
-def send_post(link, sender, importance, full, short=b""):
-    """Returns the outcome."""
+class Refused(Exception):
+    """Its argument is the outcome's code."""
+
+
+def store(link, sender, importance, full, short=b""):
+    """Sends a post, and returns its message's id."""
     now = time.time_ns() // 1_000_000
     fields = struct.pack(">qqBBH", now, now + 3_600_000, importance, 0, len(short))
     link.send(seal(sender, bytes([1, len(sender)]) + sender.encode() + fields + short + full))
-    return link.recv(100)
-
-
-def post(*arguments):
-    """Returns the outcome's code."""
-    return send_post(*arguments)[1]
-
-
-def store(*arguments):
-    """Returns the message's id."""
-    _, code, id = struct.unpack(">BBQ8x", send_post(*arguments))
-    assert code == 0
-    return id
+    outcome = link.recv(100)
+    if outcome[1] != 0:
+        raise Refused(outcome[1])
+    return struct.unpack(">2xQ8x", outcome)[0]
 
 
 def poll(link, session, budget, minimum=1):
@@ -126,18 +122,20 @@ def unpack_old_folders(name):
         archive.extractall("old")
 
 
-def test_folders_from_when_ids_had_four_bytes_still_open(budget):
+def test_folders_from_when_ids_had_four_bytes_still_open():
     """The programs of that time wrote these, in a call that was cut once it had saved the short
     letter, without confirming it, and held two of the long one's six parts."""
-    unpack_old_folders("four_byte_ids")
-    with server("old/data"):
-        options = f"--server 127.0.0.1:{PORT} --inbox old/inbox --budget {budget}"
-        printed = subprocess.check_output([f"{BIN}/cabin", *options.split()], env=ENV)
-    assert printed == b"1799302002-mum.full\n0 messages still waiting\n"
-    assert {name: open(name, "rb").read() for name in glob.glob("old/inbox/*")} == {
-        "old/inbox/1799302001-mum.full": b"Ring the doctor",
-        "old/inbox/1799302002-mum.full": b"".join(b"%5d\n" % i for i in range(500)),
-    }
+    just_the_missing_parts = 1_980 + 4 * 51 + 42
+    for budget in [10_000, just_the_missing_parts]:
+        unpack_old_folders("four_byte_ids")
+        with server("old/data"):
+            options = f"--server 127.0.0.1:{PORT} --inbox old/inbox --budget {budget}"
+            printed = subprocess.check_output([f"{BIN}/cabin", *options.split()], env=ENV)
+        assert printed == b"1799302002-mum.full\n0 messages still waiting\n"
+        assert {name: open(name, "rb").read() for name in glob.glob("old/inbox/*")} == {
+            "old/inbox/1799302001-mum.full": b"Ring the doctor",
+            "old/inbox/1799302002-mum.full": b"".join(b"%5d\n" % i for i in range(500)),
+        }
 
 
 def test_folders_from_when_records_had_no_checksum_still_open():
@@ -173,7 +171,7 @@ def test_ipv6_headers_are_counted():
         return print("this machine has no IPv6")
     with server("ipv6", "[::1]"):
         link = connect("::1", socket.AF_INET6)
-        assert post(link, "mum", 10, b"hello") == 0
+        store(link, "mum", 10, b"hello")
         needed = (71 + len("mum\nhello")) + 62
         assert [reply[0] for reply in poll(link, 1, needed - 1)] == [5]
         assert [reply[0] for reply in poll(link, 2, needed)] == [4]
@@ -229,42 +227,57 @@ def test_a_cut_call_says_what_it_holds_before_its_error():
         assert progress == f"{id}: 3 of 10 parts" and error.startswith("error: no answer")
 
 
-def test_a_full_mailbox_of_the_largest_messages():
-    with server("full") as process:
+@contextlib.contextmanager
+def largest_mailbox():
+    """Runs a server that's full of the largest messages, and gives their ids."""
+    with tempfile.TemporaryDirectory(dir=".") as folder, server(f"{folder}/data"):
+        link, short = connect(), b"s" * 15_999
+        yield [store(link, SENDERS[i % 4], 100, b"%16000d" % i, short) for i in range(1000)]
+
+
+@contextlib.contextmanager
+def timed(what):
+    began = time.monotonic()
+    yield
+    print(f"{what} took {time.monotonic() - began:.2f} s")
+
+
+def test_the_largest_mailbox_refuses_one_more():
+    with largest_mailbox():
+        try:
+            store(connect(), "mum", 100, b"one more")
+        except Refused as refusal:
+            assert refusal.args == (2,)
+        else:
+            assert False, "it was stored"
+
+
+def test_the_largest_mailbox_answers_any_budget():
+    with largest_mailbox():
         link = connect()
-        for i in range(1000):
-            assert post(link, SENDERS[i % 4], 100, b"%16000d" % i, b"s" * 15_999) == 0
-        assert post(link, "mum", 100, b"one more") == 2
-        for session, budget in enumerate([20_000, 1_000_000, 2**32 - 1], 1):
-            began = time.monotonic()
-            assert len(poll(link, session, budget)) == 8
-            print(f"a poll with a budget of {budget} took {time.monotonic() - began:.2f} s")
+        polls = [(20_000, 1), (1_000_000, 1), (MAX_BUDGET, 1), (MAX_BUDGET, 100)]
+        for session, (budget, minimum) in enumerate(polls, 1):
+            with timed(f"a poll with a budget of {budget} and a minimum of {minimum}"):
+                assert len(poll(link, session, budget, minimum)) == 8
 
-        began = time.monotonic()
-        assert len(poll(link, 4, 2**32 - 1, minimum=100)) == 8
-        print(f"the largest poll with a minimum took {time.monotonic() - began:.2f} s")
 
-        began = time.monotonic()
-        options = f"--inbox largest --budget {2**32 - 1}"
-        _, code, lines = call_through_relay(f"{options} --list 1000")
-        assert code == 0 and len(lines) == 1002
-        print(f"a list of 1,000 took {time.monotonic() - began:.2f} s")
+def test_the_largest_mailbox_is_listed():
+    with largest_mailbox() as ids, timed("a list of 1,000"):
+        _, code, lines = call_through_relay(f"--inbox largest --budget {MAX_BUDGET} --list 1000")
+        assert code == 0 and [int(line.split()[0]) for line in lines[:-2]] == ids
 
-        ids = [line.split()[0] for line in lines[999:989:-1]]
+
+def test_ten_named_messages_come_from_the_largest_mailbox():
+    with largest_mailbox() as ids:
+        named = [str(id) for id in reversed(ids[-10:])]
         budget = 10 * (len("mum\n") + 16_000 + 32 * 51) + 42
-        options = f"--inbox largest --budget {budget} --get {','.join(ids)}"
+        options = f"--inbox named --budget {budget} --get {','.join(named)}"
         billed, code, lines = call_through_relay(options)
         assert billed == budget and code == 0
-        assert [line.split("-")[0] for line in lines[:-2]] == ids
+        assert [line.split("-")[0] for line in lines[:-2]] == named
 
 
-test_all_mail_crosses_a_bad_link_within_each_budget()
-test_folders_from_when_ids_had_four_bytes_still_open(10_000)
-test_folders_from_when_ids_had_four_bytes_still_open(1_980 + 4 * 51 + 42)  # just the missing parts
-test_folders_from_when_records_had_no_checksum_still_open()
-test_a_short_version_has_its_senders_bytes()
-test_ipv6_headers_are_counted()
-test_a_list_of_a_full_mailbox()
-test_a_minimum_with_a_full_mailbox()
-test_a_cut_call_says_what_it_holds_before_its_error()
-test_a_full_mailbox_of_the_largest_messages()
+for name, test in list(globals().items()):
+    if name.startswith("test_"):
+        with timed(name):
+            test()
