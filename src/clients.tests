@@ -1,42 +1,18 @@
-// These tests run the server and its clients together, on simulated machines.
+// These tests run the server and its clients together, on simulated machines. A helper that
+// only one section uses is at its head, and the rest are in client_helpers.tests.
 import shlex
 import system
-import server/scenarios { CommandResult, host, stored_rows, write_bytes }
-import /share/calling { Poll }
-import /share/seal { Key }
-import ./cabin/main as cabin
-import ./leave/main as leave
-import ./main
+import server/scenarios { host, stored_rows, write_bytes }
+import ./client_helpers {
+  Files, back_up, bill_and_lines, closing, expect_delivery, files_in, forecast, last_datagram,
+  last_session, leave_a_rush, leave_warning_and_greetings, lines_of, list, mail_in_inbox,
+  make_cut_call, next_poll, record_path, remove_record, resend, restore, run_cabin, run_leave,
+  store, texts_after_call, time_in, with_server,
+}
 
 with scenarios
 
-fn with_server(scene: fn()) {
-  scenarios.run(
-    main.main,
-    settings: [
-      "--listen", "0.0.0.0:8090", "--data", "data", "CABIN_KEY=key-of-the-cabin",
-      "SENDER_KEYS=mum:key-of-the-sender,sis:key-of-the-sender,met:key-of-the-sender",
-    ],
-    other_programs: name => {
-      if name == "cabin" { return cabin.main() }
-      leave.main()
-    },
-    scene,
-  )
-}
-
-fn run_leave(
-  text: Str,
-  options: Str = "",
-  key: Str = "key-of-the-sender",
-  from: Str = "mum",
-) -> CommandResult {
-  host("town").run_command(
-    "SENDER_KEY={key} --server server:8090 --from {from} --keep 48h {options}",
-    input: text,
-    program: "leave",
-  )
-}
+// ## Leaving mail and calling for it
 
 test "leave says whether the message was stored" {
   with_server(() => {
@@ -52,18 +28,6 @@ test "leave says whether the message was stored" {
     expect run_leave("hello", "--importance 101").exit_code == 2
     expect stored_rows("messages").size == 1
   })
-}
-
-// Returns the message's id.
-fn store(text: Str, options: Str = "", from: Str = "mum") -> Text {
-  run_leave(text, options, from: from).stdout.trim().trim_prefix("stored as ")
-}
-
-fn run_cabin(budget: Int, inbox: Str = "inbox", options: Str = "") -> CommandResult {
-  host("cabin").run_command(
-    "CABIN_KEY=key-of-the-cabin --server server:8090 --inbox {inbox} --budget {budget} {options}",
-    program: "cabin",
-  )
 }
 
 test "the cabin gets what fits, and the rest another day" {
@@ -122,12 +86,6 @@ test "whatever fails at either end, the message ends up in the inbox" {
 
 // ## Choosing what to fetch
 
-// Returns the ids of a warning, and of twelve greetings that are worth more together.
-fn leave_warning_and_greetings() -> (Text, List<Text>) {
-  warning = store("W".repeat(800), "--topic storm --importance 100", from: "met")
-  (warning, List.filled_by(12, i => store("hi{i.zero_pad(2)}", from: "sis")))
-}
-
 test "a call says how important the mail that it left is" {
   with_server(() => {
     (warning, greetings) = leave_warning_and_greetings()
@@ -150,14 +108,6 @@ test "a small call doesn't throw away parts that were paid for" {
   })
 }
 
-// Makes a call that's too small to change anything, and returns its poll.
-fn next_poll() -> Poll {
-  earlier = Udp.write.calls.size
-  expect run_cabin(62).exit_code == 0
-  key = Key.from_text("key-of-the-cabin") else panic("it's long enough")
-  Poll.open(key, Udp.write.calls[earlier].args.bytes) else panic("there's no poll")
-}
-
 test "the parts of a letter that has expired are dropped by the next call with bytes to spare" {
   with_server(() => {
     _ = store("Snow. ".repeat(1_000))
@@ -167,18 +117,6 @@ test "the parts of a letter that has expired are dropped by the next call with b
     expect run_cabin(47 + 42).stdout == "0 messages still waiting\n"
     expect next_poll().partial.is_empty()
   })
-}
-
-// Makes a call that has to succeed, and returns what it printed.
-fn lines_of(budget: Int, options: Str = "") -> List<Text> {
-  call = run_cabin(budget, options: options)
-  expect call.exit_code == 0
-  call.stdout.lines().map(line => Text(line))
-}
-
-fn closing(highest: Int, count: Int) -> List<Text> {
-  noun = if count == 1 { "message" } else { "messages" }
-  ["highest importance waiting: {highest}", "{count} {noun} still waiting"]
 }
 
 test "a named message comes first, and the best of the rest follows" {
@@ -235,11 +173,6 @@ test "a named forecast that has expired is gone" {
   })
 }
 
-// Returns what a call with --list prints, without the expiries.
-fn list(budget: Int, count: Int) -> List<Text> {
-  lines_of(budget, "--list {count}").map(line => Text(line.cut_text(" expires=").0))
-}
-
 test "a list shows what's waiting, and brings none of it" {
   with_server(() => {
     (warning, greetings) = leave_warning_and_greetings()
@@ -285,14 +218,6 @@ test "the budget that a list gives finishes a letter, and one byte less doesn't"
 }
 
 // ## Calling for important mail only
-
-// Makes a call that has to succeed. Returns what the server sent, in bytes, and the cabin's lines
-// without their expiries.
-fn bill_and_lines(budget: Int, options: Str) -> (Int, List<Text>) {
-  earlier = Udp.reply.calls.size
-  lines = lines_of(budget, options).map(line => Text(line.cut_text(" expires=").0))
-  (Udp.reply.calls[earlier..].sum(call => 28 + call.args.bytes.size), lines)
-}
 
 test "a minimum brings the warning, and leaves the greetings for a call without one" {
   with_server(() => {
@@ -373,68 +298,6 @@ test "a call in which nothing qualifies confirms what the cabin owes, and keeps 
 
 // ## Restores
 
-type Files = Map<Text, List<u8>>
-
-fn files_in(machine: scenarios.TestHost, folder: Str) -> Files {
-  var files = Files()
-  for path, bytes in machine.edit_disk(disk => copy disk.files) {
-    if path.strip_prefix("{folder}/") is some(name) { files[name] = bytes }
-  }
-
-  files
-}
-
-fn mail_in_inbox() -> Files {
-  var files = files_in(host("cabin"), "inbox")
-  files.retain((name, _) => not name.starts_with("."))
-  files
-}
-
-fn back_up() -> Files { files_in(scenarios.main_host(), "data") }
-
-// A backup with no files wipes the mailbox.
-fn restore(backup: Files) {
-  scenarios.send_sigterm()
-  for name, _ in back_up() { scenarios.remove_file("data/{name}") }
-  for name, bytes in backup { scenarios.write_file("data/{name}", bytes) }
-  scenarios.start([])
-}
-
-fn leave_a_rush(text: fn(Int) -> Text) {
-  for i in 0..30 { expect run_leave(text(i), from: "sis").exit_code == 0 }
-}
-
-// Makes a call of which only the first `count` parts are sent, in bursts of eight, and only those
-// that `arrives` picks get through.
-fn make_cut_call(budget: Int, arrives: fn(Int) -> Bool, count: Int = 8) {
-  scenarios.udp_listen_at("near", 7400)
-  scenarios.udp_connect_to("far", 8090)
-  call = host("cabin").start_command(
-    "CABIN_KEY=key-of-the-cabin --server server:7400 --inbox inbox --budget {budget}",
-    program: "cabin",
-  )
-
-  var request = write_bytes("near", [], 1s).bytes()
-  for i in 0..count {
-    part = write_bytes("far", replace(edit request, []), 1s).bytes()
-    expect not part.is_empty()
-    if arrives(i) { request = write_bytes("near", part, 10ms).bytes() }
-  }
-
-  call.signal(:int)
-  expect call.wait_for_exit(1s) != 0
-  for name in ["near", "far"] { scenarios.close(name) }
-}
-
-// Mum leaves a letter, and the next call has to add just that to the inbox.
-fn expect_delivery(text: Str, budget: Int) {
-  var expected = mail_in_inbox()
-  name = "{store(text)}-mum.full"
-  expect run_cabin(budget).stdout == "{name}\n0 messages still waiting\n"
-  expected[name] = copy text.bytes
-  expect mail_in_inbox() == expected
-}
-
 test "a confirmation from before a restore or a wipe doesn't delete a new letter" {
   with_server(() => {
     (backup, times) = each((back_up(), 1), (Files(), 1), (Files(), 2))
@@ -461,16 +324,6 @@ test "parts from before a restore aren't joined to a new letter's" {
 }
 
 // ## Session numbers
-
-// Restarts the server, and returns the number in its first line.
-fn last_session() -> Int {
-  scenarios.send_sigterm()
-  since = scenarios.checkpoint()
-  scenarios.start([])
-  [first, second] = since.output().lines() else panic("the server prints two lines")
-  expect second.starts_with("listening")
-  first.strip_prefix("last session ")?.to_int() else panic("there's no last session")
-}
 
 test "a cabin that's behind the server's last session is told of --session, which lets it in" {
   with_server(() => {
@@ -517,8 +370,6 @@ test "whatever became of its clock and its record, one more than the last sessio
 
 // ## A damaged record
 
-const record_path = "inbox/.collector.json"
-
 // Puts a damaged record in the inbox. A call has to name it, and neither send nor change anything.
 fn expect_refusal(damaged: [u8]) {
   host("cabin").write_file(record_path, damaged)
@@ -528,11 +379,6 @@ fn expect_refusal(damaged: [u8]) {
   expect call.exit_code == 1 and call.stderr.contains(record_path)
   expect call.stderr.contains("Removing it loses no mail, though some may be paid for again")
   expect Udp.write.calls.size == sent and files_in(host("cabin"), "inbox") == files
-}
-
-fn remove_record() {
-  host("cabin").edit_disk(disk => { _ = disk.files.swap_remove(record_path) })
-  scenarios.wait(1s)  // The cabin now has only its clock to number a session by.
 }
 
 // Damages the record of a cabin that has a letter and some parts, and then removes it.
@@ -549,6 +395,15 @@ fn expect_recovery(damage: fn([u8]) -> List<u8>) {
   remove_record()
   expect run_cabin(50_000).stdout.ends_with("0 messages still waiting\n")
   expect mail_in_inbox() == expected
+}
+
+const prescription = "Take 10 mg a day. " + "x".repeat(1_000)
+
+// Returns the id of a letter from Mum, of which the cabin holds the first of two parts.
+fn hold_half_a_prescription() -> Text {
+  id = store(prescription)
+  expect lines_of(650, "--get {id}") == ["{id}: 1 of 2 parts"] + closing(10, 1)
+  id
 }
 
 test "a record that's cut short is named and left alone, and removing it loses no mail" {
@@ -569,15 +424,6 @@ test "a record is named however it's damaged" (damage: Damage) {
   }))
 }
 
-const prescription = "Take 10 mg a day. " + "x".repeat(1_000)
-
-// Returns the id of a letter from Mum, of which the cabin holds the first of two parts.
-fn hold_half_a_prescription() -> Text {
-  id = store(prescription)
-  expect lines_of(650, "--get {id}") == ["{id}: 1 of 2 parts"] + closing(10, 1)
-  id
-}
-
 test "a record with one wrong bit is named, and once it's removed the letter arrives right" {
   with_server(() => {
     id = hold_half_a_prescription()
@@ -595,29 +441,6 @@ test "a record with one wrong bit is named, and once it's removed the letter arr
 }
 
 // ## Refused posts
-
-fn time_in(lead: Duration) -> Moment { Moment.from_ms(scenarios.checkpoint().at) + lead }
-
-// Met leaves a forecast on `wind`.
-fn forecast(text: Str, options: Str = "") -> CommandResult {
-  run_leave(text, "--topic wind {options}", from: "met")
-}
-
-// Makes a call with 1,000 bytes, and returns all that's then in the inbox.
-fn texts_after_call() -> List<Text> {
-  expect lines_of(1_000).last() == "0 messages still waiting"
-  mail_in_inbox().values().map(bytes => bytes.utf8_lossy())
-}
-
-fn last_datagram() -> List<u8> {
-  (Udp.write.calls.last() else panic("nothing was sent")).args.bytes
-}
-
-// Sends a datagram to the server from another address, and returns the reply.
-fn resend(datagram: [u8]) -> List<u8> {
-  scenarios.udp_connect_to("stranger", 8090)
-  write_bytes("stranger", datagram, 1s).bytes()
-}
 
 test "a refused forecast isn't stored by leave's own second try" {
   with_server(() => {
