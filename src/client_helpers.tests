@@ -8,14 +8,25 @@ import ./main
 
 with scenarios
 
+const cabin_key = "key-of-the-cabin"
+const sender_key = "key-of-the-sender"
+const server_port = 8090
+
+// A client that's given this port talks to the test, which passes on what it likes.
+pub const relay_port = 7400
+
 // ## The server
 
 pub fn with_server(scene: fn()) {
   scenarios.run(
     main.main,
     settings: [
-      "--listen", "0.0.0.0:8090", "--data", "data", "CABIN_KEY=key-of-the-cabin",
-      "SENDER_KEYS=mum:key-of-the-sender,sis:key-of-the-sender,met:key-of-the-sender",
+      "--listen",
+      "0.0.0.0:{server_port}",
+      "--data",
+      "data",
+      "CABIN_KEY={cabin_key}",
+      "SENDER_KEYS=mum:{sender_key},sis:{sender_key},met:{sender_key}",
     ],
     other_programs: name => {
       if name == "cabin" { return cabin.main() }
@@ -60,37 +71,44 @@ pub fn restore(backup: Files) {
 
 // ## Leaving mail
 
+pub fn leave_command(
+  options: Str,
+  from: Str = "mum",
+  key: Str = sender_key,
+  port: Int = server_port,
+) -> Text {
+  "SENDER_KEY={key} --server server:{port} --from {from} --keep 48h {options}"
+}
+
 pub fn run_leave(
   text: Str,
   options: Str = "",
-  key: Str = "key-of-the-sender",
   from: Str = "mum",
+  key: Str = sender_key,
 ) -> CommandResult {
-  host("town").run_command(
-    "SENDER_KEY={key} --server server:8090 --from {from} --keep 48h {options}",
-    input: text,
-    program: "leave",
-  )
+  host("town").run_command(leave_command(options, from, key), input: text, program: "leave")
 }
 
-// Returns the message's id.
-pub fn store(text: Str, options: Str = "", from: Str = "mum") -> Text {
-  run_leave(text, options, from: from).stdout.trim().trim_prefix("stored as ")
+// Runs `leave`, which has to succeed, and returns the message's id.
+pub fn leave_mail(text: Str, options: Str = "", from: Str = "mum") -> Text {
+  run = run_leave(text, options, from)
+  expect run.exit_code == 0
+  run.stdout.trim().strip_prefix("stored as ") else panic("there's no id")
 }
 
-// Met leaves a forecast on `wind`.
-pub fn forecast(text: Str, options: Str = "") -> CommandResult {
+// Met runs `leave` with a forecast on `wind`, which may be refused.
+pub fn run_leave_on_wind(text: Str, options: Str = "") -> CommandResult {
   run_leave(text, "--topic wind {options}", from: "met")
 }
 
 // Returns the ids of a warning, and of twelve greetings that are worth more together.
 pub fn leave_warning_and_greetings() -> (Text, List<Text>) {
-  warning = store("W".repeat(800), "--topic storm --importance 100", from: "met")
-  (warning, List.filled_by(12, i => store("hi{i.zero_pad(2)}", from: "sis")))
+  warning = leave_mail("W".repeat(800), "--topic storm --importance 100", from: "met")
+  (warning, List.filled_by(12, i => leave_mail("hi{i.zero_pad(2)}", from: "sis")))
 }
 
 pub fn leave_a_rush(text: fn(Int) -> Text) {
-  for i in 0..30 { expect run_leave(text(i), from: "sis").exit_code == 0 }
+  for i in 0..30 { _ = leave_mail(text(i), from: "sis") }
 }
 
 pub fn last_datagram() -> List<u8> {
@@ -99,39 +117,40 @@ pub fn last_datagram() -> List<u8> {
 
 // Sends a datagram to the server from another address, and returns the reply.
 pub fn resend(datagram: [u8]) -> List<u8> {
-  scenarios.udp_connect_to("stranger", 8090)
+  scenarios.udp_connect_to("stranger", server_port)
   write_bytes("stranger", datagram, 1s).bytes()
 }
 
 // ## Calling
 
-pub fn run_cabin(budget: Int, inbox: Str = "inbox", options: Str = "") -> CommandResult {
-  host("cabin").run_command(
-    "CABIN_KEY=key-of-the-cabin --server server:8090 --inbox {inbox} --budget {budget} {options}",
-    program: "cabin",
-  )
+pub fn cabin_command(
+  budget: Int,
+  options: Str = "",
+  inbox: Str = "inbox",
+  port: Int = server_port,
+) -> Text {
+  "CABIN_KEY={cabin_key} --server server:{port} --inbox {inbox} --budget {budget} {options}"
 }
 
-// Makes a call that has to succeed, and returns what it printed.
-pub fn lines_of(budget: Int, options: Str = "") -> List<Text> {
-  call = run_cabin(budget, options: options)
-  expect call.exit_code == 0
-  call.stdout.lines().map(line => Text(line))
-}
+// A run of the cabin. `costs` has the size of each datagram that the server sent, with its headers.
+pub data Call { exit_code: Int, stdout: Text, stderr: Text, costs: List<Int> }
 
-// Returns what a call with --list prints, without the expiries.
-pub fn list(budget: Int, count: Int) -> List<Text> {
-  lines_of(budget, "--list {count}").map(line => Text(line.cut_text(" expires=").0))
-}
-
-// Makes a call that has to succeed. Returns what the server sent, in bytes, and the cabin's lines
-// without their expiries.
-pub fn bill_and_lines(budget: Int, options: Str) -> (Int, List<Text>) {
+pub fn run_cabin(budget: Int, options: Str = "", inbox: Str = "inbox") -> Call {
   earlier = Udp.reply.calls.size
-  lines = lines_of(budget, options).map(line => Text(line.cut_text(" expires=").0))
-  (Udp.reply.calls[earlier..].sum(call => 28 + call.args.bytes.size), lines)
+  run = host("cabin").run_command(cabin_command(budget, options, inbox), program: "cabin")
+  costs = Udp.reply.calls[earlier..].map(reply => 20 + 8 + reply.args.bytes.size)
+  Call { exit_code: run.exit_code, stdout: run.stdout, stderr: run.stderr, costs }
 }
 
+pub fn Call.bill(self) -> Int { @costs.sum() }
+
+// What the call printed, without a list's expiries. It has to have succeeded.
+pub fn Call.lines(self) -> List<Text> {
+  expect @exit_code == 0
+  @stdout.lines().map(line => Text(line.cut_text(" expires=").0))
+}
+
+// The lines that end a call, if any mail is left.
 pub fn closing(highest: Int, count: Int) -> List<Text> {
   noun = if count == 1 { "message" } else { "messages" }
   ["highest importance waiting: {highest}", "{count} {noun} still waiting"]
@@ -140,13 +159,9 @@ pub fn closing(highest: Int, count: Int) -> List<Text> {
 // Makes a call of which only the first `count` parts are sent, in bursts of eight, and only those
 // that `arrives` picks get through.
 pub fn make_cut_call(budget: Int, arrives: fn(Int) -> Bool, count: Int = 8) {
-  scenarios.udp_listen_at("near", 7400)
-  scenarios.udp_connect_to("far", 8090)
-  call = host("cabin").start_command(
-    "CABIN_KEY=key-of-the-cabin --server server:7400 --inbox inbox --budget {budget}",
-    program: "cabin",
-  )
-
+  scenarios.udp_listen_at("near", relay_port)
+  scenarios.udp_connect_to("far", server_port)
+  call = host("cabin").start_command(cabin_command(budget, port: relay_port), program: "cabin")
   var request = write_bytes("near", [], 1s).bytes()
   for i in 0..count {
     part = write_bytes("far", replace(edit request, []), 1s).bytes()
@@ -163,7 +178,7 @@ pub fn make_cut_call(budget: Int, arrives: fn(Int) -> Bool, count: Int = 8) {
 pub fn next_poll() -> Poll {
   earlier = Udp.write.calls.size
   expect run_cabin(62).exit_code == 0
-  key = Key.from_text("key-of-the-cabin") else panic("it's long enough")
+  key = Key.from_text(cabin_key) else panic("it's long enough")
   Poll.open(key, Udp.write.calls[earlier].args.bytes) else panic("there's no poll")
 }
 
@@ -173,7 +188,6 @@ pub const record_path = "inbox/.collector.json"
 
 pub fn remove_record() {
   host("cabin").edit_disk(disk => { _ = disk.files.swap_remove(record_path) })
-  scenarios.wait(1s)  // The cabin now has only its clock to number a session by.
 }
 
 pub fn mail_in_inbox() -> Files {
@@ -184,14 +198,14 @@ pub fn mail_in_inbox() -> Files {
 
 // Makes a call with 1,000 bytes, and returns all that's then in the inbox.
 pub fn texts_after_call() -> List<Text> {
-  expect lines_of(1_000).last() == "0 messages still waiting"
+  expect run_cabin(1_000).lines().last() == "0 messages still waiting"
   mail_in_inbox().values().map(bytes => bytes.utf8_lossy())
 }
 
 // Mum leaves a letter, and the next call has to add just that to the inbox.
 pub fn expect_delivery(text: Str, budget: Int) {
   var expected = mail_in_inbox()
-  name = "{store(text)}-mum.full"
+  name = "{leave_mail(text)}-mum.full"
   expect run_cabin(budget).stdout == "{name}\n0 messages still waiting\n"
   expected[name] = copy text.bytes
   expect mail_in_inbox() == expected

@@ -4,10 +4,10 @@ import shlex
 import system
 import server/scenarios { host, stored_rows, write_bytes }
 import ./client_helpers {
-  Files, back_up, bill_and_lines, closing, expect_delivery, files_in, forecast, last_datagram,
-  last_session, leave_a_rush, leave_warning_and_greetings, lines_of, list, mail_in_inbox,
-  make_cut_call, next_poll, record_path, remove_record, resend, restore, run_cabin, run_leave,
-  store, texts_after_call, time_in, with_server,
+  Files, back_up, cabin_command, closing, expect_delivery, files_in, last_datagram, last_session,
+  leave_a_rush, leave_command, leave_mail, leave_warning_and_greetings, mail_in_inbox,
+  make_cut_call, next_poll, record_path, relay_port, remove_record, resend, restore, run_cabin,
+  run_leave, run_leave_on_wind, texts_after_call, time_in, with_server,
 }
 
 with scenarios
@@ -33,8 +33,8 @@ test "leave says whether the message was stored" {
 test "the cabin gets what fits, and the rest another day" {
   with_server(() => {
     news = "All the news from town. ".repeat(100)
-    letter = store(news, "--short 'All well'")
-    gale = store("Gale from the north", "--topic wind --importance 80")
+    letter = leave_mail(news, "--short 'All well'")
+    gale = leave_mail("Gale from the north", "--topic wind --importance 80")
 
     ending = "highest importance waiting: 10\n1 message still waiting\n"
     expect run_cabin(500).stdout == "{gale}-mum-wind.full\n{letter}-mum.short\n{ending}"
@@ -47,7 +47,7 @@ test "the cabin gets what fits, and the rest another day" {
 
 test "a cabin that can't hear the server gives up, and loses nothing" {
   with_server(() => {
-    id = store("hello")
+    id = leave_mail("hello")
     scenarios.main_host().block_traffic_to(host("cabin"))
     call = run_cabin(200)
     expect call.exit_code == 1 and call.stderr.contains("no answer")
@@ -61,13 +61,11 @@ test "a call that repeats an earlier one's session number doesn't get its larger
   with_server(() => {
     began = scenarios.checkpoint().at
     expect run_cabin(50_000, inbox: "old").exit_code == 0
-    id = store("Snow. ".repeat(1_000))
+    id = leave_mail("Snow. ".repeat(1_000))
 
     // A new inbox has only the clock to go by, and that's back where it was.
     host("cabin").move_clock(Duration.from_ms(began - scenarios.checkpoint().at))
-    earlier = Udp.reply.calls.size
-    _ = run_cabin(100)
-    expect Udp.reply.calls[earlier..].sum(call => 28 + call.args.bytes.size) <= 100
+    expect run_cabin(100).bill() <= 100
     expect run_cabin(50_000).stdout == "{id}-mum.full\n0 messages still waiting\n"
   })
 }
@@ -75,7 +73,7 @@ test "a call that repeats an earlier one's session number doesn't get its larger
 test "whatever fails at either end, the message ends up in the inbox" {
   with_server(() => {
     text = "Snow. ".repeat(100)
-    id = store(text)
+    id = leave_mail(text)
     _ = simulate(() => run_cabin(1_000))
     host("cabin").power_loss()
     host("cabin").start()
@@ -99,10 +97,11 @@ test "a call says how important the mail that it left is" {
 test "a small call doesn't throw away parts that were paid for" {
   with_server(() => {
     text = "0123456789".repeat(1_000)
-    id = store(text)
+    id = leave_mail(text)
     make_cut_call(20_000, _ => true, count: 16)
     expect run_cabin(300).stdout == "highest importance waiting: 10\n1 message still waiting\n"
-    expect list(300, 1) == ["{id} mum importance=10 needs={2_016 + 42}"] + closing(10, 1)
+    expect run_cabin(300, "--list 1").lines()
+      == ["{id} mum importance=10 needs={2_016 + 42}"] + closing(10, 1)
     expect run_cabin(2_100).stdout == "{id}-mum.full\n0 messages still waiting\n"
     expect host("cabin").read_file("inbox/{id}-mum.full") == text
   })
@@ -110,7 +109,7 @@ test "a small call doesn't throw away parts that were paid for" {
 
 test "the parts of a letter that has expired are dropped by the next call with bytes to spare" {
   with_server(() => {
-    _ = store("Snow. ".repeat(1_000))
+    _ = leave_mail("Snow. ".repeat(1_000))
     make_cut_call(20_000, _ => true)
     scenarios.move_clock(48h)
     for _ in 0..2 { expect next_poll().partial.size == 1 }
@@ -123,15 +122,15 @@ test "a named message comes first, and the best of the rest follows" {
   with_server(() => {
     (warning, greetings) = leave_warning_and_greetings()
     saved = ["{warning}-met-storm.full", "{greetings[0]}-sis.full", "{greetings[1]}-sis.full"]
-    expect lines_of(1_100, "--get {warning}") == saved + closing(10, 10)
+    expect run_cabin(1_100, "--get {warning}").lines() == saved + closing(10, 10)
   })
 }
 
 test "named messages go in the order given, whatever their importance" {
   with_server(() => {
-    a = store("A".repeat(1_000), "--importance 1")
-    b = store("B".repeat(1_000), "--importance 100")
-    expect lines_of(1_800, "--get {a},{b},{a}")
+    a = leave_mail("A".repeat(1_000), "--importance 1")
+    b = leave_mail("B".repeat(1_000), "--importance 100")
+    expect run_cabin(1_800, "--get {a},{b},{a}").lines()
       == ["{a}-mum.full", "{b}: 1 of 2 parts"] + closing(100, 1)
   })
 }
@@ -139,37 +138,37 @@ test "named messages go in the order given, whatever their importance" {
 test "the largest message arrives by calls of 700 bytes" {
   with_server(() => {
     text = "0123456789".repeat(1_600)
-    id = store(text)
+    id = leave_mail(text)
     for held in 1..32 {
-      expect lines_of(700, "--get {id}") == ["{id}: {held} of 32 parts"] + closing(10, 1)
+      expect run_cabin(700, "--get {id}").lines() == ["{id}: {held} of 32 parts"] + closing(10, 1)
     }
 
-    expect lines_of(700, "--get {id}") == ["{id}-mum.full", "0 messages still waiting"]
+    expect run_cabin(700, "--get {id}").lines() == ["{id}-mum.full", "0 messages still waiting"]
     expect host("cabin").read_file("inbox/{id}-mum.full") == text
   })
 }
 
 test "a named forecast that has been superseded is gone, and its parts are dropped" {
   with_server(() => {
-    letter = store("L".repeat(16_000))
-    older = store("F".repeat(3_000), "--topic wind", from: "met")
-    expect lines_of(1_200, "--get {older}") == ["{older}: 2 of 6 parts"] + closing(10, 2)
+    letter = leave_mail("L".repeat(16_000))
+    older = leave_mail("F".repeat(3_000), "--topic wind", from: "met")
+    expect run_cabin(1_200, "--get {older}").lines() == ["{older}: 2 of 6 parts"] + closing(10, 2)
 
-    newer = store("N".repeat(100), "--topic wind", from: "met")
-    earlier = Udp.reply.calls.size
-    expect lines_of(1_000, "--get {older}")
-      == ["{older}: gone", "{newer}-met-wind.full"] + closing(10, 1)
-    expect Udp.reply.calls[earlier..].map(call => 28 + call.args.bytes.size) == [47, 160, 42]
+    newer = leave_mail("N".repeat(100), "--topic wind", from: "met")
+    call = run_cabin(1_000, "--get {older}")
+    expect call.lines() == ["{older}: gone", "{newer}-met-wind.full"] + closing(10, 1)
+    expect call.costs == [47, 160, 42]
     expect next_poll().partial.is_empty()
-    expect list(300, 9) == ["{letter} mum importance=10 needs={17_636 + 42}"] + closing(10, 1)
+    expect run_cabin(300, "--list 9").lines()
+      == ["{letter} mum importance=10 needs={17_636 + 42}"] + closing(10, 1)
   })
 }
 
 test "a named forecast that has expired is gone" {
   with_server(() => {
-    id = store("gale", "--topic wind")
+    id = leave_mail("gale", "--topic wind")
     scenarios.move_clock(48h)
-    expect lines_of(1_000, "--get {id}") == ["{id}: gone", "0 messages still waiting"]
+    expect run_cabin(1_000, "--get {id}").lines() == ["{id}: gone", "0 messages still waiting"]
   })
 }
 
@@ -178,41 +177,45 @@ test "a list shows what's waiting, and brings none of it" {
     (warning, greetings) = leave_warning_and_greetings()
     first = "{warning} met-storm importance=100 needs={912 + 42}"
     rest = greetings.map(id => "{id} sis importance=10 needs={59 + 42}")
-    expect list(600, 20) == [first] + rest + closing(100, 13)
-    expect list(600, 1) == [first] + closing(100, 13)
+    expect run_cabin(600, "--list 20").lines() == [first] + rest + closing(100, 13)
+    expect run_cabin(600, "--list 1").lines() == [first] + closing(100, 13)
     expect mail_in_inbox().is_empty()
   })
 }
 
 test "a list confirms what the cabin owes, and gives each expiry to the second" {
   with_server(() => {
-    for i in 0..8 { _ = store("Note {i}") }
+    for i in 0..8 { _ = leave_mail("Note {i}") }
     make_cut_call(5_000, _ => true)
 
     // It's 2027-03-02T09:00:00.6Z, and the letter is kept for two days.
     host("town").move_clock(Duration.from_ms(1_803_978_000_600 - scenarios.checkpoint().at))
-    id = store("hello")
+    id = leave_mail("hello")
     line = "{id} mum importance=10 needs=102 expires=2027-03-04T09:00:00Z"
-    expect lines_of(500, "--list 9") == [line] + closing(10, 1)
+    call = run_cabin(500, "--list 9")
+    expect call.exit_code == 0 and call.stdout == ([line] + closing(10, 1)).join("\n") + "\n"
   })
 }
 
 test "the budget that a list gives finishes a letter, and one byte less doesn't" {
   with_server(() => {
     text = "0123456789".repeat(500)
-    id = store(text)
-    expect list(300, 1) == ["{id} mum importance=10 needs={5_514 + 42}"] + closing(10, 1)
-    expect lines_of(4_000, "--get {id}") == ["{id}: 7 of 10 parts"] + closing(10, 1)
-    for _ in 0..2 { expect lines_of(300) == closing(10, 1) }
+    id = leave_mail(text)
+    expect run_cabin(300, "--list 1").lines()
+      == ["{id} mum importance=10 needs={5_514 + 42}"] + closing(10, 1)
+    expect run_cabin(4_000, "--get {id}").lines() == ["{id}: 7 of 10 parts"] + closing(10, 1)
+    for _ in 0..2 { expect run_cabin(300).lines() == closing(10, 1) }
     scenarios.send_sigterm()
     scenarios.start([])
-    expect list(300, 1) == ["{id} mum importance=10 needs={1_573 + 42}"] + closing(10, 1)
+    expect run_cabin(300, "--list 1").lines()
+      == ["{id} mum importance=10 needs={1_573 + 42}"] + closing(10, 1)
     expect mail_in_inbox().is_empty()
     if each(true, false) {
-      expect lines_of(1_573 + 42, "--get {id}") == ["{id}-mum.full", "0 messages still waiting"]
+      expect run_cabin(1_573 + 42, "--get {id}").lines()
+        == ["{id}-mum.full", "0 messages still waiting"]
       expect host("cabin").read_file("inbox/{id}-mum.full") == text
     } else {
-      expect lines_of(1_572 + 42, "--get {id}") == ["{id}: 9 of 10 parts"] + closing(10, 1)
+      expect run_cabin(1_572 + 42, "--get {id}").lines() == ["{id}: 9 of 10 parts"] + closing(10, 1)
     }
   })
 }
@@ -222,27 +225,30 @@ test "the budget that a list gives finishes a letter, and one byte less doesn't"
 test "a minimum brings the warning, and leaves the greetings for a call without one" {
   with_server(() => {
     (warning, greetings) = leave_warning_and_greetings()
-    expect bill_and_lines(1_000, "--min-importance 50")
-      == (954, ["{warning}-met-storm.full"] + closing(10, 12))
-    expect bill_and_lines(1_000, "--min-importance 50") == (42, closing(10, 12))
-    expect lines_of(1_000) == greetings.map(id => "{id}-sis.full") + ["0 messages still waiting"]
+    first = run_cabin(1_000, "--min-importance 50")
+    expect first.bill() == 954 and first.lines() == ["{warning}-met-storm.full"] + closing(10, 12)
+    second = run_cabin(1_000, "--min-importance 50")
+    expect second.bill() == 42 and second.lines() == closing(10, 12)
+    expect run_cabin(1_000).lines()
+      == greetings.map(id => "{id}-sis.full") + ["0 messages still waiting"]
   })
 }
 
 test "a letter of exactly the minimum qualifies, and the rest of the budget isn't spent" {
   with_server(() => {
-    ids = [49, 50, 51].map(importance => store("hi{importance}", "--importance {importance}"))
-    expect bill_and_lines(5_000, "--min-importance 50")
-      == (160, ["{ids[2]}-mum.full", "{ids[1]}-mum.full"] + closing(49, 1))
+    ids = [49, 50, 51].map(importance => leave_mail("hi{importance}", "--importance {importance}"))
+    call = run_cabin(5_000, "--min-importance 50")
+    expect call.bill() == 160
+    expect call.lines() == ["{ids[2]}-mum.full", "{ids[1]}-mum.full"] + closing(49, 1)
   })
 }
 
 test "both versions of a letter qualify by the importance that its sender gave" {
   with_server(() => {
-    id = store("L".repeat(5_000), "--importance 60 --short {"s".repeat(20)}")
-    _ = store("hiya", "--importance 40", from: "sis")
-    expect lines_of(500, "--min-importance 60") == ["{id}-mum.short"] + closing(60, 2)
-    expect lines_of(6_000, "--min-importance 60") == ["{id}-mum.full"] + closing(40, 1)
+    id = leave_mail("L".repeat(5_000), "--importance 60 --short {"s".repeat(20)}")
+    _ = leave_mail("hiya", "--importance 40", from: "sis")
+    expect run_cabin(500, "--min-importance 60").lines() == ["{id}-mum.short"] + closing(60, 2)
+    expect run_cabin(6_000, "--min-importance 60").lines() == ["{id}-mum.full"] + closing(40, 1)
   })
 }
 
@@ -251,25 +257,28 @@ test "a list has, and is charged for, only the entries that meet the minimum" {
     (warning, greetings) = leave_warning_and_greetings()
     first = "{warning} met-storm importance=100 needs=954"
     rest = greetings.map(id => "{id} sis importance=10 needs=101")
-    expect bill_and_lines(600, "--list 20 --min-importance 11") == (110, [first] + closing(100, 13))
-    expect bill_and_lines(600, "--list 20 --min-importance 10")
-      == (110 + 12 * 23, [first] + rest + closing(100, 13))
+    above = run_cabin(600, "--list 20 --min-importance 11")
+    expect above.bill() == 110 and above.lines() == [first] + closing(100, 13)
+    all = run_cabin(600, "--list 20 --min-importance 10")
+    expect all.bill() == 110 + 12 * 23 and all.lines() == [first] + rest + closing(100, 13)
   })
 }
 
 test "no mail that's below the minimum follows a named message" {
   with_server(() => {
     (warning, _) = leave_warning_and_greetings()
-    expect bill_and_lines(1_100, "--get {warning} --min-importance 50")
-      == (954, ["{warning}-met-storm.full"] + closing(10, 12))
+    call = run_cabin(1_100, "--get {warning} --min-importance 50")
+    expect call.bill() == 954
+    expect call.lines() == ["{warning}-met-storm.full"] + closing(10, 12)
   })
 }
 
 test "a named message comes for what a list says that it needs, even if it's below the minimum" {
   with_server(() => {
     (_, greetings) = leave_warning_and_greetings()
-    expect bill_and_lines(each(101, 900), "--get {greetings[5]} --min-importance 50")
-      == (101, ["{greetings[5]}-sis.full"] + closing(100, 12))
+    call = run_cabin(each(101, 900), "--get {greetings[5]} --min-importance 50")
+    expect call.bill() == 101
+    expect call.lines() == ["{greetings[5]}-sis.full"] + closing(100, 12)
   })
 }
 
@@ -277,21 +286,24 @@ test "a minimum of 1 is the same as none, and costs the same in both directions"
   with_server(() => {
     (_, greetings) = leave_warning_and_greetings()
     earlier = Udp.write.calls.size
-    expect bill_and_lines(1_000, each("", "--min-importance 1"))
-      == (12 * 59 + 42, greetings.map(id => "{id}-sis.full") + closing(100, 1))
+    call = run_cabin(1_000, each("", "--min-importance 1"))
+    expect call.bill() == 12 * 59 + 42
+    expect call.lines() == greetings.map(id => "{id}-sis.full") + closing(100, 1)
     expect Udp.write.calls[earlier].args.bytes.size == 13 + 8
   })
 }
 
 test "a call in which nothing qualifies confirms what the cabin owes, and keeps its parts" {
   with_server(() => {
-    _ = store("hello", "--importance 20")
+    _ = leave_mail("hello", "--importance 20")
     text = "0123456789".repeat(500)
-    id = store(text)
+    id = leave_mail(text)
     make_cut_call(20_000, _ => true)
     expect stored_rows("messages").size == 2
-    expect bill_and_lines(20_000, "--min-importance 50") == (42, closing(10, 1))
-    expect lines_of(1_573 + 42) == ["{id}-mum.full", "0 messages still waiting"]
+    call = run_cabin(20_000, "--min-importance 50")
+    expect call.bill() == 42
+    expect call.lines() == closing(10, 1)
+    expect run_cabin(1_573 + 42).lines() == ["{id}-mum.full", "0 messages still waiting"]
     expect host("cabin").read_file("inbox/{id}-mum.full") == text
   })
 }
@@ -328,19 +340,19 @@ test "parts from before a restore aren't joined to a new letter's" {
 test "a cabin that's behind the server's last session is told of --session, which lets it in" {
   with_server(() => {
     expect last_session() == 0
-    expect run_cabin(500, inbox: "lost", options: "--session 4000000000").exit_code == 0
+    expect run_cabin(500, "--session 4000000000", inbox: "lost").exit_code == 0
     expect last_session() == 4_000_000_000
-    id = store("hello")
+    id = leave_mail("hello")
 
     seconds = scenarios.checkpoint().at / 1_000
     shut_out = run_cabin(500)
     expect shut_out.exit_code == 1
     expect shut_out.stderr.contains("session {seconds}") and shut_out.stderr.contains("--session")
 
-    expect run_cabin(500, options: "--session 4000000001").stdout
+    expect run_cabin(500, "--session 4000000001").stdout
       == "{id}-mum.full\n0 messages still waiting\n"
     expect run_cabin(500).exit_code == 0 and last_session() == 4_000_000_002
-    expect run_cabin(500, options: "--session 5").exit_code == 0 and last_session() == 4_000_000_003
+    expect run_cabin(500, "--session 5").exit_code == 0 and last_session() == 4_000_000_003
   })
 }
 
@@ -354,16 +366,14 @@ test "whatever became of its clock and its record, one more than the last sessio
   with_server(() => {
     for call in calls {
       host("cabin").move_clock(24h * call.days_ahead)
-      _ = run_cabin(500, options: "--wait 100ms")
+      _ = run_cabin(500, "--wait 100ms")
       host("cabin").move_clock(-24h * call.days_ahead)
-      if call.loses_record {
-        host("cabin").edit_disk(disk => { _ = disk.files.swap_remove("inbox/.collector.json") })
-      }
+      if call.loses_record { remove_record() }
     }
 
     for options in ["--session {last_session() + 1}", ""] {
-      id = store("hello")
-      expect run_cabin(500, options: options).stdout == "{id}-mum.full\n0 messages still waiting\n"
+      id = leave_mail("hello")
+      expect run_cabin(500, options).stdout == "{id}-mum.full\n0 messages still waiting\n"
     }
   })
 }
@@ -381,11 +391,14 @@ fn expect_refusal(damaged: [u8]) {
   expect Udp.write.calls.size == sent and files_in(host("cabin"), "inbox") == files
 }
 
+// A cabin that has no record numbers its session by the clock's seconds.
+fn wait_for_next_session_number() { scenarios.wait(1s) }
+
 // Damages the record of a cabin that has a letter and some parts, and then removes it.
 fn expect_recovery(damage: fn([u8]) -> List<u8>) {
-  _ = store("hello", "--importance 100")
+  _ = leave_mail("hello", "--importance 100")
   text = "Snow. ".repeat(1_000)
-  waiting = store(text)
+  waiting = leave_mail(text)
   make_cut_call(50_000, _ => true)
   expect_refusal(damage(host("cabin").read_file_bytes(record_path) else panic("there's no record")))
 
@@ -393,6 +406,7 @@ fn expect_recovery(damage: fn([u8]) -> List<u8>) {
   expect expected.size == 1
   expected["{waiting}-mum.full"] = copy text.bytes
   remove_record()
+  wait_for_next_session_number()
   expect run_cabin(50_000).stdout.ends_with("0 messages still waiting\n")
   expect mail_in_inbox() == expected
 }
@@ -401,8 +415,8 @@ const prescription = "Take 10 mg a day. " + "x".repeat(1_000)
 
 // Returns the id of a letter from Mum, of which the cabin holds the first of two parts.
 fn hold_half_a_prescription() -> Text {
-  id = store(prescription)
-  expect lines_of(650, "--get {id}") == ["{id}: 1 of 2 parts"] + closing(10, 1)
+  id = leave_mail(prescription)
+  expect run_cabin(650, "--get {id}").lines() == ["{id}: 1 of 2 parts"] + closing(10, 1)
   id
 }
 
@@ -435,7 +449,8 @@ test "a record with one wrong bit is named, and once it's removed the letter arr
     }
 
     remove_record()
-    expect lines_of(2_000) == ["{id}-mum.full", "0 messages still waiting"]
+    wait_for_next_session_number()
+    expect run_cabin(2_000).lines() == ["{id}-mum.full", "0 messages still waiting"]
     expect host("cabin").read_file("inbox/{id}-mum.full") == prescription
   })
 }
@@ -444,11 +459,10 @@ test "a record with one wrong bit is named, and once it's removed the letter arr
 
 test "a refused forecast isn't stored by leave's own second try" {
   with_server(() => {
-    expect forecast("Gale").exit_code == 0
-    scenarios.udp_listen_at("near", 7400)
-    options = "--from met --keep 48h --topic wind --issued {time_in(5m + 2s)}"
+    expect run_leave_on_wind("Gale").exit_code == 0
+    scenarios.udp_listen_at("near", relay_port)
     sender = host("town").start_command(
-      "SENDER_KEY=key-of-the-sender --server server:7400 {options}",
+      leave_command("--topic wind --issued {time_in(5m + 2s)}", from: "met", port: relay_port),
       program: "leave",
       piped_input: "Calm".bytes,
     )
@@ -465,14 +479,14 @@ test "a refused forecast isn't stored by leave's own second try" {
 
 test "a copy of a refused forecast isn't stored after a restart" {
   with_server(() => {
-    expect forecast("Calm", "--issued {time_in(5m + 5s)}").stderr.contains("in the future")
+    expect run_leave_on_wind("Calm", "--issued {time_in(5m + 5s)}").stderr.contains("in the future")
     refused = last_datagram()
-    expect forecast("Gale").exit_code == 0
+    expect run_leave_on_wind("Gale").exit_code == 0
     if each(true, false) { scenarios.kill() } else { scenarios.power_loss() }
     scenarios.start([])
     scenarios.wait(6s)
     expect not resend(refused).is_empty()
-    expect forecast("Gale again").exit_code == 0
+    expect run_leave_on_wind("Gale again").exit_code == 0
     expect texts_after_call() == ["Gale again"]
   })
 }
@@ -482,18 +496,18 @@ test "a letter that was refused for lack of room is stored only if it's left aga
     for i in 0..250 { expect run_leave("{i}").exit_code == 0 }
     expect run_leave("Hello").stderr.contains("no room")
     refused = last_datagram()
-    expect lines_of(50_000).size == 250 + 1
+    expect run_cabin(50_000).lines().size == 250 + 1
     expect not resend(refused).is_empty()
-    expect lines_of(1_000) == ["0 messages still waiting"]
+    expect run_cabin(1_000).lines() == ["0 messages still waiting"]
     expect_delivery("Hello", 1_000)
   })
 }
 
 test "a post that was refused by a clock that's ahead isn't stored once that's put right" {
   with_server(() => {
-    expect forecast("Gale").exit_code == 0
+    expect run_leave_on_wind("Gale").exit_code == 0
     scenarios.main_host().move_clock(72h)
-    expect forecast("Calm").stderr.contains("already expired")
+    expect run_leave_on_wind("Calm").stderr.contains("already expired")
     refused = last_datagram()
     scenarios.main_host().move_clock(-72h)
     expect not resend(refused).is_empty()
@@ -507,11 +521,11 @@ test "a forecast that was left while the clocks were a year ahead doesn't close 
   with_server(() => {
     machines = [scenarios.main_host(), host("town")]
     for machine in machines { machine.move_clock(24h * 365) }
-    expect forecast("Calm").exit_code == 0
+    expect run_leave_on_wind("Calm").exit_code == 0
     for machine in machines { machine.move_clock(-24h * 365) }
 
-    expect forecast("Gale").exit_code == 0
-    breeze = forecast("Breeze", "--issued {time_in(-1h)}")
+    expect run_leave_on_wind("Gale").exit_code == 0
+    breeze = run_leave_on_wind("Breeze", "--issued {time_in(-1h)}")
     expect breeze.stderr.contains("there's a newer forecast on that topic")
     expect texts_after_call() == ["Gale"]
 
@@ -526,8 +540,8 @@ test "a forecast that was left while the clocks were a year ahead doesn't close 
 // Leaves a long message with this short version, and returns what the cabin saves of that.
 fn short_as_saved(short: [u8], budget: Int) -> List<u8>? {
   argument = system.decode_file_name(short)  // as a program is given it
-  id = store("L".repeat(900), shlex.join(["--short={argument}"]), from: "met")
-  expect lines_of(budget) == ["{id}-met.short"] + closing(10, 1)
+  id = leave_mail("L".repeat(900), shlex.join(["--short={argument}"]), from: "met")
+  expect run_cabin(budget).lines() == ["{id}-met.short"] + closing(10, 1)
   host("cabin").read_file_bytes("inbox/{id}-met.short")
 }
 
@@ -556,11 +570,9 @@ test "any short version has its sender's bytes" (argument: Argument) {
 
 // ## Options
 
-// Runs a client with all of these options, and then with one of them again. That has to be named,
-// and nothing sent.
-fn expect_repeat_refused(program: Str, options: Str, repeat: Str) {
-  keys = "CABIN_KEY=key-of-the-cabin SENDER_KEY=key-of-the-sender"
-  run = host("town").run_command("{keys} {options} {repeat}", input: "hello", program: program)
+// Runs a client's command with one of its options again. That has to be named, and nothing sent.
+fn expect_repeat_refused(program: Str, command: Str, repeat: Str) {
+  run = host("town").run_command("{command} {repeat}", input: "hello", program: program)
   name = repeat.replace("=", " ").cut(' ').0
   expect run.exit_code == 2 and run.stderr.contains("{name} was given twice")
   expect Udp.write never called
@@ -568,7 +580,6 @@ fn expect_repeat_refused(program: Str, options: Str, repeat: Str) {
 
 test "the cabin refuses any option that's given twice, even with the same value" {
   with_server(() => {
-    options = "--server server:8090 --budget 100 --inbox inbox --wait 1s --session 1"
     (request, repeat) = each(
       ("--get 1", "--get 2"),
       ("--get 1", "--get=1"),
@@ -581,13 +592,13 @@ test "the cabin refuses any option that's given twice, even with the same value"
       ("", "--session 2"),
     )
 
-    expect_repeat_refused("cabin", "{options} {request}", repeat)
+    expect_repeat_refused("cabin", cabin_command(100, "--wait 1s --session 1 {request}"), repeat)
   })
 }
 
 test "leave refuses any option that's given twice, even with the same value" {
   with_server(() => {
-    options = "--server server:8090 --from mum --keep 1h --importance 100 --short hi --topic wind"
+    options = "--importance 100 --short hi --topic wind --issued 2027-01-01T00:00:00Z"
     repeat = each(
       "--importance 1",
       "--importance=100",
@@ -599,6 +610,6 @@ test "leave refuses any option that's given twice, even with the same value" {
       "--issued 2027-01-02T00:00:00Z",
     )
 
-    expect_repeat_refused("leave", "{options} --issued 2027-01-01T00:00:00Z", repeat)
+    expect_repeat_refused("leave", leave_command(options), repeat)
   })
 }
