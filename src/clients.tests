@@ -3,6 +3,7 @@
 import shlex
 import system
 import server/scenarios { host, stored_rows, write_bytes }
+import ./cabin/damage { Damage }
 import ./client_helpers {
   Files, back_up, cabin_command, closing, expect_delivery, files_in, last_datagram, last_session,
   leave_a_rush, leave_command, leave_mail, leave_warning_and_greetings, mail_in_inbox,
@@ -424,18 +425,8 @@ test "a record that's cut short is named and left alone, and removing it loses n
   with_server(() => expect_recovery(_ => copy `{"ses`.bytes))
 }
 
-type Field = session | next_round | arrivals | id | version | count | parts | owed | finished
-type Damage = cut(at: u16) | zeroed(at: u16) | mistyped(Field)
-
 test "a record is named however it's damaged" (damage: Damage) {
-  with_server(() => expect_recovery(record => match damage {
-    :cut(at) => copy record[..Int(at) % record.size]
-    :zeroed(at) => {
-      position = Int(at) % record.size
-      concat([record[..position], [0], record[position + 1..]])
-    }
-    :mistyped(field) => record.replace("\"{field.name}\":", "\"{field.name}\":true,\"was\":")
-  }))
+  with_server(() => expect_recovery(record => damage.done_to(record)))
 }
 
 test "a record with one wrong bit is named, and once it's removed the letter arrives right" {

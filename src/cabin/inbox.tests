@@ -1,5 +1,6 @@
 import system { FakeDisk }
 import /share/calling { Item, Part, Reply }
+import ./damage { Damage }
 
 with Fs, Disk, FileInfo, FileControl = FakeDisk.new()
 
@@ -44,27 +45,11 @@ test "no wrong bit changes what a record says" {
   }
 }
 
-type Damage =
-  | flipped(at: u16, bit: u8)
-  | overwritten(at: u16, byte: u8)
-  | inserted(at: u16, byte: u8)
-  | dropped(at: u16, size: u8)
-
 type Damages = List<Damage> where it.size <= 4
 
 test "no damage changes what any record says" (collector: Collector, damages: Damages) {
   var record = saved_record(collector)
-  for damage in damages {
-    size = record.size
-    if size == 0 { break }
-    match damage {
-      :flipped(at, bit) => record[Int(at) % size] ^= u8(1) << (bit % 8)
-      :overwritten(at, byte) => record[Int(at) % size] = byte
-      :inserted(at, byte) => record.insert(Int(at) % size, byte)
-      :dropped(at, count) => record.remove_range(Int(at) % size, min(Int(at) % size + count, size))
-    }
-  }
-
+  for damage in damages { record = damage.done_to(record) }
   expect_no_harm(collector, record)
 }
 
