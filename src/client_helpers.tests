@@ -1,6 +1,7 @@
 // Helpers for clients.tests, which run the server and its clients on simulated machines.
 import server/scenarios { CommandResult, host, write_bytes }
 import /share/calling { Poll }
+import /share/posting { Outcome }
 import /share/seal { Key }
 import ./cabin/main as cabin
 import ./leave/main as leave
@@ -17,17 +18,15 @@ pub const relay_port = 7400
 
 // ## The server
 
+pub fn server_command(port: Int = server_port) -> Text {
+  senders = ["mum", "dad", "sis", "met"].map(name => "{name}:{sender_key}").join(",")
+  "CABIN_KEY={cabin_key} SENDER_KEYS={senders} --listen 0.0.0.0:{port} --data data"
+}
+
 pub fn with_server(scene: fn()) {
   scenarios.run(
     main.main,
-    settings: [
-      "--listen",
-      "0.0.0.0:{server_port}",
-      "--data",
-      "data",
-      "CABIN_KEY={cabin_key}",
-      "SENDER_KEYS=mum:{sender_key},sis:{sender_key},met:{sender_key}",
-    ],
+    settings: server_command().words().list(),
     other_programs: name => {
       if name == "cabin" { return cabin.main() }
       leave.main()
@@ -74,24 +73,26 @@ pub fn restore(backup: Files) {
 pub fn leave_command(
   options: Str,
   from: Str = "mum",
+  keep: Duration = 48h,
   key: Str = sender_key,
   port: Int = server_port,
 ) -> Text {
-  "SENDER_KEY={key} --server server:{port} --from {from} --keep 48h {options}"
+  "SENDER_KEY={key} --server server:{port} --from {from} --keep {keep} {options}"
 }
 
 pub fn run_leave(
   text: Str,
   options: Str = "",
   from: Str = "mum",
+  keep: Duration = 48h,
   key: Str = sender_key,
 ) -> CommandResult {
-  host("town").run_command(leave_command(options, from, key), input: text, program: "leave")
+  host("town").run_command(leave_command(options, from, keep, key), input: text, program: "leave")
 }
 
 // Runs `leave`, which has to succeed, and returns the message's id.
-pub fn leave_mail(text: Str, options: Str = "", from: Str = "mum") -> Text {
-  run = run_leave(text, options, from)
+pub fn leave_mail(text: Str, options: Str = "", from: Str = "mum", keep: Duration = 48h) -> Text {
+  run = run_leave(text, options, from, keep)
   expect run.exit_code == 0
   run.stdout.trim().strip_prefix("stored as ") else panic("there's no id")
 }
@@ -119,6 +120,11 @@ pub fn last_datagram() -> List<u8> {
 pub fn resend(datagram: [u8]) -> List<u8> {
   scenarios.udp_connect_to("stranger", server_port)
   write_bytes("stranger", datagram, 1s).bytes()
+}
+
+pub fn outcome_of_copy(post: [u8]) -> Outcome? {
+  reply = resend(post)
+  Outcome.decode(try reply.slice(0, reply.size - 8))
 }
 
 // ## Calling

@@ -3,12 +3,14 @@
 import shlex
 import system
 import server/scenarios { host, stored_rows, write_bytes }
+import /share/posting { Outcome }
 import ./cabin/damage { Damage }
 import ./client_helpers {
   Files, back_up, cabin_command, closing, expect_delivery, files_in, last_datagram, last_session,
   leave_a_rush, leave_command, leave_mail, leave_warning_and_greetings, mail_in_inbox,
-  make_cut_call, next_poll, record_path, relay_port, remove_record, resend, restore, run_cabin,
-  run_leave, run_leave_on_wind, texts_after_call, time_in, with_server,
+  make_cut_call, next_poll, outcome_of_copy, record_path, relay_port, remove_record, resend,
+  restore, run_cabin, run_leave, run_leave_on_wind, texts_after_call, server_command, time_in,
+  with_server,
 }
 
 with scenarios
@@ -80,6 +82,64 @@ test "whatever fails at either end, the message ends up in the inbox" {
     host("cabin").start()
     expect run_cabin(1_000).stdout.ends_with("0 messages still waiting\n")
     expect host("cabin").read_file("inbox/{id}-mum.full") == text
+  })
+}
+
+test "a second server can't use the same data folder, and the first goes on" {
+  with_server(() => {
+    id = leave_mail("hello")
+    expect scenarios.run_command(server_command(port: 8091)).exit_code == 3
+    expect run_cabin(500).lines() == ["{id}-mum.full", "0 messages still waiting"]
+  })
+}
+
+test "a second call can't use the same inbox, until the first has ended" {
+  with_server(() => {
+    id = leave_mail("hello")
+    scenarios.udp_listen_at("near", relay_port)
+    first = host("cabin").start_command(cabin_command(500, port: relay_port), program: "cabin")
+    expect not write_bytes("near", [], 1s).bytes().is_empty()
+
+    sent = Udp.write.calls.size
+    second = run_cabin(500)
+    expect second.exit_code == 1 and second.stderr.contains("inbox/.lock")
+    expect Udp.write.calls.size == sent
+
+    first.signal(:kill)
+    expect first.wait_for_exit(1s) is not none
+    expect run_cabin(500).lines() == ["{id}-mum.full", "0 messages still waiting"]
+  })
+}
+
+test "each version of a message has 1 to 16,000 bytes, or else nothing is sent" {
+  with_server(() => {
+    largest = "x".repeat(16_000)
+    for run in [
+      run_leave("{largest}x"),
+      run_leave("hello", "--short {largest}x"),
+      run_leave("hello", "--short ''"),
+    ] {
+      expect run.exit_code == 1 and run.stderr.contains("a message must have 1 to 16000 bytes")
+    }
+
+    expect Udp.write never called
+    id = leave_mail(largest, "--short {largest}")
+    expect run_cabin(500, "--list 1").lines()
+      == ["{id} mum importance=10 needs=17678"] + closing(10, 1)
+  })
+}
+
+test "a stored post is forgotten once it has expired and its own sender leaves another" {
+  with_server(() => {
+    id = leave_mail("Soon", keep: 2s).to_u64() else panic("an id is a number")
+    post = last_datagram()
+    scenarios.wait(3s)
+    expect outcome_of_copy(post) == Outcome.stored(id)
+    _ = leave_mail("x", from: "dad")
+    expect outcome_of_copy(post) == Outcome.stored(id)
+    _ = leave_mail("Later")
+    expect outcome_of_copy(post) == Outcome.refused(:expired)
+    expect texts_after_call() == ["x", "Later"]
   })
 }
 
@@ -567,6 +627,18 @@ fn expect_repeat_refused(program: Str, command: Str, repeat: Str) {
   name = repeat.replace("=", " ").cut(' ').0
   expect run.exit_code == 2 and run.stderr.contains("{name} was given twice")
   expect Udp.write never called
+}
+
+test "a budget below 62 or a wait of 0s is a bad option, and a budget of 62 gets its answer" {
+  with_server(() => {
+    for (call, name) in [(run_cabin(61), "--budget"), (run_cabin(500, "--wait 0s"), "--wait")] {
+      expect call.exit_code == 2 and call.stderr.contains(name)
+    }
+
+    expect Udp.write never called
+    smallest = run_cabin(62)
+    expect smallest.bill() == 42 and smallest.lines() == ["0 messages still waiting"]
+  })
 }
 
 test "the cabin refuses any option that's given twice, even with the same value" {

@@ -93,6 +93,23 @@ test "SIGTERM stops the server cleanly" {
   })
 }
 
+test "a key that's missing or too short is named, and no data folder is made" {
+  scenarios.run(main, autostart: false, () => {
+    cabin = "CABIN_KEY=0123456789abcdef"
+    senders = "SENDER_KEYS=mum:0123456789abcdef"
+    (keys, named) = each(
+      ("CABIN_KEY=0123456789abcde {senders}", "CABIN_KEY"),
+      (senders, "CABIN_KEY"),
+      (cabin, "SENDER_KEYS"),
+    )
+
+    // A scene's disk already has a folder called data.
+    run = scenarios.run_command("{keys} --listen 127.0.0.1:8090 --data mail")
+    expect run.exit_code == 2 and run.stderr.contains(named)
+    expect scenarios.main_host().edit_disk(disk => not disk.is_folder("mail"))
+  })
+}
+
 // ## Leaving mail
 
 test "a message that was accepted outlasts a power cut" {

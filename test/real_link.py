@@ -25,13 +25,14 @@ ENV = {
 
 
 @contextlib.contextmanager
-def server(data, host="127.0.0.1"):
-    command = [os.environ["PROGRAM"], "--listen", f"{host}:{PORT}", "--data", data]
+def server(data, host="127.0.0.1", first_options=()):
+    """Runs the server, and gives the two lines that it prints."""
+    command = [os.environ["PROGRAM"], *first_options, "--listen", f"{host}:{PORT}", "--data", data]
     process = subprocess.Popen(command, env=ENV, stdout=subprocess.PIPE)
     try:
-        assert process.stdout.readline().startswith(b"last session ")
-        assert process.stdout.readline().startswith(b"listening")
-        yield
+        lines = [process.stdout.readline().decode().rstrip() for _ in range(2)]
+        assert lines[0].startswith("last session ") and lines[1].startswith("listening")
+        yield lines
         process.terminate()
         assert process.wait(20) == 0
     finally:
@@ -101,6 +102,18 @@ def call_over_bad_link(budget, chance):
     return call_through_relay(f"--inbox inbox --budget {budget} --wait 200ms", loses, loses)[0]
 
 
+def test_the_server_takes_the_last_of_a_repeated_option():
+    with server("twice", first_options=["--listen", f"127.0.0.1:{PORT + 1}"]) as lines:
+        assert lines == ["last session 0", f"listening on 127.0.0.1:{PORT}"]
+        store(connect(), "mum", 10, b"hello")
+
+
+def test_only_the_servers_user_can_read_its_data():
+    with server("private"):
+        store(connect(), "mum", 10, b"hello")
+    assert all(os.stat(path).st_mode & 0o077 == 0 for path in ["private", *glob.glob("private/*")])
+
+
 def test_all_mail_crosses_a_bad_link_within_each_budget():
     chance = random.Random(1)
     letters = [chance.randbytes(size) for size in [1, 40, 508, 509, 1500, 3000, 16_000]]
@@ -164,17 +177,44 @@ def test_a_short_version_has_its_senders_bytes():
         assert leave(b"\xb0" * 16_000).startswith(b"stored as ")
 
 
-def test_ipv6_headers_are_counted():
+def has_ipv6():
     try:
         socket.socket(socket.AF_INET6, socket.SOCK_DGRAM).bind(("::1", 0))
     except OSError:
-        return print("this machine has no IPv6")
+        print("this machine has no IPv6")
+        return False
+    return True
+
+
+def test_ipv6_headers_are_counted():
+    if not has_ipv6():
+        return
     with server("ipv6", "[::1]"):
         link = connect("::1", socket.AF_INET6)
         store(link, "mum", 10, b"hello")
         needed = (71 + len("mum\nhello")) + 62
         assert [reply[0] for reply in poll(link, 1, needed - 1)] == [5]
         assert [reply[0] for reply in poll(link, 2, needed)] == [4]
+
+
+def test_the_cabin_pays_for_a_named_message_and_a_gone_at_ipv6_prices():
+    if not has_ipv6():
+        return
+
+    def call(budget, options):
+        command = f"{BIN}/cabin --server [::1]:{PORT} --inbox six --budget {budget} {options}"
+        return subprocess.check_output(command.split(), env=ENV, text=True).splitlines()
+
+    with server("ipv6-named", "[::1]"):
+        id = store(connect("::1", socket.AF_INET6), "mum", 10, b"hello")
+        get, empty = f"--get {id}", "0 messages still waiting"
+        assert call(500, "--list 1")[0].startswith(f"{id} mum importance=10 needs=142 ")
+        assert call(141, get) == ["highest importance waiting: 10", "1 message still waiting"]
+        assert glob.glob("six/*") == []
+        assert call(142, get) == [f"{id}-mum.full", empty]
+        assert open(f"six/{id}-mum.full", "rb").read() == b"hello"
+        assert call(128, get) == [empty]
+        assert call(129, get) == [f"{id}: gone", empty]
 
 
 def test_a_list_of_a_full_mailbox():
