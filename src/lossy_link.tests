@@ -79,10 +79,10 @@ fn World.leave(edit self, draft: Draft) {
     full: List.filled_by(draft.size, i => u8((i + @posts.size) % 251)),
   }
 
-  var changed = copy @state
-  id = changed.leave(post, @now) catch :superseded { return }
-  @state = changed
-  @posts[id] = post
+  match @state.receive_post(post, @now) {
+    :stored(id) => @posts[id] = post
+    :refused(reason) => expect reason is :superseded
+  }
 }
 
 fn World.call(edit self, budget: u32, request: Request = :best) {
@@ -137,7 +137,7 @@ fn World.expect_important_or_named(self, poll: Poll, content: Content) {
 }
 
 fn World.reach_server(edit self, poll: Poll) -> List<List<u8>> {
-  replies = @state.answer(poll, :ipv4, @now)
+  replies = @state.receive_poll(poll, :ipv4, @now)
   expect replies.all(reply => reply.content.message_ids().all(id => @is_current(id)))
   expect poll.request is not :list(_) or replies.all(reply => reply.content is not :part(_))
   @expect_named_first(poll, replies)

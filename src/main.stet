@@ -14,11 +14,11 @@ import ./talk
 claim never uses Udp except [net.listen_udp, Udp.receive, Udp.reply]
 claim never uses Udp.reply except [talk.handle]
 claim never uses saved_state.Database.change except [talk.handle]
-claim never uses State.answer except [talk.handle]
-claim never uses State.judge except [talk.handle]
+claim never uses State.receive_poll except [talk.handle]
+claim never uses State.receive_post except [talk.handle]
 
 // Nor is a post stored without a look at the refusals.
-claim never uses State.leave except [State.judge]
+claim never uses State.store_post except [State.receive_post]
 
 // Keeps messages for a cabin. The keys are read from CABIN_KEY and SENDER_KEYS.
 data Options is cli.Cli {

@@ -19,7 +19,7 @@ spec fn is_kept(kept: Message, message: Message, has_short: Bool) -> Bool {
 }
 
 // Takes a poll's confirmations, and returns the replies to it, which are charged to its session.
-pub fn State.answer(edit self, poll: Poll, network: Network, now: Moment) -> List<Reply> {
+pub fn State.receive_poll(edit self, poll: Poll, network: Network, now: Moment) -> List<Reply> {
   spec was = old @session
   spec is_ignored = poll.session < max(was.number, 1)
     or (poll.session == was.number and (poll.round <= was.round or poll.budget < was.budget))

@@ -50,14 +50,14 @@ fn World.leave(edit self, size: Int) {
     full: copy full.bytes,
   }
 
-  _ = @state.leave(post, @now)
+  expect @state.receive_post(post, @now) is :stored(_)
   letter = Letter { full: concat([sender, "\n", full]), short: concat([sender, "\nnews"]) }
   @letters.push(letter)
   @since_restore.push(letter)
 }
 
 fn World.round(edit self, budget: u32, lost: u8) {
-  for i, reply in @state.answer(@collector.next_poll(budget), :ipv4, @now) {
+  for i, reply in @state.receive_poll(@collector.next_poll(budget), :ipv4, @now) {
     if ((lost >> i) & 1) == 1 { continue }
     document = @collector.receive(reply) else continue
     expect @letters.any(letter => {

@@ -67,7 +67,7 @@ pub spec fn State.has_live(self, id: MessageId, now: Moment) -> Bool {
 }
 
 pub fn State.is_current(self, id: MessageId, now: Moment) -> Bool {
-  @messages.get(id) is some(message) and now < message.expires
+  @messages.read(id, message => now < message.expires) == true
 }
 
 fn State.drop_expired(edit self, now: Moment) {
@@ -81,6 +81,6 @@ fn State.drop_expired(edit self, now: Moment) {
   }
 
   for id in @messages.all().keys() {
-    if @messages.get(id) is some(message) and message.expires <= now { @messages.remove(id) }
+    if not @is_current(id, now) { @messages.remove(id) }
   }
 }

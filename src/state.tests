@@ -4,89 +4,97 @@ fn letter(text: Str, sender: Name = "mum") -> Post {
   Post { sender, issued: noon, expires: noon + 1h, importance: 10, full: copy text.bytes }
 }
 
+fn forecast(text: Str, issued: Moment, topic: Name = "wind", sender: Name = "met") -> Post {
+  Post { ..letter(text, sender), topic, issued }
+}
+
+// Receives a post that has to be stored, and returns its id.
+fn State.accept(edit self, post: Post, now: Moment) -> MessageId {
+  :stored(id) = @receive_post(post, now) else panic("the post was refused")
+  id
+}
+
 fn State.texts(self) -> List<Text> { @messages.all().values().map(it => it.full.utf8_lossy()) }
+
+// ## Posts
 
 test "a post that arrives twice is stored once" {
   var state = State {}
-  id = state.leave(letter("hello"), noon)
-  expect state.leave(letter("hello"), noon + 1m) == id
-  expect state.leave(Post { ..letter("hello"), issued: noon + 1ms }, noon + 1m) > id
+  id = state.accept(letter("hello"), noon)
+  expect state.accept(letter("hello"), noon + 1m) == id
+  expect state.accept(Post { ..letter("hello"), issued: noon + 1ms }, noon + 1m) > id
   expect state.texts() == ["hello", "hello"]
 }
 
 test "a message expires at the very moment that it names" {
   var state = State {}
-  _ = state.leave(letter("first"), noon + 1h - 1ms)
-  expect state.leave(letter("second"), noon + 1h) fails :expired
-  _ = state.leave(Post { ..letter("third"), expires: noon + 2h }, noon + 1h)
+  _ = state.accept(letter("first"), noon + 1h - 1ms)
+  expect state.receive_post(letter("second"), noon + 1h) == :refused(:expired)
+  _ = state.accept(Post { ..letter("third"), expires: noon + 2h }, noon + 1h)
   expect state.texts() == ["third"]
 }
 
 test "a post is forgotten once it has expired" {
   var state = State {}
-  _ = state.leave(letter("first"), noon)
-  _ = state.leave(Post { ..letter("second"), expires: noon + 3h }, noon + 2h)
+  _ = state.accept(letter("first"), noon)
+  _ = state.accept(Post { ..letter("second"), expires: noon + 3h }, noon + 2h)
   expect state.receipts.size() == 1
 }
 
 test "ids rise even if the clock goes back" {
   var state = State {}
-  first = state.leave(letter("first"), noon)
-  expect state.leave(letter("second"), noon - 24h) / 1_000_000_000 == first / 1_000_000_000 + 1
+  first = state.accept(letter("first"), noon)
+  expect state.accept(letter("second"), noon - 24h) / 1_000_000_000 == first / 1_000_000_000 + 1
 }
 
 test "one sender can't fill the mailbox, and expiry makes room" {
   var state = State {}
   senders: [Name] = ["a", "b", "c", "d"]
   for sender in senders {
-    for i in 0..250 { _ = state.leave(letter("{i}", sender), noon) }
-    expect state.leave(letter("more", sender), noon) fails :full
+    for i in 0..250 { _ = state.accept(letter("{i}", sender), noon) }
+    expect state.receive_post(letter("more", sender), noon) == :refused(:full)
   }
 
   late = Post { ..letter("late"), expires: noon + 2h }
-  expect state.leave(late, noon) fails :full
-  _ = state.leave(late, noon + 1h)
+  expect state.receive_post(late, noon) == :refused(:full)
+  _ = state.accept(Post { ..late, issued: noon + 1h }, noon + 1h)  // A copy would be refused again.
   expect state.texts() == ["late"]
-}
-
-fn forecast(text: Str, issued: Moment, topic: Name = "wind", sender: Name = "met") -> Post {
-  Post { ..letter(text, sender), topic, issued }
 }
 
 test "a forecast supersedes only its own sender's, on its own topic" {
   var state = State {}
-  _ = state.leave(forecast("calm", noon - 1h), noon)
-  _ = state.leave(forecast("snow", noon - 1h, topic: "sky"), noon)
-  _ = state.leave(forecast("breeze", noon - 1h, sender: "mum"), noon)
-  _ = state.leave(forecast("gale", noon), noon)
+  _ = state.accept(forecast("calm", noon - 1h), noon)
+  _ = state.accept(forecast("snow", noon - 1h, topic: "sky"), noon)
+  _ = state.accept(forecast("breeze", noon - 1h, sender: "mum"), noon)
+  _ = state.accept(forecast("gale", noon), noon)
   expect state.texts() == ["snow", "breeze", "gale"]
 }
 
 test "an older forecast that arrives late is refused, even once the newer one has expired" {
   var state = State {}
-  _ = state.leave(forecast("gale", noon), noon)
+  _ = state.accept(forecast("gale", noon), noon)
   older = Post { ..forecast("calm", noon - 1ms), expires: noon + 24h }
-  expect state.leave(older, each(noon, noon + 2h)) fails :superseded
+  expect state.receive_post(older, each(noon, noon + 2h)) == :refused(:superseded)
 }
 
 test "a correction replaces a forecast of the same time, and a copy of the first doesn't undo it" {
   var state = State {}
-  for text in ["calm", "gale", "calm"] { _ = state.leave(forecast(text, noon), noon) }
+  for text in ["calm", "gale", "calm"] { _ = state.accept(forecast(text, noon), noon) }
   expect state.texts() == ["gale"]
 }
 
 test "a forecast from the future is refused" {
   var state = State {}
-  _ = state.leave(forecast("calm", noon + 5m), noon)
-  expect state.leave(forecast("gale", noon + 5m + 1ms), noon) fails :future
+  _ = state.accept(forecast("calm", noon + 5m), noon)
+  expect state.receive_post(forecast("gale", noon + 5m + 1ms), noon) == :refused(:future)
 }
 
 test "a topic's newest forecast counts as newer until it's over five minutes ahead of the clock" {
   var state = State {}
-  _ = state.leave(forecast("calm", noon), noon)
+  _ = state.accept(forecast("calm", noon), noon)
   gale = forecast("gale", noon - 10m)
-  expect state.judge(gale, noon - 5m) == :refused(:superseded)
-  _ = state.leave(Post { ..gale, importance: 100 }, noon - 5m - 1ms)
+  expect state.receive_post(gale, noon - 5m) == :refused(:superseded)
+  _ = state.accept(Post { ..gale, importance: 100 }, noon - 5m - 1ms)
   expect state.texts() == ["gale"]
 }
 
@@ -98,7 +106,7 @@ test "whatever the clock does, the mailbox has the forecast that counts as newes
 ) {
   var state = State {}, newest: Int? = none, expected = List<Text>()
   for i, one in issues {
-    outcome = state.judge(forecast("{i}", noon + 1m * one.issued), noon + 1m * one.clock)
+    outcome = state.receive_post(forecast("{i}", noon + 1m * one.issued), noon + 1m * one.clock)
     if one.issued > one.clock + 5 {
       expect outcome == :refused(:future)
     } else if newest is some(dated) and one.issued < dated <= one.clock + 5 {
@@ -116,11 +124,18 @@ test "whatever the clock does, the mailbox has the forecast that counts as newes
 test "a sender with no room left can still replace a forecast" {
   var state = State {}
   for i in 0..250 {
-    _ = state.leave(forecast("calm", noon, topic: "bay{i}"), noon)
+    _ = state.accept(forecast("calm", noon, topic: "bay{i}"), noon)
   }
 
-  _ = state.leave(forecast("gale", noon + 1s, topic: "bay0"), noon)
+  _ = state.accept(forecast("gale", noon + 1s, topic: "bay0"), noon)
   expect state.texts().size == 250 and state.texts().last() == "gale"
+}
+
+test "a forecast that replaces one which has expired needs room of its own" {
+  var state = State {}
+  _ = state.accept(Post { ..forecast("calm", noon), expires: noon + 1m }, noon)
+  for i in 0..250 { _ = state.accept(letter("{i}", "met"), noon + 1m) }
+  expect state.receive_post(forecast("gale", noon + 1m), noon + 1m) == :refused(:full)
 }
 
 test "a sender's topics are limited" {
@@ -129,8 +144,8 @@ test "a sender's topics are limited" {
     state.topics.put(("met", "bay{i}"), Newest { id: 0, issued: noon })
   }
 
-  _ = state.leave(forecast("gale", noon, topic: "bay0"), noon)
-  expect state.leave(forecast("gale", noon), noon) fails :full
+  _ = state.accept(forecast("gale", noon, topic: "bay0"), noon)
+  expect state.receive_post(forecast("gale", noon), noon) == :refused(:full)
 }
 
 fn fingerprint(number: Int) -> [u8; 32] {
@@ -149,9 +164,18 @@ fn State.add_receipts(edit self, sender: Name, count: Int) {
 test "a sender's posts are limited, even once they're delivered" {
   var state = State {}
   state.add_receipts("mum", 99_999)
-  _ = state.leave(letter("last"), noon)
-  expect state.leave(letter("one more"), noon) fails :full
-  _ = state.leave(letter("one more", "dad"), noon)
+  _ = state.accept(letter("last"), noon)
+  expect state.receive_post(letter("one more"), noon) == :refused(:full)
+  _ = state.accept(letter("one more", "dad"), noon)
+}
+
+test "a sender's expired posts make room for its next" {
+  var state = State {}
+  state.add_receipts("mum", 100_000)
+  late = Post { ..letter("late"), expires: noon + 2h }
+  expect state.receive_post(late, noon + 1h) == :refused(:full)
+  _ = state.accept(Post { ..late, issued: noon + 1h }, noon + 1h + 1ms)
+  expect state.receipts.size() == 1
 }
 
 // Records posts that have been refused, and that expire an hour after noon.
@@ -167,26 +191,26 @@ test "a sender's refusals are limited, and only those of expired posts make room
   state.add_refusals("mum", 1)
   early = Post { ..forecast("calm", noon + 1h), expires: noon + 24h }
   stale = Post { ..forecast("breeze", noon), expires: noon + 1h }
-  expect state.judge(early, noon) == :refused(:future)
-  expect state.judge(stale, noon + 1h) == :refused(:expired)
+  expect state.receive_post(early, noon) == :refused(:future)
+  expect state.receive_post(stale, noon + 1h) == :refused(:expired)
 
   // One more can't be remembered, so it gets no answer. That shuts out no other post.
   next = Post { ..early, issued: noon + 3h }
-  expect state.judge(next, noon) fails _
-  expect state.judge(early, noon) == :refused(:future)
-  expect state.judge(Post { ..next, sender: "mum" }, noon) == :refused(:future)
-  expect state.judge(forecast("gale", noon), noon) is :stored(_)
+  expect state.receive_post(next, noon) fails _
+  expect state.receive_post(early, noon) == :refused(:future)
+  expect state.receive_post(Post { ..next, sender: "mum" }, noon) == :refused(:future)
+  expect state.receive_post(forecast("gale", noon), noon) is :stored(_)
 
-  expect state.judge(next, noon + 2h) == :refused(:future)
+  expect state.receive_post(next, noon + 2h) == :refused(:future)
   expect state.refusals.count_under("met") == 2 and state.refusals.count_under("mum") == 2
-  expect state.judge(early, noon + 2h) == :refused(:future)
+  expect state.receive_post(early, noon + 2h) == :refused(:future)
 }
 
 test "a forecast that's refused for lack of room doesn't replace the one on its topic" {
   var state = State {}
-  _ = state.judge(forecast("gale", noon), noon)
+  _ = state.receive_post(forecast("gale", noon), noon)
   state.add_receipts("met", 99_999)
-  expect state.judge(forecast("calm", noon + 1s), noon) == :refused(:full)
+  expect state.receive_post(forecast("calm", noon + 1s), noon) == :refused(:full)
   expect state.texts() == ["gale"]
 }
 
@@ -194,8 +218,8 @@ test "a forecast that's refused for lack of room doesn't replace the one on its 
 test "no change has more to forget than one sender's quota, however many posts have expired" {
   var state = State {}
   for i in 0..3 { state.add_receipts("sender{i}", 34_000) }
-  _ = state.answer(Poll { session: 1, round: 0, budget: 100 }, :ipv4, noon + 2h)
-  _ = state.leave(Post { ..letter("hello", "sender1"), expires: noon + 3h }, noon + 2h)
+  _ = state.receive_poll(Poll { session: 1, round: 0, budget: 100 }, :ipv4, noon + 2h)
+  _ = state.accept(Post { ..letter("hello", "sender1"), expires: noon + 3h }, noon + 2h)
   expect 3 * 34_000 + 1 - state.receipts.size() <= 100_000
 }
 
@@ -208,7 +232,7 @@ test "a post forgets just its own sender's posts that have expired" (postings: L
   for i, one in postings {
     now += 1m * one.after
     post = Post { ..letter("{i}", Name(one.sender.name)), expires: now + 1m * (one.life + 1) }
-    id = state.leave(post, now)
+    id = state.accept(post, now)
     state.confirm(id, :full)  // It's delivered, so the mailbox doesn't fill up.
     remembered.retain(((sender, expires)) => sender != post.sender or now <= expires)
     remembered.push((post.sender, post.expires))
@@ -218,11 +242,13 @@ test "a post forgets just its own sender's posts that have expired" (postings: L
   }
 }
 
+// ## Polls
+
 fn State.points(self, id: MessageId) -> Int? { @messages.get(id)?.points(:full) }
 
 test "confirming a short version keeps the full one, at half its worth" {
   var state = State {}
-  id = state.leave(
+  id = state.accept(
     Post { ..letter("It's a girl, and all are well"), short: copy "A girl".bytes },
     noon,
   )
@@ -238,7 +264,7 @@ test "confirming a short version keeps the full one, at half its worth" {
 
 test "confirming a short version that never existed changes nothing" {
   var state = State {}
-  id = state.leave(letter("hello"), noon)
+  id = state.accept(letter("hello"), noon)
   state.confirm(id, :short)
   state.confirm(id + 1, :short)
   expect state.texts() == ["hello"] and state.points(id) == 20
@@ -246,19 +272,19 @@ test "confirming a short version that never existed changes nothing" {
 
 test "a late copy of a post doesn't bring back a message that was confirmed" {
   var state = State {}
-  id = state.leave(letter("hello"), noon)
+  id = state.accept(letter("hello"), noon)
   state.confirm(id, :full)
-  expect state.leave(letter("hello"), noon) == id and state.texts().is_empty()
+  expect state.accept(letter("hello"), noon) == id and state.texts().is_empty()
 }
 
 fn State.poll(edit self, session: u32, round: u16, budget: u32, now: Moment = noon) -> Int {
-  replies = @answer(Poll { session, round, budget }, :ipv4, now)
+  replies = @receive_poll(Poll { session, round, budget }, :ipv4, now)
   replies.sum(reply => reply.content.cost(:ipv4))
 }
 
 test "repeats come out of the budget, which only a new session renews" {
   var state = State {}
-  _ = state.leave(letter("x".repeat(45)), noon)
+  _ = state.accept(letter("x".repeat(45)), noon)
   costs = List.filled_by(6, round => state.poll(1, u16(round), 300))
   expect costs == [100, 100, 42, 42, 0, 0]
   expect state.poll(1, 6, 9_000) == 0
@@ -275,9 +301,9 @@ test "a copy of a poll, or one that was overtaken, costs nothing" {
 
 test "a poll for session 0 is ignored, even before the first session" {
   var state = State {}
-  item = calling.Item { id: state.leave(letter("hello"), noon), version: :full }
+  item = calling.Item { id: state.accept(letter("hello"), noon), version: :full }
   poll = Poll { session: 0, round: u16(each(0, 1)), budget: 1_000, confirmed: [item] }
-  expect state.answer(poll, :ipv4, noon).is_empty()
+  expect state.receive_poll(poll, :ipv4, noon).is_empty()
   expect state.texts() == ["hello"]
 }
 
@@ -291,22 +317,24 @@ test "a poll with less than its session's budget is ignored, until it opens the 
 
 test "a confirmation counts even when the budget is gone" {
   var state = State {}
-  id = state.leave(letter("hello"), noon)
+  id = state.accept(letter("hello"), noon)
   poll = Poll { session: 1, round: 0, budget: 0, confirmed: [calling.Item { id, version: :full }] }
-  expect state.answer(poll, :ipv4, noon).is_empty() and state.texts().is_empty()
+  expect state.receive_poll(poll, :ipv4, noon).is_empty() and state.texts().is_empty()
 }
 
 test "a message that expires during a session isn't repeated, even if the clock then goes back" {
   var state = State {}
-  _ = state.leave(letter("x".repeat(45)), noon)
+  _ = state.accept(letter("x".repeat(45)), noon)
   expect state.poll(1, 0, 1_000, noon + 1h - 1ms) == 100
   expect state.poll(1, 1, 1_000, noon + 1h) == 42
   expect state.poll(1, 2, 1_000, noon) == 42
 }
 
+// ## The store's rules
+
 test "the store refuses a change that keeps a superseded forecast, or adds one" {
   var before = State {}
-  id = before.leave(forecast("calm", noon), noon)
+  id = before.accept(forecast("calm", noon), noon)
   var after = copy before, tx = saved_state.fake_tx("", noon)
   if each(true, false) {
     after.topics.put(("met", "wind"), Newest { id: id + 1, issued: noon + 1s })
@@ -321,9 +349,9 @@ test "the store refuses a change that keeps a superseded forecast, or adds one" 
 
 test "the store lets an older forecast replace only one that's over five minutes ahead" {
   var before = State {}
-  _ = before.leave(forecast("calm", noon), noon)
+  _ = before.accept(forecast("calm", noon), noon)
   var after = copy before
-  _ = after.leave(forecast("gale", noon - 1h), noon - 1h)
+  _ = after.accept(forecast("gale", noon - 1h), noon - 1h)
   lead = each(5m, 5m + 1ms)
   var tx = saved_state.fake_tx("", noon - lead)
   saved_state.run_rules(before, after, edit tx)
@@ -332,16 +360,16 @@ test "the store lets an older forecast replace only one that's over five minutes
 
 test "the store refuses a change that stores a refused post" {
   var before = State {}
-  expect before.judge(letter("hello"), noon + 1h) == :refused(:expired)
+  expect before.receive_post(letter("hello"), noon + 1h) == :refused(:expired)
   var after = copy before, tx = saved_state.fake_tx("", noon)
-  _ = after.leave(letter("hello"), noon)
+  after.store_post(key_of(letter("hello")), letter("hello"), 1, noon)
   saved_state.run_rules(before, after, edit tx)
   expect tx.broken_rule is not none
 }
 
 test "the store refuses a change that rewrites a message, or uses an id again" {
   var before = State {}
-  id = before.leave(letter("hello"), noon)
+  id = before.accept(letter("hello"), noon)
   var after = copy before, tx = saved_state.fake_tx("", noon)
   match each(0..3) {
     0 => after.messages.put(id, Message.of(letter("goodbye")))

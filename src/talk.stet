@@ -41,12 +41,12 @@ fn handle(socket: net.Socket, keys: Keyring, datagram: Datagram) {
   claim before saved_state.Database.change(_, _, _) { keys.knows(datagram.bytes) }
 
   // Only a poll that the cabin sealed spends its budget or confirms its mail.
-  claim before State.answer(_, poll, _, _) {
+  claim before State.receive_poll(_, poll, _, _) {
     keys.cabin.has_sealed(datagram.bytes) and Poll.open(keys.cabin, datagram.bytes) == some(poll)
   }
 
   // Mail is left only in the name of the sender who sealed it.
-  claim before State.judge(_, post, _) {
+  claim before State.receive_post(_, post, _) {
     keys.is_from(post.sender, datagram.bytes)
       and Post.decode(datagram.bytes[..datagram.bytes.size - 8]) == some(post)
   }
@@ -74,14 +74,14 @@ fn save_post(body: [u8]) -> Outcome fails error.Error {
   }
 
   post = Post.decode(body) else return :refused(:malformed)
-  database.change(rules.no_caller(), (state, tx) => state.judge(post, tx.now))
+  database.change(rules.no_caller(), (state, tx) => state.receive_post(post, tx.now))
 }
 
 fn answer_poll(socket: net.Socket, key: Key, datagram: Datagram) {
   // All that's sent is the burst that was charged for, once, and only after the charge is saved.
   claim before send_replies(_, _, _, _, burst) {
     saved_state.Database.change returned _
-      and any State.answer(_, _, _, _) returned charged { identical(charged, burst) }
+      and any State.receive_poll(_, _, _, _) returned charged { identical(charged, burst) }
   }
 
   claim before send_replies(_, _, _, _, burst) {
@@ -97,7 +97,7 @@ fn answer_poll(socket: net.Socket, key: Key, datagram: Datagram) {
   network = network_of(datagram.sender)
   replies = database.change(rules.no_caller(), (state, tx) => {
     tx.allow_when_full()  // Collecting mail is what makes room.
-    state.answer(poll, network, tx.now)
+    state.receive_poll(poll, network, tx.now)
   })
 
   send_replies(socket, datagram.sender, key, poll.session, replies)
