@@ -25,18 +25,21 @@ type PostKey = (Name, [u8; 32])  // its sender and its fingerprint
 // A post is remembered until it expires, even once it's delivered, so that a late copy of its
 // datagram doesn't make the cabin pay twice.
 data Receipt { id: MessageId, expires: Moment }
-data ReceiptIndexes { expires: store.Index<(Name, Moment)> }
-
-ReceiptIndexes is store.Indexes<PostKey, Receipt> {
-  fn add_keys(edit self, key: PostKey, receipt: Receipt) { @expires.add((key.0, receipt.expires)) }
-}
 
 // A refusal is remembered even once its post has expired, since the clock may yet go back.
 data Refused { reason: Refusal, expires: Moment }
-data RefusedIndexes { expires: store.Index<(Name, Moment)> }
 
-RefusedIndexes is store.Indexes<PostKey, Refused> {
-  fn add_keys(edit self, key: PostKey, refused: Refused) { @expires.add((key.0, refused.expires)) }
+// Receipts and refusals are both found by their sender, and then by when their post expires.
+data PostIndexes { expires: store.Index<(Name, Moment)> }
+
+fn PostIndexes.add(edit self, key: PostKey, expires: Moment) { @expires.add((key.0, expires)) }
+
+PostIndexes is store.Indexes<PostKey, Receipt> {
+  fn add_keys(edit self, key: PostKey, receipt: Receipt) { @add(key, receipt.expires) }
+}
+
+PostIndexes is store.Indexes<PostKey, Refused> {
+  fn add_keys(edit self, key: PostKey, refused: Refused) { @add(key, refused.expires) }
 }
 
 // The newest forecast on one of a sender's topics. It outlasts that forecast, so that an older one
@@ -46,8 +49,8 @@ data Newest { id: MessageId, issued: Moment }
 pub type State {
   pub readonly messages: store.Table<MessageId, Message, store.InMemory, MessageIndexes> =
     store.Table(max_rows: max_messages),
-  receipts: store.Table<PostKey, Receipt, store.InMemory, ReceiptIndexes> = store.Table(),
-  refusals: store.Table<PostKey, Refused, store.InMemory, RefusedIndexes> = store.Table(),
+  receipts: store.Table<PostKey, Receipt, store.InMemory, PostIndexes> = store.Table(),
+  refusals: store.Table<PostKey, Refused, store.InMemory, PostIndexes> = store.Table(),
   topics: store.Table<(Name, Name), Newest> = store.Table(),
   last_id: MessageId = 0,
   pub readonly session: Session = Session.new(),
