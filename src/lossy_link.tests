@@ -41,15 +41,13 @@ type Fate = arrives | lost | repeated | delayed
 type World {
   state: State = State.new(),
   collector: Collector = Collector(),
-  errand: Errand = Errand(:best),
-  minimum: Importance = 1,
+  errand: Errand = Errand(budget: 0),
   next_minimum: Importance = 1,
   printed: List<Text> = [],
   paid_for: Set<(Item, Int)> = Set(),
   now: Moment = Moment.from_seconds(1_800_000_000),
   posts: Map<MessageId, Post> = Map(),
   received: List<Item> = [],
-  budgets: Map<u32, u32> = Map(),
   billed: Map<u32, Int> = Map(),
   late_polls: List<Poll> = [],
   late_replies: List<List<u8>> = [],
@@ -86,11 +84,9 @@ fn World.leave(edit self, draft: Draft) {
 }
 
 fn World.call(edit self, budget: u32, request: Request = :best) {
-  @errand = Errand(request)
-  @minimum = @next_minimum
+  @errand = Errand(budget, request, @next_minimum)
   @printed.clear()
   @collector.begin_session(@now)
-  @budgets[@collector.session] = budget
 }
 
 fn World.ids_at(self, places: [Place]) -> List<MessageId> {
@@ -171,8 +167,7 @@ fn fate(fates: u32, position: Int) -> Fate { Fate.all[Int(fates >> (2 * (positio
 
 // What was delayed in the last round arrives at the end of this one.
 fn World.round(edit self, fates: u32) {
-  budget = @budgets.get(@collector.session) else return
-  poll = @collector.next_poll(budget, @errand.request, @minimum)
+  poll = @errand.next_poll(edit @collector)
   var replies = List<List<u8>>()
   if fate(fates, 0) is :arrives | :repeated { replies = @reach_server(poll) }
   for late in replace(edit @late_polls, []) { replies.append(@reach_server(late)) }
@@ -303,7 +298,7 @@ test "over a bad link, the cabin prints the start of the list, without gaps or r
   world.call(u32(budget), :list(Page { count, after: calling.start_of_list }))
   for fates in rounds + [0, 0, 0] { world.round(fates) }
   listed = world.printed.map(line => Text(line.cut(' ').0))
-  important = world.waiting().filter(id => world.importance_of(id) >= world.minimum)
+  important = world.waiting().filter(id => world.importance_of(id) >= (minimum else 1))
   expected = important.first_items(count).map(id => "{id}")
   expect listed == expected.first_items(listed.size)
 

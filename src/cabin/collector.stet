@@ -29,6 +29,9 @@ pub type Collector {
   claim every method except [receive, add_part] { identical(@arrivals, old @arrivals) }
 
 pub Collector is Json { is_saved = true }
+
+// An arrival once noted the session in which it last grew, so that it could be dropped when it had
+// stopped growing. Records from that time still have the field, and it's skipped when they're read.
 Arrival is Json { removed = ["session"] }
 
 pub spec fn Collector.owes(self, item: Item) -> Bool {

@@ -1,5 +1,6 @@
 // What the owner has asked of this call, and how much of that is left. None of it is saved.
-import /share/calling { Content, Entry, Item, Named, Page, Request }
+import /share/calling { Content, Entry, Item, Named, Page, Poll, Request }
+import /share/posting { Importance, MessageId }
 import ./collector { Collector }
 
 // The value of --get.
@@ -13,16 +14,26 @@ pub IdList is FromText {
   misfit = "must be 1 to 10 different ids, with commas between"
 
   fn read(text: Str) -> IdList? {
-    var ids = List<u64>()
+    var ids = List<MessageId>()
     for word in text.split(',') { ids.push_unique(try word.to_u64()) }
     IdList { ids: try Named.of(ids) }
   }
 }
 
-// `request` is for the next poll.
-pub type Errand { pub readonly request: Request }
+// Each poll repeats the whole budget and the minimum, and asks for what's left of the request.
+pub type Errand {
+  pub readonly budget: u32,
+  pub readonly request: Request,
+  pub readonly min_importance: Importance,
+}
 
-pub fn Errand.new(request: Request) -> Errand { Errand { request } }
+pub fn Errand.new(budget: u32, request: Request = :best, min_importance: Importance = 1) -> Errand {
+  Errand { budget, request, min_importance }
+}
+
+pub fn Errand.next_poll(self, edit collector: Collector) -> Poll {
+  collector.next_poll(@budget, @request, @min_importance)
+}
 
 // Returns the lines to print for a reply. A late reply, or a copy of one, repeats none.
 pub fn Errand.hear(edit self, content: Content) -> List<Text> {
@@ -61,16 +72,19 @@ fn take_new(edit page: Page, entries: [Entry]) -> List<Entry> {
 
 fn line_of(entry: Entry) -> Text {
   heading = entry.heading.utf8_lossy()
+
+  // An entry gives whole seconds, so the milliseconds would always be printed as zero.
   expires = "{Moment.from_seconds(entry.expires)}".replace(".000Z", "Z")
   "{entry.id} {heading} importance={entry.importance} needs={entry.needs} expires={expires}"
 }
 
-// Otherwise the server would say that the message is gone, once it's confirmed.
+// Stops naming a message once its full version is saved. Confirming that removes it from the
+// mailbox, so the server would answer its name by saying that it's gone.
 pub fn Errand.note_saved(edit self, item: Item) {
   if item.version is :full { @stop_naming([item.id]) }
 }
 
-fn Errand.stop_naming(edit self, settled: [u64]) {
+fn Errand.stop_naming(edit self, settled: [MessageId]) {
   if @request is :named(ids) { @request = :named(ids.filter(id => not settled.has(id))) }
 }
 

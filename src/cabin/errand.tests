@@ -1,4 +1,4 @@
-fn entry(id: u64, importance: Int = 10) -> Entry {
+fn entry(id: MessageId, importance: Int = 10) -> Entry {
   Entry { id, importance, needs: 955, expires: 1_799_496_000, heading: copy "met-storm".bytes }
 }
 
@@ -10,7 +10,7 @@ test "an entry is printed as one line" {
 }
 
 test "replies that overlap print each entry once, and no more than were asked for" {
-  var errand = Errand(:list(Page { count: 4, after: calling.start_of_list }))
+  var errand = Errand(1_000, :list(Page { count: 4, after: calling.start_of_list }))
   all = [entry(9, 100), entry(1), entry(2), entry(3), entry(4)]
   expect errand.hear(:entries(copy all[..2])) == all[..2].map(line_of)
   expect errand.hear(:entries(copy all[..2])).is_empty()

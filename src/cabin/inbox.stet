@@ -6,6 +6,8 @@ import json
 import sha256
 import ./collector { Collector, Document }
 
+fn record_path(inbox: Path) -> Path { "{inbox}/.collector.json" }
+
 // A record is the collector's JSON, inside an object that gives the checksum of those very bytes.
 fn record_of(contents: [u8]) -> List<u8> {
   concat([`{"sha256":"`, codec.hex(sha256.sha256(contents)), `","collector":`, contents, "}"])
@@ -13,7 +15,7 @@ fn record_of(contents: [u8]) -> List<u8> {
 
 // Returns the collector's JSON, or none if the record has changed since it was saved.
 fn contents_of(record: [u8]) -> [u8]? {
-  if record.starts_with(`{"session":`) { return record }  // The earlier programs had no checksum.
+  if record.starts_with(`{"session":`) { return record }  // It's from before there were checksums.
   contents = try record.cut_bytes(`"collector":`).1?.strip_suffix("}")
   if record_of(contents) == record { contents } else { none }
 }
@@ -23,7 +25,7 @@ fn damaged(path: Path) -> error.Error {
 }
 
 pub fn load_collector(inbox: Path) -> Collector {
-  path: Path = "{inbox}/.collector.json"
+  path = record_path(inbox)
   saved = io.read(path) catch io.Error { reason: :missing, .. } { return Collector() }
   contents = contents_of(saved) else fail damaged(path)
   json.decode<Collector>(contents) catch _ { fail damaged(path) }
@@ -33,7 +35,7 @@ pub fn save_collector(inbox: Path, collector: Collector) {
   claim if succeeds { io.save returned _ }
   claim before io.save(_, _, durable) { durable }
 
-  io.save("{inbox}/.collector.json", record_of(json.encode(collector)))
+  io.save(record_path(inbox), record_of(json.encode(collector)))
 }
 
 // Returns the file's name, once it's safely on disk.

@@ -4,20 +4,20 @@ import ./damage { Damage }
 
 with Fs, Disk, FileInfo, FileControl = FakeDisk.new()
 
-const record_path = "inbox/.collector.json"
+const record_file = "inbox/.collector.json"
 
 // Saves a collector, and returns the bytes of its record.
 fn saved_record(collector: Collector) -> List<u8> {
   io.make_folders("inbox")
   save_collector("inbox", collector)
-  io.read(record_path)
+  io.read(record_file)
 }
 
 // A damaged record has to be named, unless it still says just what was saved.
 fn expect_no_harm(saved: Collector, damaged: [u8]) {
-  Fs.files[record_path] = copy damaged
+  Fs.files[record_file] = copy damaged
   loaded = load_collector("inbox") catch e {
-    expect "{e}".contains(record_path)
+    expect "{e}".contains(record_file)
     return
   }
 
@@ -53,9 +53,9 @@ test "no damage changes what any record says" (collector: Collector, damages: Da
   expect_no_harm(collector, record)
 }
 
-test "an earlier program's record opens, and is checked once it's saved" (collector: Collector) {
+test "a record with no checksum opens, and is checked once it's saved" (collector: Collector) {
   io.make_folders("inbox")
-  io.save(record_path, json.encode(collector))
+  io.save(record_file, json.encode(collector))
   record = saved_record(load_collector("inbox"))
   expect record == saved_record(collector)
   expect_no_harm(collector, record.replace(`"session":`, `"session":1`))

@@ -66,6 +66,8 @@ data Options {
 
 Options is cli.Cli { get as "--get ID,ID" }
 
+fn Options.errand(self) -> Errand { Errand(@budget, @request(), @min_importance else 1) }
+
 fn Options.request(self) -> Request {
   if @list is some(count) { return :list(Page { count, after: calling.start_of_list }) }
   if @get is some(given) { :named(given.ids) } else { :best }
@@ -77,7 +79,6 @@ type Call {
   folder: Path,
   wait: Duration,
   collector: Collector,
-  min_importance: Importance,
   errand: Errand,
 }
 
@@ -113,13 +114,13 @@ fn Call.run_round(edit self, poll: Poll) -> RoundEnd {
 }
 
 // Returns what's left in the mailbox.
-fn Call.run(edit self, budget: u32, lowest_session: u32) -> Waiting {
+fn Call.run(edit self, lowest_session: u32) -> Waiting {
   @collector.begin_session(Clock.now(), at_least: lowest_session)
   inbox.save_collector(@folder, @collector)  // The server would ignore a number that's used again.
 
   var unanswered = 0, has_had_reply = false
   while unanswered < max_unanswered_polls {
-    match @run_round(@collector.next_poll(budget, @errand.request, @min_importance)) {
+    match @run_round(@errand.next_poll(edit @collector)) {
       :unanswered => unanswered += 1
       :answered => {
         unanswered = 0
@@ -156,11 +157,10 @@ fn main() {
     folder,
     wait: options.wait,
     collector: inbox.load_collector(folder),
-    min_importance: options.min_importance else 1,
-    errand: Errand(options.request()),
+    errand: options.errand(),
   }
 
-  waiting = call.run(options.budget, options.session else 0) catch e {
+  waiting = call.run(options.session else 0) catch e {
     call.print_progress()
     fail e
   }
