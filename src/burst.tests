@@ -32,8 +32,8 @@ fn burst_of(
   minimum: Importance = 1,
 ) -> List<Text> {
   mail = List.filled_by(messages.size, i => (MessageId(i + 1), copy messages[i]))
-  cabin = Cabin { request, min_importance: minimum, partial, network }
-  next_burst(mail, cabin, room).map(content => match content {
+  ask = Ask { request, min_importance: minimum, partial, network }
+  next_burst(mail, ask, room).map(content => match content {
     :part(part) => "{part.item.id} {part.item.version.name} {part.index + 1}/{part.count}"
     :entries(entries) => entries.map(entry => "{entry.id} needs {entry.needs}").join(", ")
     :gone(ids) => "gone {ids}"
@@ -106,8 +106,8 @@ test "the parts of the largest message join up to its heading and its body" {
   }
 
   var joined = List<u8>()
-  cabin = Cabin { request: :best, min_importance: 1, partial: [], network: :ipv4 }
-  for content in missing_parts((1, largest), :full, cabin) {
+  ask = Ask { request: :best, min_importance: 1, partial: [], network: :ipv4 }
+  for content in missing_parts((1, largest), :full, ask) {
     if content is :part(part) { joined.extend(part.bytes) }
   }
 

@@ -4,17 +4,15 @@ part of burst
 
 // Returns one reply with the next entries, or nothing if there are none or the first doesn't fit.
 // A second reply would be wasted whenever the first was lost.
-fn next_entries(mail: [Mail], cabin: Cabin, page: Page, capacity: Cost) -> List<Content> {
-  claim is_sound(mail, cabin, capacity, result)
-  claim lists(mail, cabin, page, capacity, result)
-  claim every content in result {
-    content is :entries(_) and is_asked_for(mail, cabin, content)
-  }
+fn next_entries(mail: [Mail], ask: Ask, page: Page, capacity: Cost) -> List<Content> {
+  claim is_sound(mail, ask, capacity, result)
+  claim lists(mail, ask, page, capacity, result)
+  claim every content in result { content is :entries(_) and is_asked_for(mail, ask, content) }
 
-  space = min(capacity - Content.entries([]).cost(cabin.network), part_size)
+  space = min(capacity - Content.entries([]).cost(ask.network), part_size)
   var entries = List<Entry>(), size = 0
-  for at in ranked_after(mail, page.after, cabin.min_importance).first_items(page.count) {
-    entry = entry_of(mail[at], cabin)
+  for at in ranked_after(mail, page.after, ask.min_importance).first_items(page.count) {
+    entry = entry_of(mail[at], ask)
     size += entry.size()
     if size > space { break }
     entries.push(entry)
@@ -51,15 +49,15 @@ fn ranked_after(mail: [Mail], last: Rank, minimum: Importance) -> List<Size> {
   positions.sorted_by(at => (-mail[at].1.importance, mail[at].0))
 }
 
-fn entry_of(mail: Mail, cabin: Cabin) -> Entry {
-  claim describes(result, mail, cabin)
+fn entry_of(mail: Mail, ask: Ask) -> Entry {
+  claim describes(result, mail, ask)
 
   (id, message) = mail
   done = Content.done(Waiting { count: 0, highest: none })
   Entry {
     id,
     importance: message.importance,
-    needs: u16(offer(mail, :full, cabin).cost + done.cost(cabin.network)),
+    needs: u16(offer(mail, :full, ask).cost + done.cost(ask.network)),
     expires: message.expires.seconds(),
     heading: message.heading(),
   }

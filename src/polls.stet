@@ -97,7 +97,7 @@ pub fn State.receive_poll(edit self, poll: Poll, network: Network, now: Moment) 
   claim if not is_ignored {
     burst.is_best_burst(
       @messages.entries(),
-      Cabin {
+      Ask {
         request: poll.request,
         min_importance: poll.min_importance,
         partial: poll.partial,
@@ -116,14 +116,14 @@ pub fn State.receive_poll(edit self, poll: Poll, network: Network, now: Moment) 
   @confirm_all(poll.confirmed)
   @drop_expired(now)
 
-  cabin = Cabin {
+  ask = Ask {
     request: poll.request,
     min_importance: poll.min_importance,
     partial: poll.partial,
     network,
   }
 
-  contents = burst.next_burst(@messages.all().to_list(), cabin, @session.room())
+  contents = burst.next_burst(@messages.all().to_list(), ask, @session.room())
   @session.spend(contents.sum(content => content.cost(network)))
   contents.map(content => Reply { round: poll.round, burst_size: u8(contents.size), content })
 }

@@ -7,7 +7,7 @@ import server/saved_state
 import server/store
 import /share/posting { MessageId, Name, Outcome, Post, Refusal, Version }
 import /share/calling { Item, Network, Poll, Reply }
-import ./burst { Cabin }
+import ./burst { Ask }
 import ./ids
 import ./message { Message }
 import ./session { Session }
