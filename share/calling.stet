@@ -20,6 +20,7 @@ pub const part_size = 512
 pub const max_parts = 32
 pub const id_size = 8
 pub const max_named = 10
+const done_size = 6
 
 pub type PartIndex = Int where 0 <= it < max_parts
 pub type PartCount = Int where 1 <= it <= max_parts
@@ -124,9 +125,16 @@ pub fn Content.cost(self, network: Network) -> Size {
     :part(part) => 15 + part.bytes.size
     :entries(entries) => 3 + entries.sum(entry => entry.size())
     :gone(ids) => 3 + id_size * ids.size
-    :done(_) => 6
+    :done(_) => done_size
   }
 
+  datagram_cost(body_size, network)
+}
+
+// Every done costs the same, whatever it says.
+pub fn done_cost(network: Network) -> Size { datagram_cost(done_size, network) }
+
+fn datagram_cost(body_size: Size, network: Network) -> Size {
   body_size + seal.tag_size + network.header_size
 }
 

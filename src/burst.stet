@@ -55,8 +55,7 @@ pub fn next_burst(mail: [Mail], ask: Ask, room: u32) -> List<Content> {
   claim result.size <= 1 or (result.size <= 8 and every content in result { content is :part(_) })
 
   // Parts always leave room for this, so that the cabin hears that its last ones are confirmed.
-  done = Content.done(waiting_in(mail))
-  capacity = Cost.of(room - done.cost(ask.network)) else return []
+  capacity = Cost.of(room - calling.done_cost(ask.network)) else return []
   requested = match ask.request {
     :best => best_meeting_minimum(mail, ask, capacity)
     :named(ids) => named_then_best(mail, ask, ids, capacity)
@@ -67,7 +66,7 @@ pub fn next_burst(mail: [Mail], ask: Ask, room: u32) -> List<Content> {
 
   // The bytes that are spare go to telling the cabin which of its parts it can drop.
   held = ask.partial.map(partial => partial.item.id)
-  [gone_notice(mail, ask, held, capacity) else done]
+  [gone_notice(mail, ask, held, capacity) else :done(waiting_in(mail))]
 }
 
 // Answers a poll that names messages: with their parts, or else with those that are gone, or else
@@ -97,29 +96,26 @@ fn named_parts(mail: [Mail], ask: Ask, ids: [MessageId], capacity: Cost) -> List
   claim are_in_turn(mail, ask, ids, capacity, result)
   claim result.is_empty() == not any_is_due(mail, ask, ids, capacity)
 
-  var burst = List<Content>(), cost = 0
+  var burst = List<Content>()
   for turn, id in ids {
-    invariant cost == burst.sum(content => content.cost(ask.network))
     invariant are_in_turn(mail, ask, ids, capacity, burst)
-    invariant every i in 0..turn { has_due_parts(mail, ask, capacity, burst, ids[i], 32) }
+    invariant every i in 0..turn { has_due_parts(mail, ask, capacity, burst, ids[i], all_parts) }
     invariant burst.is_empty() or any_is_due(mail, ask, ids, capacity)
 
     named = mail.first_where(one => one.0 == id) else continue
     parts = missing_parts(named, :full, ask)
     for done, part in parts {
-      invariant cost == burst.sum(content => content.cost(ask.network))
       invariant are_in_turn(mail, ask, ids, capacity, burst)
-      invariant every i in 0..turn { has_due_parts(mail, ask, capacity, burst, ids[i], 32) }
+      invariant every i in 0..turn { has_due_parts(mail, ask, capacity, burst, ids[i], all_parts) }
       invariant burst.is_empty() or any_is_due(mail, ask, ids, capacity)
       invariant every i in 0..done {
         if parts[i].cost(ask.network) <= capacity { burst.has(parts[i]) }
       }
 
       if part.cost(ask.network) > capacity { continue }
-      cost += part.cost(ask.network)
-      if not can_grow(burst, cost, capacity) { return burst }
+      if not can_add(burst, part, ask, capacity) { return burst }
       prove part is :part(due) and is_due(named, ask, capacity, due.index)
-      prove not has_due_parts(mail, ask, capacity, [], id, 32)
+      prove not has_due_parts(mail, ask, capacity, [], id, all_parts)
       proof next_is_in_turn(mail, ask, ids, capacity, burst, turn, named, parts, done)
       burst.push(part)
     }
@@ -128,9 +124,10 @@ fn named_parts(mail: [Mail], ask: Ask, ids: [MessageId], capacity: Cost) -> List
   burst
 }
 
-// Whether a burst may have one more part, which would bring its cost to `cost`. Keeping half back
-// leaves the means to repeat a valuable part, in place of a lesser one.
-fn can_grow(burst: [Content], cost: Int, capacity: Cost) -> Bool {
+// Whether this part may join the burst. Keeping half back leaves the means to repeat a valuable
+// part, in place of a lesser one.
+fn can_add(burst: [Content], part: Content, ask: Ask, capacity: Cost) -> Bool {
+  cost = burst.sum(content => content.cost(ask.network)) + part.cost(ask.network)
   limit = if burst.is_empty() { capacity } else { capacity / 2 }
   cost <= limit and burst.size < max_burst_size
 }
@@ -162,7 +159,7 @@ fn best_meeting_minimum(mail: [Mail], ask: Ask, capacity: Cost) -> List<Content>
     every one in important(mail, ask) { not is_within_reach(one, ask, capacity) }
   }
 
-  // This saves a copy.
+  // Every message meets a minimum of 1, so there's no need to copy them.
   if ask.min_importance == 1 { return start_of_best_plan(mail, ask, capacity) }
   start_of_best_plan(mail.filter(one => one.1.importance >= ask.min_importance), ask, capacity)
 }
@@ -253,9 +250,8 @@ fn start_of_plan(mail: [Mail], ask: Ask, plan: [Planned], capacity: Cost) -> Lis
     every planned in plan { price(mail[planned.at], planned.version, ask) == 0 }
   }
 
-  var burst = List<Content>(), cost = 0
+  var burst = List<Content>()
   for turn, planned in plan {
-    invariant cost == burst.sum(content => content.cost(ask.network))
     invariant has_reached(mail, ask, plan, burst, turn)
     invariant if burst.is_empty() {
       every i in 0..turn { price(mail[plan[i].at], plan[i].version, ask) == 0 }
@@ -263,11 +259,9 @@ fn start_of_plan(mail: [Mail], ask: Ask, plan: [Planned], capacity: Cost) -> Lis
 
     parts = missing_parts(mail[planned.at], planned.version, ask)
     for part in parts {
-      invariant cost == burst.sum(content => content.cost(ask.network))
       invariant has_reached(mail, ask, plan, burst, turn)
 
-      cost += part.cost(ask.network)
-      if not can_grow(burst, cost, capacity) { return burst }
+      if not can_add(burst, part, ask, capacity) { return burst }
       burst.push(part)
     }
   }

@@ -162,6 +162,9 @@ spec fn is_due(mail: Mail, ask: Ask, capacity: Int, index: Int) -> Bool {
     and ask.part_price(item, mail.1.text_of(:full).size, index) <= capacity
 }
 
+// No version has more parts than this, so an `end` of `all_parts` leaves none out.
+const all_parts = 32
+
 // Whether the burst has each part of this message that's due, below the index `end`.
 spec fn has_due_parts(
   mail: [Mail],
@@ -180,7 +183,7 @@ spec fn has_due_parts(
 
 // Whether an empty burst would pass over a part that's due.
 spec fn any_is_due(mail: [Mail], ask: Ask, ids: [MessageId], capacity: Int) -> Bool {
-  any id in ids { not has_due_parts(mail, ask, capacity, [], id, 32) }
+  any id in ids { not has_due_parts(mail, ask, capacity, [], id, all_parts) }
 }
 
 // Whether this is a missing part of the message that's named at `turn`, and the burst has all
@@ -199,7 +202,7 @@ spec fn is_in_turn(
     and mail.first_where(one => one.0 == ids[turn]) is some(named)
     and is_missing(named, :full, ask, content)
     and has_due_parts(mail, ask, capacity, burst, ids[turn], part.index)
-    and every i in 0..turn { has_due_parts(mail, ask, capacity, burst, ids[i], 32) }
+    and every i in 0..turn { has_due_parts(mail, ask, capacity, burst, ids[i], all_parts) }
 }
 
 spec fn are_in_turn(

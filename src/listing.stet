@@ -53,11 +53,10 @@ fn entry_of(mail: Mail, ask: Ask) -> Entry {
   claim describes(result, mail, ask)
 
   (id, message) = mail
-  done = Content.done(Waiting { count: 0, highest: none })
   Entry {
     id,
     importance: message.importance,
-    needs: u16(offer(mail, :full, ask).cost + done.cost(ask.network)),
+    needs: u16(offer(mail, :full, ask).cost + calling.done_cost(ask.network)),
     expires: message.expires.seconds(),
     heading: message.heading(),
   }

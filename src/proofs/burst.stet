@@ -219,7 +219,7 @@ proof fn next_is_in_turn(
   require 0 <= turn < ids.size, 0 <= done < parts.size
   require mail.first_where(one => one.0 == ids[turn]) == some(named)
   require are_missing_parts(parts, named, ask)
-  require every i in 0..turn { has_due_parts(mail, ask, capacity, burst, ids[i], 32) }
+  require every i in 0..turn { has_due_parts(mail, ask, capacity, burst, ids[i], all_parts) }
   require every i in 0..done {
     if parts[i].cost(ask.network) <= capacity { burst.has(parts[i]) }
   }
