@@ -119,7 +119,7 @@ fn State.judge(self, post: Post, now: Moment) -> Outcome {
     @is_at_quota(post.sender, now) or max(@last_id / 1_000_000_000 + 1, now.seconds()) >= 1 << 32
   }
 
-  // So whatever the clock once read, no topic is closed for longer than five minutes.
+  // This means that no topic is closed for over five minutes, whatever the clock once read.
   claim if result == :refused(:superseded) {
     post.topic is some(topic)
       and @topics.row((post.sender, topic)) is some(newest)
@@ -153,7 +153,8 @@ fn State.newest_on_topic_of(self, post: Post) -> Newest? {
   @topics.get((post.sender, try post.topic))
 }
 
-// These two don't count what `store_post` would remove, which they look for only at a quota.
+// The messages that `store_post` would remove take no room. Finding them takes a look at each
+// message, so that's done only once a quota is met.
 fn State.has_room_for_message(self, post: Post, now: Moment) -> Bool {
   claim result or @is_at_quota(post.sender, now)
 
@@ -173,6 +174,7 @@ fn State.count_staying(self, among: [MessageId], replaced: MessageId?, now: Mome
   among.count(id => id != replaced and @is_current(id, now))
 }
 
+// The receipts that `store_post` would remove take no room either.
 fn State.has_room_for_receipt(self, sender: Name, now: Moment) -> Bool {
   count = @receipts.count_under(sender)
   if count < max_receipts_per_sender { return true }

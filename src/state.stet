@@ -84,6 +84,6 @@ fn State.drop_expired(edit self, now: Moment) {
   }
 
   for id in @messages.all().keys() {
-    if not @is_current(id, now) { @messages.remove(id) }
+    if @messages.read(id, message => message.expires <= now) == true { @messages.remove(id) }
   }
 }
